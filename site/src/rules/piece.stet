@@ -1,0 +1,85 @@
+// The things that stand on the floor: machines, and the conveyors between them. Each has one inlet
+// and one outlet. Sizes are in millimeters.
+import ./pose { Pose, Side }
+
+pub type Name = Text where not it.is_blank() and it.char_count() <= 40, "Use 1 to 40 characters."
+pub type Length = Int where 100 <= it <= 30_000, "Use 100 to 30000 mm."
+pub type Radius = Int where 300 <= it <= 3000, "Use 300 to 3000 mm."
+pub type LaneWidth = Int where 20 <= it <= 300, "Use 20 to 300 mm."
+pub type TableWidth = Int where 400 <= it <= 4000, "Use 400 to 4000 mm."
+pub type Percent = Int where 0 <= it <= 100, "Use 0 to 100%."
+pub type StopSeconds = Int where 1 <= it <= 3600, "Use 1 to 3600 seconds."
+pub type TimesAShift = Int where 0 <= it <= 500, "Use 0 to 500 times."
+
+// Something that typically halts a machine, such as a new roll of labels.
+pub data Stop { cause: Name, seconds: StopSeconds, times_a_shift: TimesAShift }
+
+pub data Machine { name: Name, length: Length, stops: List<Stop> = [] }
+pub data Belt { length: Length }
+
+// A quarter turn. The radius is that of the lane's center line.
+pub data Bend { side: Side, radius: Radius }
+
+// A lane runs down the middle of a holding table, and bottles wait in rows on both sides of it.
+// `reserve` is how full those rows are kept while the line runs normally.
+pub data HoldingTable { length: Length, width: TableWidth, reserve: Percent = 0 }
+
+pub type Shape = machine(Machine) | belt(Belt) | bend(Bend) | holding(HoldingTable)
+
+// `lane_width` is the clear width between the guide rails.
+pub data Piece {
+  key id: Int,
+  inlet: Pose,
+  shape: Shape,
+  lane_width: LaneWidth,
+  is_on_site: Bool = false,
+}
+
+pub fn Piece.is_machine(self) -> Bool { @shape is :machine(_) }
+
+pub fn Piece.name(self) -> Text {
+  match @shape {
+    :machine(machine) => machine.name
+    :belt(_) => "Belt {@id}"
+    :bend(_) => "Bend {@id}"
+    :holding(_) => "Table {@id}"
+  }
+}
+
+// How far a bottle travels from the inlet to the outlet.
+pub fn Piece.lane_length(self) -> Length {
+  // A bend is never taken to be longer than its arc, which is 1.570796… times its radius.
+  claim if @shape is :bend(bend) {
+    0 <= bend.radius * 1_570_796 - result * 1_000_000 < 1_000_000
+  }
+
+  match @shape {
+    :machine(machine) => machine.length
+    :belt(belt) => belt.length
+    :bend(bend) => bend.radius * 1_570_796 / 1_000_000
+    :holding(holding) => holding.length
+  }
+}
+
+pub fn Piece.outlet(self) -> Pose {
+  match @shape {
+    :bend(bend) => @inlet.stepped(bend.radius).turned(bend.side).stepped(bend.radius)
+    else => @inlet.stepped(@lane_length())
+  }
+}
+
+// Whether bottles pass from this piece into `next`. The two ends have to be at the same point, and
+// flow the same way.
+pub fn Piece.feeds(self, next: Piece) -> Bool { @outlet() == next.inlet }
+
+pub fn Piece.starting_at(self, inlet: Pose) -> Piece { Piece { ..self, inlet } }
+
+pub fn Piece.ending_at(self, outlet: Pose) -> Piece {
+  claim result.outlet() == outlet
+  claim result.id == @id and result.shape == @shape
+
+  @starting_at(match @shape {
+    :bend(bend) => outlet.stepped(-bend.radius).turned(bend.side.opposite()).stepped(-bend.radius)
+    else => outlet.stepped(-@lane_length())
+  })
+}
