@@ -1,0 +1,126 @@
+// Finding the conveyors that lead from one machine to the next. Only these add capacity.
+import ./floor { Floor }
+import ./piece { Piece }
+import ./pose { Pose }
+
+pub data Route { from: Piece, conveyors: List<Piece>, to: Piece }
+
+// Where a bottle is once it has left `machine` and passed the first `count` conveyors.
+spec fn place_after(machine: Piece, conveyors: [Piece], count: Int) -> Pose {
+  if 0 < count <= conveyors.size { conveyors[count - 1].outlet() } else { machine.outlet() }
+}
+
+spec fn lead_away_from(machine: Piece, conveyors: [Piece], floor: Floor) -> Bool {
+  every i, piece in conveyors {
+    floor.pieces.has(piece)
+      and not piece.is_machine()
+      and piece.inlet == place_after(machine, conveyors, i)
+  }
+}
+
+// The rule of the brief: conveyors on the floor, end to end in the direction of flow, all the way
+// from one machine's outlet to a machine's inlet.
+pub spec fn Route.is_connected(self, floor: Floor) -> Bool {
+  floor.pieces.has(@from)
+    and @from.is_machine()
+    and floor.pieces.has(@to)
+    and @to.is_machine()
+    and lead_away_from(@from, @conveyors, floor)
+    and @to.inlet == place_after(@from, @conveyors, @conveyors.size)
+}
+
+// Follows the flow out of a machine, for as long as one conveyor leads into another.
+fn conveyors_after(floor: Floor, machine: Piece) -> List<Piece> {
+  proved require floor.pieces.has(machine) and machine.is_machine()
+  claim lead_away_from(machine, result, floor)
+
+  claim every piece in floor.pieces {
+    piece.is_machine() or piece.inlet != place_after(machine, result, result.size)
+  }
+
+  var conveyors = List<Piece>(), end = machine.outlet()
+  var unvisited = floor.pieces.filter(piece => not piece.is_machine())
+  while unvisited.find_where(piece => piece.inlet == end) is some(position) {
+    invariant end == place_after(machine, conveyors, conveyors.size)
+    invariant lead_away_from(machine, conveyors, floor)
+    invariant every piece in unvisited { floor.pieces.has(piece) and not piece.is_machine() }
+    invariant every piece in floor.pieces {
+      piece.is_machine() or unvisited.has(piece) or conveyors.has(piece)
+    }
+
+    invariant every i, a in conveyors {
+      every j, b in conveyors { i == j or a.id != b.id }
+    }
+
+    decreases unvisited.size
+
+    next = unvisited.remove(position)
+    end = next.outlet()
+    conveyors.push(next)
+  }
+
+  conveyors
+}
+
+// Returns none if the conveyors stop short of a machine.
+fn route_from(floor: Floor, machine: Piece) -> Route? {
+  proved require floor.pieces.has(machine) and machine.is_machine()
+
+  conveyors = conveyors_after(floor, machine)
+  to = try floor.starting_at((conveyors.last() else machine).outlet())
+  Route { from: machine, conveyors, to }
+}
+
+pub fn routes_on(floor: Floor) -> List<Route> {
+  claim every route in result { route.is_connected(floor) }
+  claim every piece in floor.pieces {
+    if piece.is_machine() and route_from(floor, piece) is some(route) { result.has(route) }
+  }
+
+  var routes = List<Route>()
+  for at, piece in floor.pieces {
+    invariant every route in routes { route.is_connected(floor) }
+    invariant every done in floor.pieces[..at] {
+      if done.is_machine() and route_from(floor, done) is some(route) { routes.has(route) }
+    }
+
+    if piece.is_machine() and route_from(floor, piece) is some(route) { routes.push(route) }
+  }
+
+  routes
+}
+
+// No route is overlooked.
+pub proof fn every_connected_route_is_found(floor: Floor, route: Route) {
+  require route.is_connected(floor)
+  claim routes_on(floor).has(route)
+
+  found = conveyors_after(floor, route.from)
+  shared = min(found.size, route.conveyors.size)
+  only_one_way_on(floor, route.from, route.conveyors, found, shared)
+  end = place_after(route.from, found, shared)
+  prove end == place_after(route.from, route.conveyors, shared)
+  prove if shared < found.size { found[shared].inlet == route.to.inlet }
+  prove shared == found.size
+  prove if shared < route.conveyors.size { route.conveyors[shared].inlet == end }
+  prove shared == route.conveyors.size
+  prove found == route.conveyors
+  prove route_from(floor, route.from) == route
+}
+
+proof fn only_one_way_on(floor: Floor, machine: Piece, a: [Piece], b: [Piece], count: Size) {
+  require lead_away_from(machine, a, floor) and lead_away_from(machine, b, floor)
+  require count <= a.size and count <= b.size
+  claim every i in 0..count { a[i] == b[i] }
+
+  if count > 0 { only_one_way_on(floor, machine, a, b, count - 1) }
+}
+
+// A conveyor's room is never counted twice: it has one place, on the route of one machine.
+pub proof fn no_conveyor_is_shared(floor: Floor, a: Route, i: Size, b: Route, j: Size) {
+  require a.is_connected(floor) and b.is_connected(floor)
+  require i < a.conveyors.size and j < b.conveyors.size and a.conveyors[i].id == b.conveyors[j].id
+  claim a.from == b.from and i == j
+
+  if i > 0 and j > 0 { no_conveyor_is_shared(floor, a, i - 1, b, j - 1) }
+}
