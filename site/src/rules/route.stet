@@ -5,6 +5,8 @@ import ./pose { Pose }
 
 pub data Route { from: Piece, conveyors: List<Piece>, to: Piece }
 
+pub fn Route.lane_length(self) -> Int { @conveyors.sum(piece => piece.lane_length()) }
+
 // Where a bottle is once it has left `machine` and passed the first `count` conveyors.
 spec fn place_after(machine: Piece, conveyors: [Piece], count: Int) -> Pose {
   if 0 < count <= conveyors.size { conveyors[count - 1].outlet() } else { machine.outlet() }

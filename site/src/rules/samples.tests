@@ -1,4 +1,5 @@
 // Short ways for tests to build a floor.
+import ./bottle { Bottle }
 import ./floor { Floor }
 import ./piece {
   Belt, Bend, HoldingTable, Length, Machine, Name, Percent, Piece, Shape, TableWidth,
@@ -31,3 +32,6 @@ pub fn changed(floor: Floor, id: Int, change: fn(edit Piece)) -> Floor {
   change(edit pieces[id - 1])
   Floor.holding(pieces)
 }
+
+// Two of these pass each second, 150 mm apart.
+pub const oval = Bottle { name: "Oval", width: 50, length: 70, per_minute: 120, belt_speed: 18 }

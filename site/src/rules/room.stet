@@ -1,0 +1,95 @@
+// Counting the room on a route, in whole bottles. Every rounding goes against the engineer, so the
+// page never promises a bottle that the line doesn't have.
+import ./bottle { Bottle }
+import ./piece { Piece }
+import ./route { Route }
+
+// Each place that a route `holds` is taken by a traveling bottle, taken by a table's reserve, or
+// spare. `supply` is how many bottles still arrive once no more are coming in.
+pub data Room { holds: Int, traveling: Int, reserve: Int, spare: Int, supply: Int }
+
+pub type Capacity = counted(Room) | too_wide(narrow_pieces: List<Piece>) | belts_too_slow
+
+pub fn capacity(route: Route, bottle: Bottle) -> Capacity {
+  // A bottle is flagged exactly when it's too wide for some piece, and each such piece is named.
+  spec is_too_wide = bottle.width > route.from.lane_width
+    or bottle.width > route.to.lane_width
+    or any piece in route.conveyors { bottle.width > piece.lane_width }
+  claim (result is :too_wide(_)) == is_too_wide
+  claim if result is :too_wide(named) {
+    every piece in route.conveyors { named.has(piece) == (bottle.width > piece.lane_width) }
+  }
+
+  claim (result is :counted(_)) == (not is_too_wide and belts_keep_up(bottle))
+  claim if result is :counted(room) { room == count_room(route, bottle) }
+
+  narrow_pieces =
+    ([route.from] + route.conveyors + [route.to]).filter(piece => piece.lane_width < bottle.width)
+  if not narrow_pieces.is_empty() { return :too_wide(narrow_pieces) }
+  if bottle.belt_speed < bottle.slowest_belt_speed() { return :belts_too_slow }
+  :counted(count_room(route, bottle))
+}
+
+spec fn belts_keep_up(bottle: Bottle) -> Bool {
+  bottle.per_minute * bottle.length <= bottle.belt_speed * 1000
+}
+
+// The lane is counted as one length, since a bottle can stand across a joint.
+fn count_room(route: Route, bottle: Bottle) -> Room {
+  proved require belts_keep_up(bottle)
+  claim result.spare == result.holds - result.traveling - result.reserve
+  claim result.spare >= 0 and 0 <= result.supply <= result.traveling + result.reserve
+
+  lane = lane_room(route.lane_length(), bottle)
+  beside = route.conveyors.sum(piece => places_beside_lane(piece, bottle))
+  reserve = route.conveyors.sum(piece => reserve_on(piece, bottle))
+  Room {
+    holds: lane.holds + beside,
+    traveling: lane.traveling,
+    reserve,
+    spare: lane.spare + beside - reserve,
+    supply: lane.supply + reserve,
+  }
+}
+
+fn lane_room(length: Size, bottle: Bottle) -> Room {
+  proved require belts_keep_up(bottle)
+  spec speed = bottle.belt_speed * 1000
+  claim result.holds * bottle.length <= length < (result.holds + 1) * bottle.length
+  claim result.spare == result.holds - result.traveling and result.spare >= 0
+  claim 0 <= result.supply <= result.traveling <= result.supply + 1
+  claim result.supply * speed <= length * bottle.per_minute < (result.supply + 1) * speed
+
+  // The harm would be a jam. The spare bottles fit in the gaps that the traveling ones leave.
+  claim result.spare * bottle.length * speed <= length * (speed - bottle.per_minute * bottle.length)
+
+  holds = length / bottle.length
+  traveling = min(holds, (length * bottle.per_minute).ceil_div(bottle.belt_mm_per_minute()))
+  supply = length * bottle.per_minute / bottle.belt_mm_per_minute()
+  Room { holds, traveling, reserve: 0, spare: holds - traveling, supply }
+}
+
+// Only a holding table has any.
+pub fn rows_on_each_side(piece: Piece, bottle: Bottle) -> Size {
+  claim if piece.shape is :holding(holding) {
+    0 <= holding.width - piece.lane_width - 2 * result * bottle.width < 2 * bottle.width
+  } else {
+    result == 0
+  }
+
+  :holding(holding) = piece.shape else return 0
+  (holding.width - piece.lane_width) / (2 * bottle.width)
+}
+
+pub fn places_beside_lane(piece: Piece, bottle: Bottle) -> Size {
+  claim result * bottle.length <= 2 * rows_on_each_side(piece, bottle) * piece.lane_length()
+
+  2 * rows_on_each_side(piece, bottle) * (piece.lane_length() / bottle.length)
+}
+
+pub fn reserve_on(piece: Piece, bottle: Bottle) -> Size {
+  claim result <= places_beside_lane(piece, bottle)
+
+  :holding(holding) = piece.shape else return 0
+  places_beside_lane(piece, bottle) * holding.reserve / 100
+}

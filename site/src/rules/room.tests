@@ -1,0 +1,51 @@
+import ./floor { Floor }
+import ./piece { Length, Shape }
+import ./route { routes_on }
+import ./samples { belt, bend, changed, holding, line, machine, oval }
+
+fn between_machines(take shapes: List<Shape>) -> Floor {
+  line([machine("A")] + shapes + [machine("B")])
+}
+
+fn capacity_of(take shapes: List<Shape>, bottle: Bottle) -> Capacity {
+  capacity(routes_on(between_machines(shapes))[0], bottle)
+}
+
+test "traveling bottles are left out of the spare room" {
+  // The lane is 5570 mm, which is 79.6 bottles long and has 37.1 bottles traveling on it.
+  expect capacity_of([belt(4000), bend(:left)], oval)
+    == :counted(Room { holds: 79, traveling: 38, reserve: 0, spare: 41, supply: 37 })
+}
+
+test "a table adds whole rows on each side of its lane, less its reserve" {
+  // Each 440 mm side takes 8 rows of 28, so 448 wait beside a lane of 28.
+  expect capacity_of([holding(2000, 980, reserve: 10)], oval)
+    == :counted(Room { holds: 476, traveling: 14, reserve: 44, spare: 418, supply: 57 })
+}
+
+test "machines that touch have no room between them" {
+  expect capacity_of([], oval)
+    == :counted(Room { holds: 0, traveling: 0, reserve: 0, spare: 0, supply: 0 })
+}
+
+test "bottles that already touch leave no room, and any faster is flagged" {
+  touching = Bottle { ..oval, length: 150 }
+  expect capacity_of([belt(1000)], touching)
+    == :counted(Room { holds: 6, traveling: 6, reserve: 0, spare: 0, supply: 6 })
+  expect capacity_of([belt(1000)], Bottle { ..touching, per_minute: 121 }) == :belts_too_slow
+}
+
+test "a bottle passes a lane of its own width, and not one that's a millimeter less" {
+  floor = between_machines([belt(1000), bend(:right), holding(1000, 800)])
+  id = each(1..=5)
+  snug = changed(floor, id, it => it.lane_width = 50)
+  tight = changed(floor, id, it => it.lane_width = 49)
+  expect capacity(routes_on(snug)[0], oval) is :counted(_)
+  expect capacity(routes_on(tight)[0], oval) == :too_wide([tight.pieces[id - 1]])
+}
+
+test "cutting a belt in two changes no count" (first: Length, second: Length, bottle: Bottle) {
+  whole = Length.of(first + second) else return
+  :counted(room) = capacity_of([belt(whole)], bottle) else return
+  expect capacity_of([belt(first), belt(second)], bottle) == :counted(room)
+}
