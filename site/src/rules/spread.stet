@@ -1,0 +1,125 @@
+// How one machine's stop spreads along the line.
+//
+// Upstream, each machine runs until the spare room ahead of it has filled, so it never feels a stop
+// that's shorter than that. Downstream, even the shortest stop leaves a gap in the flow. The
+// bottles that are traveling only put off its arrival, and nothing but a table's reserve can fill
+// it.
+import ./bottle { Bottle }
+import ./piece { Piece }
+import ./room { Room, capacity }
+import ./route { Route }
+
+pub type Direction = upstream | downstream
+
+// A stop enters a route at its near end, and comes out at its far end.
+fn Direction.near_end(self, route: Route) -> Piece {
+  if self == :upstream { route.to } else { route.from }
+}
+
+pub fn Direction.far_end(self, route: Route) -> Piece {
+  if self == :upstream { route.from } else { route.to }
+}
+
+// The route between this machine and its neighbor.
+pub fn Direction.route_beside(self, machine_id: Int, routes: [Route]) -> Route? {
+  routes.first_where(route => @near_end(route).id == machine_id)
+}
+
+// How many more bottles the far machine handles before a long stop reaches it.
+fn Direction.delay(self, room: Room) -> Int {
+  if self == :upstream { room.spare } else { room.supply }
+}
+
+// How many bottles' worth of a stop the far machine never feels.
+pub fn Direction.cushion(self, room: Room) -> Int {
+  if self == :upstream { room.spare } else { room.reserve }
+}
+
+// A machine that a stop can reach, by way of `route`. The `delay` and the `cushion` are in bottles,
+// and are the totals of all the routes from the machine that stopped.
+pub data Arrival { machine: Piece, route: Route, delay: Int, cushion: Int }
+
+// Nothing is known about the machines beyond a `flagged` route.
+pub data Spread { direction: Direction, arrivals: List<Arrival>, flagged: Route? = none }
+
+// Each arrival is one route on from the one before, and adds just what that route has.
+spec fn Arrival.follows(
+  self,
+  previous: Arrival?,
+  stopped_id: Int,
+  direction: Direction,
+  bottle: Bottle,
+) -> Bool {
+  :counted(room) = capacity(@route, bottle) else return false
+  direction.near_end(@route).id == (previous?.machine.id else stopped_id)
+    and direction.far_end(@route) == @machine
+    and @delay == (previous?.delay else 0) + direction.delay(room)
+    and @cushion == (previous?.cushion else 0) + direction.cushion(room)
+}
+
+pub fn spread_of(stopped_id: Int, direction: Direction, routes: [Route], bottle: Bottle) -> Spread {
+  claim every i, arrival in result.arrivals {
+    routes.has(arrival.route)
+      and arrival.follows(result.arrivals.get(i - 1), stopped_id, direction, bottle)
+  }
+
+  var arrivals = List<Arrival>()
+  for _ in routes {
+    invariant every i, arrival in arrivals {
+      routes.has(arrival.route)
+        and arrival.follows(arrivals.get(i - 1), stopped_id, direction, bottle)
+    }
+
+    previous: read Arrival? = arrivals.last()
+    route = direction.route_beside(previous?.machine.id else stopped_id, routes) else break
+    machine = direction.far_end(route)
+
+    // A line that's laid out as a ring leads back to the machine that stopped.
+    if machine.id == stopped_id { break }
+    :counted(room) = capacity(route, bottle)
+      else return Spread { direction, arrivals, flagged: route }
+    delay = (previous?.delay else 0) + direction.delay(room)
+    cushion = (previous?.cushion else 0) + direction.cushion(room)
+    arrivals.push(Arrival { machine, route, delay, cushion })
+  }
+
+  Spread { direction, arrivals }
+}
+
+// A time for which a machine stands still, in seconds from the start of the stop.
+pub data Halt { start: Int, length: Int }
+
+pub fn Halt.end(self) -> Int { @start + @length }
+
+// Returns none if the machine keeps running right through the stop.
+pub fn Arrival.halt(self, stop_seconds: Int, bottle: Bottle) -> Halt? {
+  // The harm would be to promise too much: that a machine keeps running when it can't, that it
+  // stops later than it does, or that it stands for less time.
+  claim (result is none) == (stop_seconds * bottle.per_minute <= @cushion * 60)
+  claim if result is some(halt) {
+    halt.start * bottle.per_minute <= @delay * 60
+      and (stop_seconds - halt.length) * bottle.per_minute <= @cushion * 60
+  }
+
+  length = stop_seconds - bottle.seconds_for(@cushion)
+  if length <= 0 { return none }
+  Halt { start: bottle.seconds_for(@delay), length }
+}
+
+// What a stop means for the nearest machine in one direction.
+pub type Outcome =
+  | no_neighbor
+  | flagged(neighbor: Text)
+  | keeps_running(neighbor: Text, margin: Int)
+  | stops(neighbor: Text, halt: Halt)
+
+pub fn Spread.outcome(self, stop_seconds: Int, bottle: Bottle) -> Outcome {
+  nearest = @arrivals.first() else {
+    route = @flagged else return :no_neighbor
+    return :flagged(@direction.far_end(route).name())
+  }
+
+  neighbor = nearest.machine.name()
+  if nearest.halt(stop_seconds, bottle) is some(halt) { return :stops(neighbor, halt) }
+  :keeps_running(neighbor, bottle.seconds_for(nearest.cushion) - stop_seconds)
+}
