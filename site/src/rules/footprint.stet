@@ -1,0 +1,64 @@
+// The floor space that pieces take up.
+import ./piece { Piece }
+import ./pose { Pose }
+
+const machine_width = 1200
+
+// A conveyor's frame sticks out this far on each side of its lane.
+const frame_margin = 70
+
+pub data Area { left: Int, top: Int, right: Int, bottom: Int }
+
+fn Area.between(a: Pose, b: Pose) -> Area {
+  Area { left: min(a.x, b.x), top: min(a.y, b.y), right: max(a.x, b.x), bottom: max(a.y, b.y) }
+}
+
+pub fn overall_width(piece: Piece) -> Int {
+  match piece.shape {
+    :machine(_) => machine_width
+    :holding(holding) => holding.width
+    :belt(_) | :bend(_) => piece.lane_width + 2 * frame_margin
+  }
+}
+
+// The smallest rectangle round a piece.
+pub fn bounds(piece: Piece) -> Area {
+  half = overall_width(piece) / 2
+  if piece.shape is :bend(bend) {
+    outward = -bend.side.sign * half
+    return Area.between(piece.inlet.stepped(0, outward), piece.outlet().stepped(0, outward))
+  }
+
+  Area.between(piece.inlet.stepped(0, -half), piece.outlet().stepped(0, half))
+}
+
+pub fn bounds_of_all(pieces: [Piece]) -> Area? {
+  areas = pieces.map(bounds)
+  Area {
+    left: try areas.map(it => it.left).min(),
+    top: try areas.map(it => it.top).min(),
+    right: try areas.map(it => it.right).max(),
+    bottom: try areas.map(it => it.bottom).max(),
+  }
+}
+
+pub data Point { x: F64, y: F64 }
+
+// The point that's `along` the lane from the inlet, and this far to the `right` of its center line.
+pub fn point_on(piece: Piece, along: F64, right: F64 = 0.0) -> Point {
+  (ahead, across) = if piece.shape is :bend(bend) {
+    (radius, sign) = (F64(bend.radius), F64(bend.side.sign))
+    (angle, arm) = (along / radius, radius - sign * right)
+    (arm * angle.sin(), sign * (radius - arm * angle.cos()))
+  } else {
+    (along, right)
+  }
+
+  (dx, dy) = (F64(piece.inlet.heading.dx), F64(piece.inlet.heading.dy))
+  Point {
+    x: F64(piece.inlet.x) + ahead * dx - across * dy,
+    y: F64(piece.inlet.y) + ahead * dy + across * dx,
+  }
+}
+
+pub fn middle_of(piece: Piece) -> Point { point_on(piece, F64(piece.lane_length()) / 2.0) }

@@ -1,0 +1,21 @@
+// How figures are written.
+
+pub fn duration(seconds: Int) -> Text {
+  if seconds < 120 { return "{seconds} s" }
+  if seconds % 60 == 0 { "{seconds / 60} min" } else { "{seconds / 60} min {seconds % 60} s" }
+}
+
+expect duration(119) == "119 s"
+expect duration(120) == "2 min"
+expect duration(150) == "2 min 30 s"
+
+// Nothing is rounded, since these are the sizes that get ordered.
+pub fn meters(millimeters: Int) -> Text {
+  var fraction = (millimeters % 1000).zero_pad(3)
+  while fraction.size > 1 and fraction.ends_with("0") { fraction.truncate(fraction.size - 1) }
+  "{millimeters / 1000}.{fraction} m"
+}
+
+expect meters(3000) == "3.0 m"
+expect meters(1050) == "1.05 m"
+expect meters(11_212) == "11.212 m"

@@ -1,0 +1,52 @@
+// Which part of the floor is in view.
+import page
+import extra/gestures { Motion, Placement }
+import ../rules/footprint { bounds_of_all }
+import ./document
+
+// Scales are in pixels to the millimeter.
+const min_scale = 0.002
+const max_scale = 0.5
+const max_fitted_scale = 0.075
+
+// This much floor is left round the line, for its labels.
+const margin = 750.0
+
+pub var place = Placement { x: 60.0, y: 120.0, scale: 0.06 }
+var width = 900.0
+var height = 450.0
+
+pub live can_zoom_in = @place.scale < max_scale
+pub live can_zoom_out = @place.scale > min_scale
+
+// Fits the line to its frame, now and whenever the frame changes size.
+pub fn watch_frame() {
+  var last_size = (0.0, 0.0)
+  await page.watch_rect("#floor", found => {
+    if found is some(frame) and frame.width > 0.0 and (frame.width, frame.height) != last_size {
+      last_size = (frame.width, frame.height)
+      (@width, @height) = last_size
+      fit()
+    }
+  })
+}
+
+pub fn fit() {
+  area = bounds_of_all(document.plan.floor.pieces) else return
+  across = @width / (F64(area.right - area.left) + 2.0 * margin)
+  down = @height / (F64(area.bottom - area.top) + 2.0 * margin)
+  scale = min(across, down).clamp(min_scale, max_fitted_scale)
+  @place = Placement {
+    x: (@width - F64(area.left + area.right) * scale) / 2.0,
+    y: (@height - F64(area.top + area.bottom) * scale) / 2.0,
+    scale,
+  }
+}
+
+pub fn follow(motion: Motion) { @place.follow(motion, min_scale, max_scale) }
+
+// A factor of 0 shows the whole line.
+pub fn zoom(factor: F64) {
+  if factor == 0.0 { return fit() }
+  follow(Motion { x: @width / 2.0, y: @height / 2.0, scale: factor })
+}

@@ -1,0 +1,16 @@
+// The line as it's shown, and the size of bottle that it's counted for.
+import ../rules/route { routes_on }
+import ./document
+
+var bottle_name = ""
+
+pub live bottle =
+  document.plan.bottles.first_where(it => it.name == @bottle_name) else document.plan.bottles[0]
+
+pub live floor = document.plan.floor
+pub live routes = routes_on(@floor)
+
+// The conveyors that are on a route. The others add no capacity.
+pub live counted_ids = Set.of(@routes.flat_map(route => route.conveyors.map(it => it.id)))
+
+pub fn choose_bottle(name: Str) { @bottle_name = name }

@@ -1,0 +1,50 @@
+// The figure that's written beside each route on the floor.
+import ../rules/footprint { Point, middle_of, overall_width }
+import ../rules/room { Capacity, capacity }
+import ../rules/route { Route }
+import ../rules/wording { duration }
+import ../state/line
+
+const letter_width = 118
+const height = 380
+
+pub view RouteLabel(route: Route) {
+  live counted = capacity(route, line.bottle)
+
+  words = summary(@counted)
+  width = words.char_count() * letter_width + height / 2
+  place = place_beside(route, width)
+
+  <g
+    class="route-label"
+    class.flagged={@counted is not :counted(_)}
+    transform="translate({place.x} {place.y})"
+  >
+    <rect x={-width / 2} y={-height / 2} width={width} height={height} rx={height / 2}/>
+    <text>{words}</text>
+  </g>
+}
+
+fn summary(counted: Capacity) -> Text {
+  match counted {
+    :counted(room) =>
+      "{room.spare.with_commas()} spare · {duration(line.bottle.seconds_for(room.spare))}"
+    :too_wide(_) => "Bottle too wide"
+    :belts_too_slow => "Belts too slow"
+  }
+}
+
+// A label goes above the middle one of the straight pieces that run across the screen. Failing
+// that, it goes beside the longest piece.
+fn place_beside(route: Route, width: Int) -> Point {
+  level = route.conveyors.filter(it => it.inlet.y == it.outlet().y)
+  piece =
+    level.get(level.size / 2) else route.conveyors.max_by(it => it.lane_length()) else route.from
+  middle = middle_of(piece)
+  gap = overall_width(piece) / 2 + 240
+  if piece.inlet.heading.dy == 0 {
+    Point { ..middle, y: middle.y - F64(gap + height / 2) }
+  } else {
+    Point { ..middle, x: middle.x + F64(gap + width / 2) }
+  }
+}

@@ -1,0 +1,42 @@
+/* The factory floor. Inside the drawing, a "px" is a millimeter. */
+.floor-frame { position: relative; height: clamp(22rem, 100vh - 20rem, 52rem); background: var(--floor) }
+#floor { display: block; width: 100%; height: 100%; touch-action: none; user-select: none; cursor: move }
+#floor text { text-anchor: middle; dominant-baseline: central; text-rendering: geometricPrecision }
+.grid-line { fill: none; stroke: var(--floor-line); stroke-width: 18 }
+
+.scale-bar {
+  position: absolute;
+  inset: auto auto 0.75rem 0.75rem;
+  margin: 0;
+  border-bottom: 2px solid;
+  color: var(--muted-foreground);
+  font-size: 0.7rem;
+  text-align: center;
+  white-space: nowrap;
+  pointer-events: none;
+}
+
+.piece { --edge: var(--steel) }
+.piece path { fill: none }
+.piece .grip { stroke: transparent }
+.piece .frame { stroke: var(--edge) }
+.piece .lane { stroke: var(--lane) }
+.piece .seam { stroke: var(--housing); stroke-width: 22; pointer-events: none }
+.piece .deck { fill: var(--deck); stroke: var(--edge); stroke-width: 90; paint-order: stroke }
+.piece .housing { fill: var(--housing) }
+.piece .arrow { stroke: #fff8; stroke-width: 32; stroke-linecap: round; stroke-linejoin: round }
+.piece .machine-name { fill: #fff; font-weight: 600 }
+.piece.loose > g { opacity: 0.55 }
+.piece.loose .frame, .piece.loose .deck { stroke-dasharray: 150 60 }
+.piece.too-narrow { --edge: var(--stopped) }
+.piece.too-narrow .housing { stroke: var(--stopped); stroke-width: 70 }
+
+.route-label { pointer-events: none; font-size: 205px; font-weight: 600 }
+.route-label rect { fill: var(--card); stroke: var(--steel); stroke-width: 14 }
+.route-label text { fill: var(--foreground) }
+.route-label.flagged rect { fill: var(--destructive-soft); stroke: var(--stopped) }
+.route-label.flagged text { fill: var(--destructive) }
+
+@media (width < 40rem) {
+  .floor-frame { height: 20rem }
+}
