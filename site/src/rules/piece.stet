@@ -37,6 +37,10 @@ pub data Piece {
 
 pub fn Piece.is_machine(self) -> Bool { @shape is :machine(_) }
 
+pub fn Piece.stops(self) -> List<Stop> {
+  if @shape is :machine(machine) { machine.stops } else { [] }
+}
+
 pub fn Piece.name(self) -> Text {
   match @shape {
     :machine(machine) => machine.name

@@ -1,0 +1,94 @@
+// The panel in which an engineer stops one machine, and sees what happens to the others.
+import icons { Icon }
+import ../rules/spread { Direction, Outcome }
+import ../rules/stoppage { Stoppage }
+import ../rules/wording { duration }
+import ../state/line
+import ../state/trial
+import ./timeline { Timeline }
+
+pub view TrialPanel() {
+  <section class="trial" id="trial" aria-label="Try a stop">
+    if trial.stoppage is some(stoppage) {
+      <StopPicker machine_id={stoppage.machine.id}/>
+      for direction in Direction.all { <Verdict stoppage={stoppage} direction={direction}/> }
+      <Timeline stoppage={stoppage}/>
+    } else {
+      <p class="empty">
+        "Add two machines and join them with conveyors. You can then stop one, and see how long the other keeps running."
+      </p>
+    }
+  </section>
+}
+
+view StopPicker(machine_id: Int) {
+  <div class="stop-fields">
+    <label>
+      "What if this stops"
+      <select value={machine_id} on.change={trial.choose(value)}>
+        for machine in line.floor.machines() {
+          <option value="{machine.id}">{machine.name()}</option>
+        }
+      </select>
+    </label>
+    <label>
+      "For (seconds)"
+      <input
+        inputmode="numeric"
+        value={trial.seconds}
+        on.change={trial.choose(machine_id, :custom(value))}
+      />
+    </label>
+  </div>
+  <div class="typical-stops">
+    for index, stop in trial.typical_stops key index {
+      <button
+        class="small"
+        aria-pressed={trial.choice == :typical(index)}
+        on.click={trial.choose(machine_id, :typical(index))}
+      >
+        "{stop.cause}, {stop.seconds} s"
+      </button>
+    }
+  </div>
+}
+
+view Verdict(stoppage: Stoppage, direction: Direction) {
+  outcome = stoppage.outcome(direction)
+  (headline, detail) = describe(outcome, direction)
+
+  <div class="verdict {direction.name} {tone(outcome, direction)}">
+    <Icon name={if direction == :upstream { icons.chevrons_left } else { icons.chevrons_right }}/>
+    <div>
+      <h2>{headline}</h2>
+      <p>{detail}</p>
+    </div>
+  </div>
+}
+
+pub fn tone(outcome: Outcome, direction: Direction) -> Literal {
+  match outcome {
+    :no_neighbor => "alone"
+    :flagged(_) => "stopped"
+    :keeps_running(_, _) => "running"
+    :stops(_, _) => if direction == :upstream { "blocked" } else { "starved" }
+  }
+}
+
+fn describe(outcome: Outcome, direction: Direction) -> (Text, Text) {
+  match outcome {
+    :no_neighbor => ("Nothing {direction.name}", "No machine is joined on this side.")
+    :flagged(neighbor) =>
+      ("No time for {neighbor}", "This bottle can't run on the route {direction.name}.")
+    :keeps_running(neighbor, margin) =>
+      ("{neighbor} keeps running", "It has {duration(margin)} to spare.")
+    :stops(neighbor, halt) if direction == :upstream => (
+      "{neighbor} backs up after {duration(halt.start)}",
+      "The spare room fills, and it stands for {duration(halt.length)}.",
+    )
+    :stops(neighbor, halt) => (
+      "{neighbor} runs dry after {duration(halt.start)}",
+      "The gap reaches it, and it stands for {duration(halt.length)}.",
+    )
+  }
+}

@@ -1,0 +1,53 @@
+import test_tabs { css, open_tab }
+
+with test_tabs
+
+// At two bottles a second, 96 spare places last 48 s, and the 188 before them last 94 s more.
+// Toward the packer, 121 whole bottles are traveling.
+test "a new label roll stops the filler" {
+  tab = open_tab("/")
+  expect tab.texts(css(".verdict")) == [
+    "Filler backs up after 48 s The spare room fills, and it stands for 42 s.",
+    "Case packer runs dry after 60 s The gap reaches it, and it stands for 90 s.",
+  ]
+  expect tab.texts(css(".timeline ol li")) == [
+    "Unscrambler Keeps running",
+    "Filler Backed up from 48 to 90 s",
+    "Labeler Stopped from 0 to 90 s",
+    "Case packer No bottles from 60 to 150 s",
+  ]
+
+  tab.click("Torn label web, 150 s")
+  expect tab.texts(css(".timeline ol li"))[0] == "Unscrambler Backed up from 142 to 150 s"
+}
+
+test "a bar covers the share of the timeline that its words give" {
+  tab = open_tab("/")
+  track = tab.bounding_boxes(css(".track"))[1]
+  bar = tab.bounding_box(css(".halt.blocked"))
+  expect (150.0 * (bar.x - track.x) / track.width).round() == 48.0
+  expect (150.0 * bar.width / track.width).round() == 42.0
+}
+
+test "any machine can be stopped for any time, and a time that makes no sense is turned down" {
+  tab = open_tab("/")
+  tab.type("What if this stops", "Unscrambler")
+
+  // The table's reserve of 150 bottles lasts 75 s.
+  expect tab.texts(css(".verdict")) == [
+    "Nothing upstream No machine is joined on this side.",
+    "Filler keeps running It has 55 s to spare.",
+  ]
+  tab.type("For (seconds)", "76")
+  tab.press("tab")
+  expect tab.is_visible("Filler runs dry after 94 s")
+  tab.type("For (seconds)", "0")
+  tab.press("tab")
+  expect tab.is_visible("The gap reaches it, and it stands for 1 s.")
+}
+
+test "a flagged route gets no time" {
+  tab = open_tab("/")
+  tab.click("1 L salon")
+  expect tab.texts(css(".verdict h2")) == ["Filler keeps running", "No time for Case packer"]
+}

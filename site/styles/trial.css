@@ -1,0 +1,48 @@
+/* The panel in which a stop is tried out. */
+.running { --tone: var(--running) }
+.stopped { --tone: var(--stopped) }
+.blocked { --tone: var(--blocked) }
+.starved { --tone: var(--starved) }
+.alone { --tone: var(--steel) }
+
+.trial { display: flex; flex-direction: column; gap: 0.6rem; padding: 0.9rem }
+.stop-fields { display: grid; grid-template-columns: minmax(0, 1fr) 7rem; gap: 0.6rem }
+.stop-fields :is(input, select) { width: 100% }
+.typical-stops { display: flex; flex-wrap: wrap; gap: 0.35rem }
+.typical-stops button { border-radius: 1rem }
+
+.verdict {
+  display: grid;
+  grid-template-columns: auto minmax(0, 1fr);
+  gap: 0.5rem;
+  padding: 0.6rem 0.7rem;
+  border-radius: 0.6rem;
+  background: color-mix(in srgb, var(--tone) 12%, var(--card));
+  overflow-wrap: anywhere;
+}
+
+.verdict > svg { width: 1.3rem; height: 1.3rem; color: var(--tone) }
+.verdict h2 { margin: 0; font-size: 1rem; line-height: 1.3rem }
+.verdict p { margin: 0.1rem 0 0; font-size: 0.82rem }
+
+.timeline { display: grid; gap: 0.6rem; margin-top: 0.2rem; font-size: 0.8rem }
+.timeline :is(ol, ul) { margin: 0; padding: 0; list-style: none }
+.timeline ol { display: grid; gap: 0.45rem; max-height: 17rem; overflow: hidden auto }
+.timeline ol li { display: flex; flex-wrap: wrap; justify-content: space-between; gap: 0.1rem 0.5rem; margin: 0 }
+.timeline ol span { color: var(--muted-foreground); font-variant-numeric: tabular-nums }
+
+.track {
+  position: relative;
+  width: 100%;
+  height: 0.7rem;
+  overflow: hidden;
+  border-radius: 0.2rem;
+  background: color-mix(in srgb, var(--running) 35%, var(--card));
+}
+
+.halt { position: absolute; inset-block: 0; min-width: 1px; background: var(--tone) }
+
+.legend { display: flex; flex-wrap: wrap; justify-content: space-between; color: var(--muted-foreground) }
+.legend li { display: flex; align-items: center; gap: 0.3rem; margin: 0 }
+.legend li::before { content: ""; width: 0.6rem; height: 0.6rem; border-radius: 0.15rem; background: var(--tone) }
+.legend .running::before { opacity: 0.4 }
