@@ -26,10 +26,14 @@
 .piece .housing { fill: var(--housing) }
 .piece .arrow { stroke: #fff8; stroke-width: 32; stroke-linecap: round; stroke-linejoin: round }
 .piece .machine-name { fill: #fff; font-weight: 600 }
+.piece .machine-status { fill: #fff; font-size: 190px }
+.piece:not(.running) .housing { fill: color-mix(in srgb, var(--tone) 78%, #000) }
 .piece.loose > g { opacity: 0.55 }
 .piece.loose .frame, .piece.loose .deck { stroke-dasharray: 150 60 }
 .piece.too-narrow { --edge: var(--stopped) }
 .piece.too-narrow .housing { stroke: var(--stopped); stroke-width: 70 }
+
+.bottles path { stroke: var(--tone); stroke-linecap: round; pointer-events: none }
 
 .route-label { pointer-events: none; font-size: 205px; font-weight: 600 }
 .route-label rect { fill: var(--card); stroke: var(--steel); stroke-width: 14 }

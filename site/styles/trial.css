@@ -10,6 +10,7 @@
 .stop-fields :is(input, select) { width: 100% }
 .typical-stops { display: flex; flex-wrap: wrap; gap: 0.35rem }
 .typical-stops button { border-radius: 1rem }
+.typical-stops [aria-pressed="true"] { background: var(--selected); color: var(--primary-text); box-shadow: inset 0 0 0 1px }
 
 .verdict {
   display: grid;
@@ -41,6 +42,11 @@
 }
 
 .halt { position: absolute; inset-block: 0; min-width: 1px; background: var(--tone) }
+.now { position: absolute; inset-block: 0; width: 2px; margin-left: -2px; background: var(--foreground) }
+
+.player { display: grid; grid-template-columns: 5.6rem minmax(0, 1fr) 2.9rem; align-items: center; gap: 0.6rem }
+.player input { width: 100% }
+.player span { font-weight: 600; font-variant-numeric: tabular-nums; text-align: end }
 
 .legend { display: flex; flex-wrap: wrap; justify-content: space-between; color: var(--muted-foreground) }
 .legend li { display: flex; align-items: center; gap: 0.3rem; margin: 0 }

@@ -1,7 +1,9 @@
 // One stop of one machine, and what it does to the rest of the line.
 import ./bottle { Bottle }
 import ./piece { Piece }
+import ./room { capacity }
 import ./route { Route }
+import ./scene { Scene, backing_up, running_dry, running_normally }
 import ./spread { Arrival, Direction, Halt, Outcome, Spread, spread_of }
 
 pub table Status | label: Str {
@@ -58,4 +60,33 @@ fn Stoppage.effect_of(self, arrival: Arrival, status: Status) -> Effect {
 // The second at which every machine is running again.
 pub fn Stoppage.end(self) -> Int {
   @effects().filter_map(effect => effect.halt?.end()).max() else @seconds
+}
+
+// The machines that are standing still, by their ids. At 0 s the line is still running as usual.
+pub fn Stoppage.halted_at(self, time: F64) -> Map<Int, Status> {
+  halted = @effects()
+    .filter(effect => effect.halt is some(halt) and F64(halt.start) < time <= F64(halt.end()))
+  Map.of(halted, effect => (effect.machine_id, effect.status))
+}
+
+// Returns none for a flagged route, which has no bottles on it.
+pub fn Stoppage.scene_on(self, route: Route, time: F64) -> Scene? {
+  :counted(room) = capacity(route, @bottle) else return none
+  if @halt_entering(route, :upstream) is some(halt) {
+    return backing_up(route, @bottle, room, halt, time)
+  }
+
+  if @halt_entering(route, :downstream) is some(halt) {
+    return running_dry(route, @bottle, halt, time)
+  }
+
+  running_normally(route, @bottle, time)
+}
+
+// The halt of the machine from which the stop spreads along this route.
+fn Stoppage.halt_entering(self, route: Route, direction: Direction) -> Halt? {
+  arrivals = @spread(direction).arrivals
+  index = try arrivals.find_where(arrival => arrival.route.from.id == route.from.id)
+  if index == 0 { return Halt { start: 0, length: @seconds } }
+  arrivals[index - 1].halt(@seconds, @bottle)
 }

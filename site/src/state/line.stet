@@ -1,4 +1,5 @@
 // The line as it's shown, and the size of bottle that it's counted for.
+import ../rules/room { capacity }
 import ../rules/route { routes_on }
 import ./document
 
@@ -12,5 +13,8 @@ pub live routes = routes_on(@floor)
 
 // The conveyors that are on a route. The others add no capacity.
 pub live counted_ids = Set.of(@routes.flat_map(route => route.conveyors.map(it => it.id)))
+
+pub live places =
+  @routes.sum(route => if capacity(route, @bottle) is :counted(room) { room.holds } else { 0 })
 
 pub fn choose_bottle(name: Str) { @bottle_name = name }

@@ -4,8 +4,13 @@ import extra/zoomable/buttons
 import ../rules/piece { Piece }
 import ../state/camera
 import ../state/line
+import ../state/trial
+import ./bottles_drawing { Bottles }
 import ./piece_drawing { MachineName, PieceDrawing }
 import ./route_label { RouteLabel }
+
+// Any more than this would make the page slow.
+const max_drawn_bottles = 15_000
 
 pub view FloorView() {
   var pointers = gestures.Pointers.new()
@@ -29,6 +34,11 @@ pub view FloorView() {
       >
         <Grid/>
         for piece in line.floor.pieces { <PlacedPiece piece={piece}/> }
+        if trial.stoppage is some(stoppage) and line.places <= max_drawn_bottles {
+          for route in line.routes key route.from.id {
+            <Bottles route={route} stoppage={stoppage} time={trial.time}/>
+          }
+        }
         for route in line.routes key route.from.id { <RouteLabel route={route}/> }
       </g>
     </svg>
@@ -58,13 +68,15 @@ view Grid() {
 }
 
 view PlacedPiece(piece: Piece) {
+  live status = trial.halted.get(piece.id) else :running
+
   <g
-    class="piece"
+    class="piece {@status.name}"
     class.loose={not piece.is_machine() and not line.counted_ids.has(piece.id)}
     class.too-narrow={piece.lane_width < line.bottle.width}
     aria-label={piece.name()}
   >
     <PieceDrawing piece={piece}/>
-    if piece.is_machine() { <MachineName piece={piece}/> }
+    if piece.is_machine() { <MachineName piece={piece} status={@status}/> }
   </g>
 }

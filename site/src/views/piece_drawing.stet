@@ -1,6 +1,7 @@
 // A piece as it looks from above. One unit is a millimeter.
 import ../rules/footprint { bounds, middle_of, overall_width }
 import ../rules/piece { Piece }
+import ../rules/stoppage { Status }
 
 // Each shape is drawn as if it flowed east from the origin, and is then moved into place.
 pub view PieceDrawing(piece: Piece) {
@@ -33,9 +34,12 @@ fn lane_path(piece: Piece) -> Text {
 }
 
 // A machine's name stays upright, and shrinks to fit its housing.
-pub view MachineName(piece: Piece) {
+pub view MachineName(piece: Piece, status: Status) {
   (middle, area, name) = (middle_of(piece), bounds(piece), piece.name())
   size = min(250, (area.right - area.left) * 13 / 10 / max(1, name.char_count()))
 
   <text class="machine-name" x={middle.x} y={middle.y} font-size={size}>{name}</text>
+  if status != :running {
+    <text class="machine-status" x={middle.x} y={middle.y + 310.0}>{status.label}</text>
+  }
 }

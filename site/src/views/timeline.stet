@@ -1,16 +1,42 @@
 // A bar for each machine, which shows when it stands still.
+import icons { Icon }
 import ../rules/stoppage { Effect, Status, Stoppage }
+import ../state/trial
 
 pub view Timeline(stoppage: Stoppage) {
   end = stoppage.end()
 
   <div class="timeline">
+    <Player end={end}/>
     <ol aria-label="When each machine stands still">
       for index, effect in stoppage.effects() key index { <Bar effect={effect} end={end}/> }
     </ol>
     <ul class="legend">
       for status in Status.all { <li class={status.name}>{status.label}</li> }
     </ul>
+  </div>
+}
+
+view Player(end: Int) {
+  second = trial.time.floor().to_int_clamped(0, end)
+
+  <div class="player">
+    <button class="primary" on.click={trial.toggle_playing()}>
+      if trial.is_playing {
+        <Icon name={icons.pause}/>"Pause"
+      } else {
+        <Icon name={icons.play}/>"Play"
+      }
+    </button>
+    <input
+      type="range"
+      aria-label="Seconds into the stop"
+      min="0"
+      max={end}
+      value={second}
+      on.input={trial.seek(value)}
+    />
+    <span role="timer">"{second} s"</span>
   </div>
 }
 
@@ -30,6 +56,7 @@ view Bar(effect: Effect, end: Int) {
           style.width="{percent(F64(halt.length), end)}%"
         ></div>
       }
+      <div class="now" style.left="{percent(trial.time, end)}%"></div>
     </div>
   </li>
 }

@@ -1,4 +1,4 @@
-import test_tabs { css, open_tab }
+import test_tabs { BrowserTab, css, open_tab, wait }
 
 with test_tabs
 
@@ -50,4 +50,41 @@ test "a flagged route gets no time" {
   tab = open_tab("/")
   tab.click("1 L salon")
   expect tab.texts(css(".verdict h2")) == ["Filler keeps running", "No time for Case packer"]
+}
+
+fn queued_before_labeler(tab: BrowserTab) -> Int {
+  path = tab.attribute(css(":nth-child(2 of .bottles) > .blocked"), "d") else panic("it has a path")
+  path.bytes.count(byte => byte == 'M')
+}
+
+test "the floor shows the queue reach the filler when the figures say that it does" {
+  tab = open_tab("/")
+  expect queued_before_labeler(tab) == 0 and tab.count(css(".machine-status")) == 0
+  tab.type("Seconds into the stop", "24")
+  expect queued_before_labeler(tab) == 95
+  expect tab.texts(css(".machine-status")) == ["Stopped"]
+  tab.type("Seconds into the stop", "49")
+  expect queued_before_labeler(tab) == 193
+  expect tab.attribute(css(".piece.blocked"), "aria-label") == "Filler"
+  tab.type("Seconds into the stop", "91")
+  expect tab.texts(css(".machine-status")) == ["No bottles"]
+}
+
+test "a stop plays, pauses, ends by itself and plays again" {
+  tab = open_tab("/")
+  tab.set_frame_rate(5)
+  tab.click("Play")
+  wait(3s)
+  tab.click("Pause")
+  paused_at = tab.texts(css(".player span"))
+  wait(3s)
+  expect paused_at != ["0 s"] and tab.texts(css(".player span")) == paused_at
+  tab.click("Play")
+  wait(14s)
+  expect tab.texts(css(".player span")) == ["150 s"]
+  tab.click("Play")
+  wait(1s)
+  expect tab.texts(css(".machine-status")) == ["Stopped"]
+  tab.click("Torn label web, 150 s")
+  expect tab.texts(css(".player span")) == ["0 s"] and tab.is_visible("Play")
 }
