@@ -12,6 +12,7 @@
   --deck: light-dark(#dbe2e5, #2e3a40);
   --lane: light-dark(#ffffff, #10161a);
   --housing: light-dark(#24363f, #344953);
+  --chosen: light-dark(#1884e0, #5ab0f7);
 
   /* These four mean the same on the floor, in the timeline and in the tables. */
   --running: light-dark(#12917f, #35c4ae);

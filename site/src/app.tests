@@ -1,4 +1,4 @@
-import test_tabs { css, open_tab }
+import test_tabs { css, open_blank_tab, open_tab }
 
 with test_tabs
 
@@ -19,4 +19,12 @@ test "a bottle that's too wide is flagged on its route alone, and the narrow pie
   tab.click("1 L salon")
   expect tab.texts(css(".route-label")) == ["66 spare · 79 s", "80 spare · 96 s", "Bottle too wide"]
   expect tab.attribute(css(".too-narrow"), "aria-label") == "Bend 16"
+}
+
+test "a saved plan that can't be read gives way to the example, and the page says so" {
+  tab = open_blank_tab()
+  tab.store(:local, "plan", `{"floor":{"pieces":[]},"bottles":[]}`)
+  tab.visit("/")
+  expect tab.is_visible("The plan that was saved here couldn't be read, so this is the example.")
+  expect tab.count(css(".piece")) == 20
 }

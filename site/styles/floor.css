@@ -1,6 +1,6 @@
 /* The factory floor. Inside the drawing, a "px" is a millimeter. */
 .floor-frame { position: relative; height: clamp(22rem, 100vh - 20rem, 52rem); background: var(--floor) }
-#floor { display: block; width: 100%; height: 100%; touch-action: none; user-select: none; cursor: move }
+#floor { display: block; width: 100%; height: 100%; touch-action: none; user-select: none; cursor: move; outline: none }
 #floor text { text-anchor: middle; dominant-baseline: central; text-rendering: geometricPrecision }
 .grid-line { fill: none; stroke: var(--floor-line); stroke-width: 18 }
 
@@ -16,7 +16,7 @@
   pointer-events: none;
 }
 
-.piece { --edge: var(--steel) }
+.piece { --edge: var(--steel); cursor: grab; outline: none }
 .piece path { fill: none }
 .piece .grip { stroke: transparent }
 .piece .frame { stroke: var(--edge) }
@@ -32,6 +32,14 @@
 .piece.loose .frame, .piece.loose .deck { stroke-dasharray: 150 60 }
 .piece.too-narrow { --edge: var(--stopped) }
 .piece.too-narrow .housing { stroke: var(--stopped); stroke-width: 70 }
+.piece[aria-pressed="true"], .piece:focus-visible { --edge: var(--chosen) }
+.piece:is([aria-pressed="true"], :focus-visible) .housing { stroke: var(--chosen); stroke-width: 80 }
+.piece:is([aria-pressed="true"], :hover) .grip { stroke: color-mix(in srgb, var(--chosen) 20%, transparent) }
+
+.open-end { pointer-events: none; stroke-width: 30; stroke-linecap: round; stroke-linejoin: round }
+.open-end path { fill: none }
+.open-end.inlet { fill: var(--card); stroke: var(--chosen) }
+.open-end.outlet { fill: var(--chosen); stroke: var(--card) }
 
 .bottles path { stroke: var(--tone); stroke-linecap: round; pointer-events: none }
 

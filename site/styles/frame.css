@@ -19,6 +19,8 @@ html, body { background: var(--sidebar) }
 .top-bar h1 svg { color: var(--primary-text) }
 .top-bar p { margin: 0; color: var(--muted-foreground) }
 .top-bar .sizes { flex-wrap: wrap; max-width: 100% }
+.tools { display: flex; align-items: center; gap: 0.15rem }
+.app > .alert { margin-bottom: 0.75rem }
 
 @media (width < 62rem) {
   .app { padding-inline: 0.5rem }

@@ -2,13 +2,15 @@
 import ../rules/room { capacity }
 import ../rules/route { routes_on }
 import ./document
+import ./dragging
 
 var bottle_name = ""
 
 pub live bottle =
   document.plan.bottles.first_where(it => it.name == @bottle_name) else document.plan.bottles[0]
 
-pub live floor = document.plan.floor
+// The figures follow a drag, before it's dropped.
+pub live floor = dragging.preview else document.plan.floor
 pub live routes = routes_on(@floor)
 
 // The conveyors that are on a route. The others add no capacity.

@@ -1,45 +1,63 @@
-// The factory floor, from above.
+// The window onto the factory floor, and what the pointer does there.
 import extra/gestures
 import extra/zoomable/buttons
-import ../rules/piece { Piece }
 import ../state/camera
-import ../state/line
-import ../state/trial
-import ./bottles_drawing { Bottles }
-import ./piece_drawing { MachineName, PieceDrawing }
-import ./route_label { RouteLabel }
-
-// Any more than this would make the page slow.
-const max_drawn_bottles = 15_000
+import ../state/document
+import ../state/dragging
+import ../state/selection
+import ./floor_drawing { FloorDrawing }
 
 pub view FloorView() {
   var pointers = gestures.Pointers.new()
 
   task fit_to_frame { await camera.watch_frame() }
 
+  // This runs before the floor itself hears of the press.
+  fn press_piece(id: Int, event: PointerEvent) {
+    if event.button != 0 or @pointers.count() > 0 { return }
+    selection.select(id)
+    dragging.grab(document.plan.floor.piece(id) else return, with_followers: event.shift)
+  }
+
+  fn press(event: PointerEvent) {
+    if event.button != 0 { return }
+    @pointers.press(event)
+
+    // A second finger turns a drag into a pinch.
+    if @pointers.count() > 1 { dragging.cancel() }
+  }
+
+  fn move(event: PointerEvent) {
+    motion = @pointers.move(event) else return
+    if dragging.is_holding { dragging.move_by(motion.dx, motion.dy) } else { camera.follow(motion) }
+  }
+
+  fn lift(event: PointerEvent) {
+    is_click = @pointers.lift(event)
+    if is_click and not dragging.is_holding { selection.select(none) }
+    dragging.drop()
+  }
+
   <div class="floor-frame">
     <svg
       id="floor"
       role="group"
       aria-label="Factory floor"
-      on.pointerdown={if event.button == 0 { @pointers.press(event) }}
-      on.pointermove={if @pointers.move(event) is some(motion) { camera.follow(motion) }}
-      on.pointerup={@pointers.lift(event)}
-      on.pointercancel={@pointers.cancel(event)}
+      tabindex="-1"
+      on.pointerdown={press(event)}
+      on.pointermove={move(event)}
+      on.pointerup={lift(event)}
+      on.pointercancel={
+        @pointers.cancel(event)
+        dragging.cancel()
+      }
       on.wheel={zoom_by_wheel(event)}
     >
       <g
         id="world"
         transform="translate({camera.place.x} {camera.place.y}) scale({camera.place.scale})"
       >
-        <Grid/>
-        for piece in line.floor.pieces { <PlacedPiece piece={piece}/> }
-        if trial.stoppage is some(stoppage) and line.places <= max_drawn_bottles {
-          for route in line.routes key route.from.id {
-            <Bottles route={route} stoppage={stoppage} time={trial.time}/>
-          }
-        }
-        for route in line.routes key route.from.id { <RouteLabel route={route}/> }
+        <FloorDrawing on.press={press_piece(value.0, value.1)}/>
       </g>
     </svg>
     <p class="scale-bar" style.width="{camera.place.scale * 1000.0}px">"1 m"</p>
@@ -56,27 +74,4 @@ fn zoom_by_wheel(event: PointerEvent) {
   if not (event.ctrl or event.meta) { return }
   event.prevent_default()
   camera.follow(gestures.wheel(event))
-}
-
-view Grid() {
-  <defs>
-    <pattern id="meter" width="1000" height="1000" patternUnits="userSpaceOnUse">
-      <path class="grid-line" d="M0 0 H1000 V1000 H0 Z"/>
-    </pattern>
-  </defs>
-  <rect x="-500000" y="-500000" width="1000000" height="1000000" fill="url(#meter)"/>
-}
-
-view PlacedPiece(piece: Piece) {
-  live status = trial.halted.get(piece.id) else :running
-
-  <g
-    class="piece {@status.name}"
-    class.loose={not piece.is_machine() and not line.counted_ids.has(piece.id)}
-    class.too-narrow={piece.lane_width < line.bottle.width}
-    aria-label={piece.name()}
-  >
-    <PieceDrawing piece={piece}/>
-    if piece.is_machine() { <MachineName piece={piece} status={@status}/> }
-  </g>
 }

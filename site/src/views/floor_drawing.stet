@@ -1,0 +1,66 @@
+// All that's on the floor, from above. One unit is a millimeter.
+import ../rules/arranging { open_inlets, open_outlets }
+import ../rules/floor { reach }
+import ../rules/piece { Piece }
+import ../rules/pose { Pose }
+import ../state/line
+import ../state/selection
+import ../state/trial
+import ./bottles_drawing { Bottles }
+import ./piece_drawing { MachineName, PieceDrawing }
+import ./route_label { RouteLabel }
+
+// Any more than this would make the page slow.
+const max_drawn_bottles = 15_000
+
+// `on.press` has the id of the piece that was pressed.
+pub view FloorDrawing(on.press: (Int, PointerEvent)) {
+  <Grid/>
+  for piece in line.floor.pieces {
+    <PlacedPiece piece={piece} on.pointerdown={on.press((piece.id, event))}/>
+  }
+  if trial.stoppage is some(stoppage) and line.places <= max_drawn_bottles {
+    for route in line.routes key route.from.id {
+      <Bottles route={route} stoppage={stoppage} time={trial.time}/>
+    }
+  }
+  for index, end in open_inlets(line.floor) key index { <OpenEnd end={end} class="inlet"/> }
+  for index, end in open_outlets(line.floor) key index { <OpenEnd end={end} class="outlet"/> }
+  for route in line.routes key route.from.id { <RouteLabel route={route}/> }
+}
+
+view Grid() {
+  <defs>
+    <pattern id="meter" width="1000" height="1000" patternUnits="userSpaceOnUse">
+      <path class="grid-line" d="M0 0 H1000 V1000 H0 Z"/>
+    </pattern>
+  </defs>
+  <rect x={-reach} y={-reach} width={2 * reach} height={2 * reach} fill="url(#meter)"/>
+}
+
+view PlacedPiece(piece: Piece, ...g) {
+  live status = trial.halted.get(piece.id) else :running
+
+  <g
+    class="piece {@status.name}"
+    class.loose={not piece.is_machine() and not line.counted_ids.has(piece.id)}
+    class.too-narrow={piece.lane_width < line.bottle.width}
+    role="button"
+    tabindex="0"
+    aria-label={piece.name()}
+    aria-pressed={piece.id == selection.piece?.id}
+    on.keydown.enter={selection.select(piece.id)}
+    on.keydown.space.prevent={selection.select(piece.id)}
+    ...
+  >
+    <PieceDrawing piece={piece}/>
+    if piece.is_machine() { <MachineName piece={piece} status={@status}/> }
+  </g>
+}
+
+view OpenEnd(end: Pose, ...g) {
+  <g class="open-end" transform="translate({end.x} {end.y}) rotate({end.heading.degrees})" ...>
+    <circle r="125"/>
+    <path d="M-25 -60 L40 0 L-25 60"/>
+  </g>
+}

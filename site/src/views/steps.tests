@@ -1,0 +1,30 @@
+// Steps that several of the page's tests take.
+import test_tabs { BrowserTab, css }
+
+// Where a point of the floor, in millimeters, is drawn in the floor's frame.
+pub fn pixel(tab: BrowserTab, x: Int, y: Int) -> (F64, F64) {
+  transform = tab.attribute(css("#world"), "transform") else panic("the floor is always placed")
+  spaced = transform.replace("(", " ").replace(")", " ")
+  [left, top, scale] = spaced.split(' ').list().filter_map(word => word.to_float())
+    else panic("it's a translation and a scale")
+  (left + F64(x) * scale, top + F64(y) * scale)
+}
+
+pub fn point_at(tab: BrowserTab, x: Int, y: Int) {
+  (left, top) = pixel(tab, x, y)
+  tab.point_at(css("#floor"), left, top)
+}
+
+pub fn grab_at(tab: BrowserTab, x: Int, y: Int) {
+  point_at(tab, x, y)
+  tab.pointer_down()
+}
+
+pub fn drop_at(tab: BrowserTab, x: Int, y: Int) {
+  point_at(tab, x, y)
+  tab.pointer_up()
+}
+
+pub fn route_labels(tab: BrowserTab) -> List<Text> { tab.texts(css(".route-label")) }
+
+pub const example_labels: List<Text> = ["188 spare · 94 s", "96 spare · 48 s", "123 spare · 61 s"]
