@@ -1,6 +1,7 @@
 @import "stet/look";
 @import "./styles/frame.css";
 @import "./styles/floor.css";
+@import "./styles/workbench.css";
 @import "./styles/trial.css";
 
 @palette { color: #0b7a75; gray: cool }

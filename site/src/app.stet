@@ -1,13 +1,20 @@
 // Conveyor Room turns a filling line's layout into the seconds that each machine can stop for.
+import widgets/shortcuts
 import widgets/toasts
 import widgets/tooltips
+import ./state/commands
 import ./state/document
-import ./views/floor_view { FloorView }
 import ./views/top_bar { TopBar }
 import ./views/trial_panel { TrialPanel }
+import ./views/workbench { Workbench }
 
 view Page() {
-  <div class="app">
+  var listener = shortcuts.Listener()
+
+  <div
+    class="app"
+    on.keydown={commands.perform(@listener.press(event, commands.anywhere) else return)}
+  >
     <TopBar/>
     if document.is_unreadable {
       <p class="alert warning" role="alert">
@@ -15,7 +22,7 @@ view Page() {
       </p>
     }
     <main>
-      <section class="workbench" aria-label="Layout"><FloorView/></section>
+      <Workbench/>
       <TrialPanel/>
     </main>
     <toasts.ToastList/>

@@ -13,6 +13,20 @@ fn Area.between(a: Pose, b: Pose) -> Area {
   Area { left: min(a.x, b.x), top: min(a.y, b.y), right: max(a.x, b.x), bottom: max(a.y, b.y) }
 }
 
+pub fn Area.grown(self, margin: Int) -> Area {
+  Area {
+    left: @left - margin,
+    top: @top - margin,
+    right: @right + margin,
+    bottom: @bottom + margin,
+  }
+}
+
+// Areas that only touch don't overlap.
+pub fn Area.overlaps(self, other: Area) -> Bool {
+  @left < other.right and other.left < @right and @top < other.bottom and other.top < @bottom
+}
+
 pub fn overall_width(piece: Piece) -> Int {
   match piece.shape {
     :machine(_) => machine_width

@@ -1,7 +1,8 @@
 // Which part of the floor is in view.
 import page
 import extra/gestures { Motion, Placement }
-import ../rules/footprint { bounds_of_all }
+import ../rules/footprint { bounds, bounds_of_all }
+import ../rules/piece { Piece }
 import ./document
 
 // Scales are in pixels to the millimeter.
@@ -49,4 +50,15 @@ pub fn follow(motion: Motion) { @place.follow(motion, min_scale, max_scale) }
 pub fn zoom(factor: F64) {
   if factor == 0.0 { return fit() }
   follow(Motion { x: @width / 2.0, y: @height / 2.0, scale: factor })
+}
+
+// The point of the floor that's in the middle of the frame.
+pub fn middle() -> (F64, F64) { @place.point_under(@width / 2.0, @height / 2.0) }
+
+pub fn bring_into_view(piece: Piece) {
+  area = bounds(piece)
+  (left, top) = @place.point_under(0.0, 0.0)
+  (right, bottom) = @place.point_under(@width, @height)
+  is_across = left <= F64(area.left) and F64(area.right) <= right
+  if not (is_across and top <= F64(area.top) and F64(area.bottom) <= bottom) { fit() }
 }

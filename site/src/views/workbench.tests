@@ -1,0 +1,69 @@
+import test_tabs { css, open_tab }
+import ./steps { drop_at, example_labels, grab_at, point_at, route_labels, select }
+
+with test_tabs
+
+// The lane becomes 13,212 mm, which holds 227 and has 114 traveling.
+test "a belt that's added in the middle of a route lengthens it" {
+  tab = open_tab("/")
+  select(tab, "Belt 10")
+  tab.click("Add belt")
+  expect route_labels(tab) == ["188 spare · 94 s", "113 spare · 56 s", "123 spare · 61 s"]
+  expect tab.is_visible("Adds after Belt 21")
+}
+
+test "a table that's added by itself adds nothing" {
+  tab = open_tab("/")
+  tab.click("Add holding table")
+  expect route_labels(tab) == example_labels
+  expect tab.attribute(css(".piece.loose"), "aria-label") == "Table 21"
+}
+
+test "belts fill a gap, and the last one is cut to fit" {
+  tab = open_tab("/")
+  select(tab, "Belt 6")
+  tab.press("delete")
+  select(tab, "Filler")
+  tab.click("Add belt")
+  expect route_labels(tab).size == 2
+  tab.click("Add belt")
+  expect route_labels(tab) == example_labels
+}
+
+// Without belt 6, the lane is 8212 mm, which holds 141 and has 71 traveling.
+test "Join pulls the rest of the line across a gap" {
+  tab = open_tab("/")
+  select(tab, "Belt 6")
+  tab.click("Remove")
+  select(tab, "Bend 7")
+  tab.click("Join")
+  expect route_labels(tab) == ["188 spare · 94 s", "70 spare · 35 s", "123 spare · 61 s"]
+}
+
+test "the keys nudge and turn a piece out of its route, and back" {
+  tab = open_tab("/")
+  select(tab, "Belt 6")
+  (away, back) = each(("up", "down"), ("left", "right"), ("r", "j"), ("r", "ctrl+z"))
+  tab.press(away)
+  expect route_labels(tab).size == 2
+  tab.press(back)
+  expect route_labels(tab) == example_labels
+}
+
+test "Escape cancels a drag" {
+  tab = open_tab("/")
+  grab_at(tab, 10_400, 0)
+  point_at(tab, 9400, 1400)
+  tab.press("escape")
+  drop_at(tab, 9000, 1400)
+  expect route_labels(tab) == example_labels and tab.is_disabled("Undo")
+}
+
+test "a piece that's removed in the middle of a drag doesn't come back at the drop" {
+  tab = open_tab("/")
+  grab_at(tab, 10_400, 0)
+  point_at(tab, 9400, 1400)
+  tab.press("delete")
+  drop_at(tab, 9000, 1400)
+  expect tab.count(css(".piece")) == 19
+}

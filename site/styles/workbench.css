@@ -1,0 +1,29 @@
+/* The bars above and below the floor. */
+.catalog { display: flex; flex-wrap: wrap; align-items: center; gap: 0.35rem; padding: 0.5rem 0.6rem; border-bottom: 1px solid var(--border) }
+.catalog > span { margin-inline: auto 0.3rem; font-size: 0.8rem }
+
+.catalog svg {
+  width: 1.3rem;
+  height: 1.3rem;
+  fill: none;
+  stroke: var(--primary-text);
+  stroke-width: 1.7;
+  stroke-linecap: round;
+  stroke-linejoin: round;
+}
+
+.inspector {
+  display: flex;
+  flex-wrap: wrap;
+  align-items: center;
+  gap: 0.4rem 0.7rem;
+  min-height: 4.6rem;
+  margin: 0;
+  padding: 0.45rem 0.9rem;
+  border-top: 1px solid var(--border);
+}
+
+.inspector.hint { color: var(--muted-foreground) }
+.inspector .about { margin-inline-end: auto }
+.inspector .tools { margin-inline-start: -0.5rem }
+.inspector h2 { margin: 0; font-size: 1rem }
