@@ -27,3 +27,8 @@
 .inspector .about { margin-inline-end: auto }
 .inspector .tools { margin-inline-start: -0.5rem }
 .inspector h2 { margin: 0; font-size: 1rem }
+.inspector > button { align-self: end; margin-bottom: 0.2rem }
+.inspector > label { width: 5.2rem; gap: 0.1rem; color: var(--muted-foreground); font-size: 0.78rem }
+.inspector > label.roomy { width: 11rem }
+.inspector > label input { width: 100%; color: var(--foreground) }
+.inspector input:invalid { border-color: var(--destructive) }

@@ -1,8 +1,9 @@
 // The selected piece, and what can be done to it.
 import widgets/toasts
-import ../rules/arranging { followers, snapped, unused_id, with_pieces, without_pieces }
+import ../rules/arranging { followers, snapped, spliced, unused_id, with_pieces, without_pieces }
 import ../rules/catalog { Kind, added_after, added_near }
 import ../rules/floor { reach }
+import ../rules/piece { LaneWidth, Piece, Shape }
 import ../rules/pose { Heading, Pose }
 import ./camera
 import ./document
@@ -26,6 +27,17 @@ pub fn add(kind: Kind) {
   if not is_added { return }
   @selected_id = id
   camera.bring_into_view(@piece else return)
+}
+
+pub fn reshape(shape: Shape) { swap_for(Piece { ..(@piece else return), shape }) }
+
+pub fn set_lane_width(lane_width: LaneWidth) {
+  swap_for(Piece { ..(@piece else return), lane_width })
+}
+
+fn swap_for(changed: Piece) {
+  current = @piece else return
+  document.rearrange(floor => spliced(floor, current, [changed]))
 }
 
 pub fn remove() {

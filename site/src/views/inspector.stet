@@ -2,6 +2,7 @@
 import icons { Icon }
 import ../rules/piece { Piece }
 import ../state/selection
+import ./piece_fields { PieceFields }
 
 pub view Inspector(piece: Piece) {
   <div class="inspector" role="group" aria-label="Selected piece">
@@ -29,5 +30,6 @@ pub view Inspector(piece: Piece) {
         </button>
       </div>
     </div>
+    <PieceFields piece={piece}/>
   </div>
 }

@@ -32,3 +32,8 @@ pub const example_labels: List<Text> = ["188 spare · 94 s", "96 spare · 48 s",
 pub fn select(tab: BrowserTab, name: Str) {
   tab.press_in(css(".piece[aria-label='{name}']"), "enter")
 }
+
+pub fn enter(tab: BrowserTab, field: Str, text: Str) {
+  tab.type(field, text)
+  tab.press("tab")
+}

@@ -1,0 +1,53 @@
+import test_tabs { css, open_tab }
+import ./steps { enter, example_labels, grab_at, route_labels, select }
+
+with test_tabs
+
+test "a longer belt moves the labeler along, and the line stays joined" {
+  tab = open_tab("/")
+  select(tab, "Belt 10")
+  enter(tab, "Length (mm)", "5000")
+  expect route_labels(tab) == ["188 spare · 94 s", "113 spare · 56 s", "123 spare · 61 s"]
+}
+
+// A row is 25 bottles long. There are 22 rows at a width of 1000 mm, and 10 at 500 mm.
+test "a belt is swapped for a table, which is then narrowed and kept partly full" {
+  tab = open_tab("/")
+  select(tab, "Belt 11")
+  tab.click("Swap for a table")
+  expect route_labels(tab)[1] == "646 spare · 5 min 23 s"
+  enter(tab, "Width (mm)", "500")
+  enter(tab, "Kept full (%)", "50")
+  expect route_labels(tab)[1] == "221 spare · 110 s" and tab.is_visible("It has 20 s to spare.")
+  tab.click("Swap for a belt")
+  expect route_labels(tab) == example_labels
+}
+
+test "widening the narrow bend clears the flag" {
+  tab = open_tab("/")
+  tab.click("1 L salon")
+  select(tab, "Bend 16")
+  enter(tab, "Lane (mm)", "87")
+  expect route_labels(tab)[2] == "Bottle too wide"
+  enter(tab, "Lane (mm)", "88")
+  expect route_labels(tab)[2] == "101 spare · 2 min 1 s"
+}
+
+test "an entry that makes no sense changes nothing" {
+  tab = open_tab("/")
+  select(tab, "Filler")
+  for text in ["", "99", "30001", "long"] { enter(tab, "Length (mm)", text) }
+  enter(tab, "Name", "  ")
+  expect tab.is_disabled("Undo")
+}
+
+test "a name that's typed goes to its own machine when another is pressed, and isn't a shortcut" {
+  tab = open_tab("/")
+  select(tab, "Filler")
+  tab.type("Name", "Enchedora jr")
+  grab_at(tab, 6300, 2800)
+  tab.pointer_up()
+  expect tab.texts(css(".machine-name"))
+    == ["Unscrambler", "Enchedora jr", "Labeler", "Case packer"]
+  expect tab.value("Name") == "Labeler" and route_labels(tab) == example_labels
+}
