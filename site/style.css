@@ -3,6 +3,7 @@
 @import "./styles/floor.css";
 @import "./styles/workbench.css";
 @import "./styles/trial.css";
+@import "./styles/reports.css";
 
 @palette { color: #0b7a75; gray: cool }
 

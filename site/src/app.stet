@@ -4,6 +4,7 @@ import widgets/toasts
 import widgets/tooltips
 import ./state/commands
 import ./state/document
+import ./views/reports { Reports }
 import ./views/top_bar { TopBar }
 import ./views/trial_panel { TrialPanel }
 import ./views/workbench { Workbench }
@@ -24,6 +25,7 @@ view Page() {
     <main>
       <Workbench/>
       <TrialPanel/>
+      <Reports/>
     </main>
     <toasts.ToastList/>
     <tooltips.Tooltips/>

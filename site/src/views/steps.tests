@@ -27,6 +27,8 @@ pub fn drop_at(tab: BrowserTab, x: Int, y: Int) {
 
 pub fn route_labels(tab: BrowserTab) -> List<Text> { tab.texts(css(".route-label")) }
 
+pub fn rows(tab: BrowserTab) -> List<Text> { tab.texts(css("tbody tr")) }
+
 pub const example_labels: List<Text> = ["188 spare · 94 s", "96 spare · 48 s", "123 spare · 61 s"]
 
 pub fn select(tab: BrowserTab, name: Str) {
