@@ -3,4 +3,11 @@
 .reports .badge { white-space: normal }
 .reports tr:has(.chosen) { --row-background: var(--selected) }
 
-.lead { margin: 0.75rem 0 0.5rem; color: var(--muted-foreground) }
+.lead { display: flex; flex-wrap: wrap; align-items: center; gap: 0.5rem; min-height: 2rem; margin: 0.75rem 0 0.5rem; color: var(--muted-foreground) }
+.lead p { flex: 1 1 18rem; margin: 0 }
+
+.comparison { display: grid; padding-inline-start: 0.6rem; border-inline-start: 3px solid var(--tone); text-align: start }
+.comparison small, .comparison.alone { color: var(--muted-foreground) }
+
+.pair { display: grid; grid-template-columns: 1fr 1fr; align-items: start; gap: 0.75rem }
+.pair input { width: 100% }

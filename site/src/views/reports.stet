@@ -1,13 +1,15 @@
 // The tables under the floor.
 import widgets/tabs
 import ./room_table { RoomTable }
+import ./stops_table { StopsTable }
 
 table Report | label: Str {
+  stops      | "Typical stops"
   room       | "Spare room"
 }
 
 pub view Reports() {
-  var shown = Report.room
+  var shown = Report.stops
 
   <section class="reports" aria-label="Tables">
     <tabs.Tabs
@@ -21,6 +23,7 @@ pub view Reports() {
     </tabs.Tabs>
     <tabs.Panel id="reports">
       match @shown {
+        :stops => <StopsTable/>
         :room => <RoomTable/>
       }
     </tabs.Panel>

@@ -2,7 +2,9 @@ import test_tabs { open_tab }
 import ./steps { rows }
 
 test "the table counts every route for every size" with test_tabs {
-  expect rows(open_tab("/")) == [
+  tab = open_tab("/")
+  tab.click("Spare room")
+  expect rows(tab) == [
     "Unscrambler → Filler 200 ml 4.5 m 377 39 150 188 94 s 94 s",
     "Filler → Labeler 200 ml 11.212 m 193 97 0 96 48 s 48 s",
     "Labeler → Case packer 200 ml 14.212 m 245 122 0 123 61 s 60 s",

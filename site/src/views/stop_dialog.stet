@@ -1,0 +1,53 @@
+// The form for a typical stop.
+import widgets/dialog
+import ../rules/piece { Name, Stop, StopSeconds, TimesAShift }
+import ../state/line
+import ../state/stops
+
+// `original` is none for a new stop.
+pub view StopDialog(first_machine_id: Int, original: Stop?, on.close) {
+  var machine_id = first_machine_id
+  var cause: Name? = original?.cause
+  var seconds: StopSeconds? = original?.seconds
+  var times: TimesAShift? = original?.times_a_shift else 1
+
+  fn save() {
+    stop = Stop {
+      cause: @cause else return,
+      seconds: @seconds else return,
+      times_a_shift: @times else return,
+    }
+
+    stops.save(@machine_id, stop, replacing: original)
+    on.close()
+  }
+
+  <dialog.Dialog aria-label="Typical stop" on.close={on.close()}>
+    <form on.submit={save()}>
+      <h2>
+        if original is none { "Add a typical stop" } else { "Change this stop" }
+      </h2>
+      <label>
+        "Which machine"
+        <select value={edit @machine_id} disabled={original is not none}>
+          for machine in line.floor.machines() {
+            <option value="{machine.id}">{machine.name()}</option>
+          }
+        </select>
+      </label>
+      <label>"What happens" <input required value={edit @cause}/></label>
+      <div class="pair">
+        <label>
+          "How long (seconds)" <input required inputmode="numeric" value={edit @seconds}/>
+        </label>
+        <label>
+          "How often (times a shift)" <input required inputmode="numeric" value={edit @times}/>
+        </label>
+      </div>
+      <footer>
+        <button type="button" on.click={on.close()}>"Cancel"</button>
+        <button class="primary">"Save"</button>
+      </footer>
+    </form>
+  </dialog.Dialog>
+}

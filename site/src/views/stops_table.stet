@@ -1,0 +1,117 @@
+// Each typical stop, compared with the room on both sides of its machine.
+import fields
+import icons { Icon }
+import extra/data_table { column }
+import ../rules/piece { Piece, Stop }
+import ../rules/spread { Direction, Outcome, spread_of }
+import ../rules/wording { duration }
+import ../state/line
+import ../state/stops
+import ../state/trial
+import ./results { Results }
+import ./stop_dialog { StopDialog }
+import ./trial_panel { tone }
+
+data StopRow { machine_id: Int, machine: Text, index: Size, stop: Stop }
+
+StopRow is fields.Fields
+
+pub view StopsTable() {
+  var editing: (Int, Stop?)? = none
+
+  live rows = line.floor.machines().flat_map(rows_for)
+  live columns = [
+    column("stop.cause", "Stop", cell_class: "wrap"),
+    column("machine", "Machine"),
+    column("stop.seconds", "Lasts"),
+    column("stop.times_a_shift", "A shift"),
+    column("upstream", "Upstream", cell_class: "wrap", has_data: false),
+    column("downstream", "Downstream", cell_class: "wrap", has_data: false),
+    data_table.actions_column("Actions", width: 120),
+  ]
+  live table = data_table.table(@rows, row => "{row.machine_id} {row.index}", @columns)
+
+  <div class="lead">
+    <p>
+      "What each stop does to the machine's neighbors with the {line.bottle.name} bottle, if the line has caught up since the last one."
+    </p>
+    <button
+      disabled={trial.machine is none}
+      on.click={@editing = ((trial.machine else return).id, none)}
+    >
+      <Icon name={icons.plus}/>"Add a stop"
+    </button>
+  </div>
+  <Results table={@table} label="Typical stops compared" empty="No machine has a typical stop yet.">
+    view cell(row, field) {
+      match field {
+        "stop.seconds" => "{duration(row.stop.seconds)}"
+        "stop.times_a_shift" => "{row.stop.times_a_shift}×"
+        "upstream" => <Comparison row={row} direction={:upstream}/>
+        "downstream" => <Comparison row={row} direction={:downstream}/>
+        "actions" => <Actions row={row} on.edit={@editing = (row.machine_id, row.stop)}/>
+        else => "{@table.cell_text(row, field)}"
+      }
+    }
+  </Results>
+  if @editing is some((machine_id, original)) {
+    <StopDialog first_machine_id={machine_id} original={original} on.close={@editing = none}/>
+  }
+}
+
+fn rows_for(machine: Piece) -> List<StopRow> {
+  typical = machine.stops()
+  List.filled_by(typical.size, index => StopRow {
+    machine_id: machine.id,
+    machine: machine.name(),
+    index,
+    stop: typical[index],
+  })
+}
+
+view Comparison(row: StopRow, direction: Direction) {
+  outcome = spread_of(row.machine_id, direction, line.routes, line.bottle)
+    .outcome(row.stop.seconds, line.bottle)
+  (headline, detail) = describe(outcome, row.stop)
+
+  <div class="comparison {tone(outcome, direction)}">{headline}<small>{detail}</small></div>
+}
+
+fn describe(outcome: Outcome, stop: Stop) -> (Text, Text) {
+  match outcome {
+    :no_neighbor => ("No machine", "")
+    :flagged(neighbor) => ("No time for {neighbor}", "The route is flagged")
+    :keeps_running(neighbor, margin) => ("{neighbor} keeps running", "{duration(margin)} to spare")
+    :stops(neighbor, halt) => (
+      "{neighbor} stands for {duration(halt.length)}",
+      "{duration(halt.length * stop.times_a_shift)} a shift",
+    )
+  }
+}
+
+view Actions(row: StopRow, on.edit) {
+  fn play() {
+    trial.choose(row.machine_id, :typical(row.index))
+    trial.toggle_playing()
+    Window.scroll("html", 0, 0)
+  }
+
+  cause = row.stop.cause
+
+  <div class="tools">
+    <button class="ghost icon" aria-label="Play {cause}" data-tip="Play" on.click={play()}>
+      <Icon name={icons.play}/>
+    </button>
+    <button class="ghost icon" aria-label="Change {cause}" data-tip="Change" on.click={on.edit()}>
+      <Icon name={icons.pencil}/>
+    </button>
+    <button
+      class="ghost icon"
+      aria-label="Remove {cause}"
+      data-tip="Remove"
+      on.click={stops.remove(row.machine_id, row.stop)}
+    >
+      <Icon name={icons.trash_2}/>
+    </button>
+  </div>
+}

@@ -1,0 +1,47 @@
+import test_tabs { css, open_tab }
+import ./steps { rows }
+
+with test_tabs
+
+test "each typical stop is compared with the room on both sides" {
+  tab = open_tab("/")
+  expect rows(tab) == [
+    "Fallen bottle Unscrambler 20 s 12× No machine Filler keeps running 55 s to spare",
+    "Cap jam Filler 30 s 4× Unscrambler keeps running 64 s to spare Labeler stands for 30 s 2 min a shift",
+    "New label roll Labeler 90 s 10× Filler stands for 42 s 7 min a shift Case packer stands for 90 s 15 min a shift",
+    "Torn label web Labeler 2 min 30 s 1× Filler stands for 102 s 102 s a shift Case packer stands for 2 min 30 s 2 min 30 s a shift",
+    "Load cartons Case packer 60 s 8× Labeler keeps running 1 s to spare No machine",
+  ]
+  tab.click("1 L salon")
+  expect rows(tab)[2]
+    == "New label roll Labeler 90 s 10× Filler keeps running 6 s to spare No time for Case packer The route is flagged"
+}
+
+test "a stop is added only once its form is complete, and can then be played and removed" {
+  tab = open_tab("/")
+  tab.click("Add a stop")
+  tab.type("Which machine", "Filler")
+  tab.type("What happens", "Tank change")
+  tab.click("Save")
+  tab.type("How long (seconds)", "100")
+  tab.click("Save")
+  expect rows(tab).size == 6
+  expect rows(tab)[2].starts_with("Tank change Filler 100 s 1× Unscrambler stands for 6 s")
+  tab.click("Play Tank change")
+  expect tab.is_visible("Unscrambler backs up after 94 s") and tab.is_visible("Pause")
+  tab.click("Remove Tank change")
+  expect rows(tab).size == 5
+}
+
+test "the trial follows a change to its stop, unless that's canceled" {
+  tab = open_tab("/")
+  tab.click("Change New label roll")
+  tab.type("How long (seconds)", "10")
+  tab.click("Cancel")
+  tab.click("Change New label roll")
+  expect tab.value("How long (seconds)") == "90"
+  tab.type("How long (seconds)", "45")
+  tab.click("Save")
+  expect rows(tab).size == 5
+  expect tab.texts(css(".verdict"))[0] == "Filler keeps running It has 3 s to spare."
+}
