@@ -1,4 +1,5 @@
 // A size of bottle, and how fast the line runs while it's filling that size.
+import fields
 import ./piece { Name }
 
 pub type BottleSize = Int where 10 <= it <= 300, "Use 10 to 300 mm."
@@ -13,6 +14,8 @@ pub data Bottle {
   per_minute: Rate,
   belt_speed: BeltSpeed,
 }
+
+pub Bottle is fields.Fields
 
 pub fn Bottle.belt_mm_per_minute(self) -> Int { @belt_speed * 1000 }
 

@@ -13,3 +13,25 @@ pub Plan is Json
 fn have_own_names(bottles: [Bottle]) -> Bool {
   bottles.all(bottle => bottles.count(other => other.name == bottle.name) == 1)
 }
+
+pub type BottleRefusal = name_taken | too_many
+
+pub fn Plan.with_bottle(self, bottle: Bottle, replacing: Str?) -> Plan {
+  var bottles = @bottles
+  if bottles.find_where(it => it.name == replacing) is some(index) {
+    bottles[index] = bottle
+  } else {
+    bottles.push(bottle)
+  }
+
+  if not have_own_names(bottles) { fail BottleRefusal.name_taken }
+  if bottles.size > max_bottles { fail BottleRefusal.too_many }
+  Plan { ..self, bottles }
+}
+
+// Returns none if that would leave no size to count for.
+pub fn Plan.without_bottle(self, name: Str) -> Plan? {
+  bottles = @bottles.filter(it => it.name != name)
+  if bottles.is_empty() { return none }
+  Plan { ..self, bottles }
+}

@@ -1,11 +1,13 @@
 // The tables under the floor.
 import widgets/tabs
+import ./bottles_table { BottlesTable }
 import ./room_table { RoomTable }
 import ./stops_table { StopsTable }
 
 table Report | label: Str {
   stops      | "Typical stops"
   room       | "Spare room"
+  bottles    | "Bottle sizes"
 }
 
 pub view Reports() {
@@ -25,6 +27,7 @@ pub view Reports() {
       match @shown {
         :stops => <StopsTable/>
         :room => <RoomTable/>
+        :bottles => <BottlesTable/>
       }
     </tabs.Panel>
   </section>

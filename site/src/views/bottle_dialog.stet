@@ -1,0 +1,74 @@
+// The form for a size of bottle.
+import widgets/dialog
+import ../rules/bottle { BeltSpeed, Bottle, BottleSize, Rate }
+import ../rules/piece { Name }
+import ../rules/plan { BottleRefusal, max_bottles }
+import ../state/document
+import ../state/line
+
+// `original` is none for a new size.
+pub view BottleDialog(original: Bottle?, on.close) {
+  var name: Name? = original?.name
+  var width: BottleSize? = original?.width
+  var length: BottleSize? = original?.length
+  var per_minute: Rate? = original?.per_minute
+  var belt_speed: BeltSpeed? = original?.belt_speed
+  var problem: Text? = none
+
+  fn entered() -> Bottle? {
+    Bottle {
+      name: try Name.of((try @name).trim()),
+      width: try @width,
+      length: try @length,
+      per_minute: try @per_minute,
+      belt_speed: try @belt_speed,
+    }
+  }
+
+  fn save() {
+    bottle = entered() else return
+    changed = document.plan.with_bottle(bottle, replacing: original?.name) catch refusal {
+      @problem = explain(refusal)
+      return
+    }
+
+    document.commit(changed)
+    line.choose_bottle(bottle.name)
+    on.close()
+  }
+
+  <dialog.Dialog aria-label="Size of bottle" on.close={on.close()}>
+    <form on.submit={save()}>
+      <h2>
+        if original is none { "Add a bottle size" } else { "Change this size" }
+      </h2>
+      <label>"Name of the size" <input required value={edit @name}/></label>
+      <div class="pair">
+        <label>
+          "Across the lane (mm)" <input required inputmode="numeric" value={edit @width}/>
+        </label>
+        <label>
+          "Along the lane (mm)" <input required inputmode="numeric" value={edit @length}/>
+        </label>
+        <label>
+          "Bottles a minute" <input required inputmode="numeric" value={edit @per_minute}/>
+        </label>
+        <label>
+          "Belt speed (m/min)" <input required inputmode="numeric" value={edit @belt_speed}/>
+        </label>
+      </div>
+      if @problem is some(problem) { <p class="alert danger" role="alert">{problem}</p> }
+      <footer>
+        <button type="button" on.click={on.close()}>"Cancel"</button>
+        <button class="primary">"Save"</button>
+      </footer>
+    </form>
+  </dialog.Dialog>
+}
+
+fn explain(refusal: BottleRefusal) -> Text {
+  match refusal {
+    :name_taken => "Another size already has this name."
+    :too_many => "A plan can have up to {max_bottles} sizes."
+  }
+}
