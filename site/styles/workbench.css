@@ -32,3 +32,4 @@
 .inspector > label.roomy { width: 11rem }
 .inspector > label input { width: 100%; color: var(--foreground) }
 .inspector input:invalid { border-color: var(--destructive) }
+.inspector > .on-site { display: grid; grid-template: auto 2rem / auto; place-items: center; width: auto }

@@ -14,7 +14,9 @@ pub live floor = dragging.preview else document.plan.floor
 pub live routes = routes_on(@floor)
 
 // The conveyors that are on a route. The others add no capacity.
-pub live counted_ids = Set.of(@routes.flat_map(route => route.conveyors.map(it => it.id)))
+pub live counted = @routes.flat_map(route => route.conveyors)
+pub live counted_ids = Set.of(@counted.map(piece => piece.id))
+pub live loose_count = @floor.pieces.count(piece => not piece.is_machine()) - @counted.size
 
 pub live places =
   @routes.sum(route => if capacity(route, @bottle) is :counted(room) { room.holds } else { 0 })

@@ -3,6 +3,7 @@ import widgets/toasts
 import ../rules/arranging { followers, snapped, spliced, unused_id, with_pieces, without_pieces }
 import ../rules/catalog { Kind, added_after, added_near }
 import ../rules/floor { reach }
+import ../rules/order { in_place_of }
 import ../rules/piece { LaneWidth, Piece, Shape }
 import ../rules/pose { Heading, Pose }
 import ./camera
@@ -37,7 +38,12 @@ pub fn set_lane_width(lane_width: LaneWidth) {
 
 fn swap_for(changed: Piece) {
   current = @piece else return
-  document.rearrange(floor => spliced(floor, current, [changed]))
+  document.rearrange(floor => spliced(floor, current, [in_place_of(current, changed)]))
+}
+
+pub fn set_on_site(is_on_site: Bool) {
+  current = @piece else return
+  document.rearrange(floor => with_pieces(floor, [Piece { ..current, is_on_site }]))
 }
 
 pub fn remove() {

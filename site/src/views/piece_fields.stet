@@ -17,6 +17,12 @@ pub view PieceFields(piece: Piece) {
       on.change={selection.set_lane_width(value)}
     />
   </label>
+  if not piece.is_machine() {
+    <label class="on-site" data-tip="A piece that's on site isn't ordered">
+      "On site"
+      <input type="checkbox" checked={piece.is_on_site} on.change={selection.set_on_site(checked)}/>
+    </label>
+  }
 }
 
 view MachineFields(machine: Machine) {

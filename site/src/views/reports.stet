@@ -1,6 +1,7 @@
 // The tables under the floor.
 import widgets/tabs
 import ./bottles_table { BottlesTable }
+import ./order_table { OrderTable }
 import ./room_table { RoomTable }
 import ./stops_table { StopsTable }
 
@@ -8,6 +9,7 @@ table Report | label: Str {
   stops      | "Typical stops"
   room       | "Spare room"
   bottles    | "Bottle sizes"
+  order      | "Pieces to order"
 }
 
 pub view Reports() {
@@ -28,6 +30,7 @@ pub view Reports() {
         :stops => <StopsTable/>
         :room => <RoomTable/>
         :bottles => <BottlesTable/>
+        :order => <OrderTable/>
       }
     </tabs.Panel>
   </section>
