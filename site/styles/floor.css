@@ -4,6 +4,9 @@
 #floor text { text-anchor: middle; dominant-baseline: central; text-rendering: geometricPrecision }
 .grid-line { fill: none; stroke: var(--floor-line); stroke-width: 18 }
 
+.notices { position: absolute; inset: auto 8.5rem 0.6rem 5.5rem; display: flex; flex-wrap: wrap; gap: 0.3rem; pointer-events: none }
+.notices p { height: auto; margin: 0; padding: 0.2rem 0.6rem; box-shadow: inset 0 0 0 1px; white-space: normal }
+
 .scale-bar {
   position: absolute;
   inset: auto auto 0.75rem 0.75rem;
@@ -30,8 +33,9 @@
 .piece:not(.running) .housing { fill: color-mix(in srgb, var(--tone) 78%, #000) }
 .piece.loose > g { opacity: 0.55 }
 .piece.loose .frame, .piece.loose .deck { stroke-dasharray: 150 60 }
+.piece.colliding { --edge: var(--blocked) }
 .piece.too-narrow { --edge: var(--stopped) }
-.piece.too-narrow .housing { stroke: var(--stopped); stroke-width: 70 }
+.piece:where(.too-narrow, .colliding) .housing { stroke: var(--edge); stroke-width: 70 }
 .piece[aria-pressed="true"], .piece:focus-visible { --edge: var(--chosen) }
 .piece:is([aria-pressed="true"], :focus-visible) .housing { stroke: var(--chosen); stroke-width: 80 }
 .piece:is([aria-pressed="true"], :hover) .grip { stroke: color-mix(in srgb, var(--chosen) 20%, transparent) }

@@ -76,3 +76,45 @@ pub fn point_on(piece: Piece, along: F64, right: F64 = 0.0) -> Point {
 }
 
 pub fn middle_of(piece: Piece) -> Point { point_on(piece, F64(piece.lane_length()) / 2.0) }
+
+pub fn colliding(pieces: [Piece]) -> List<Piece> {
+  areas = pieces.map(bounds)
+  var found = List<Piece>()
+  for i, piece in pieces {
+    // Comparing the bounds first rules out nearly every pair, cheaply.
+    for j, other in pieces {
+      if areas[i].overlaps(areas[j]) and collide(piece, other) {
+        found.push(piece)
+        break
+      }
+    }
+  }
+
+  found
+}
+
+// Whether two different pieces need the same floor.
+pub fn collide(a: Piece, b: Piece) -> Bool {
+  if a.id == b.id { return false }
+  others = solid_areas(b)
+  solid_areas(a).any(area => others.any(other => area.overlaps(other)))
+}
+
+// A bend leaves most of its bounds clear, so it's taken as a string of squares along its arc.
+fn solid_areas(piece: Piece) -> List<Area> {
+  if piece.shape is not :bend(_) { return [bounds(piece)] }
+  half = min(overall_width(piece) / 3, piece.lane_length() / 4)
+  var squares = List<Area>(), along = 2 * half
+  while along <= piece.lane_length() - 2 * half {
+    point = point_on(piece, F64(along))
+    (x, y) = (nearest(point.x), nearest(point.y))
+    squares.push(Area { left: x, top: y, right: x, bottom: y }.grown(half))
+    along += half
+  }
+
+  squares
+}
+
+fn nearest(millimeters: F64) -> Int {
+  millimeters.round().to_int() else panic("the floor is finite")
+}

@@ -1,8 +1,12 @@
 // The line as it's shown, and the size of bottle that it's counted for.
+import ../rules/footprint
 import ../rules/room { capacity }
 import ../rules/route { routes_on }
 import ./document
 import ./dragging
+
+// Any more than this would make the page slow.
+const max_drawn_bottles = 15_000
 
 var bottle_name = ""
 
@@ -18,7 +22,11 @@ pub live counted = @routes.flat_map(route => route.conveyors)
 pub live counted_ids = Set.of(@counted.map(piece => piece.id))
 pub live loose_count = @floor.pieces.count(piece => not piece.is_machine()) - @counted.size
 
-pub live places =
+pub live colliding = footprint.colliding(@floor.pieces)
+
+pub live can_draw_bottles = @places <= max_drawn_bottles
+
+live places =
   @routes.sum(route => if capacity(route, @bottle) is :counted(room) { room.holds } else { 0 })
 
 pub fn choose_bottle(name: Str) { @bottle_name = name }

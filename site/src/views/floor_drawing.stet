@@ -10,16 +10,13 @@ import ./bottles_drawing { Bottles }
 import ./piece_drawing { MachineName, PieceDrawing }
 import ./route_label { RouteLabel }
 
-// Any more than this would make the page slow.
-const max_drawn_bottles = 15_000
-
 // `on.press` has the id of the piece that was pressed.
 pub view FloorDrawing(on.press: (Int, PointerEvent)) {
   <Grid/>
   for piece in line.floor.pieces {
     <PlacedPiece piece={piece} on.pointerdown={on.press((piece.id, event))}/>
   }
-  if trial.stoppage is some(stoppage) and line.places <= max_drawn_bottles {
+  if trial.stoppage is some(stoppage) and line.can_draw_bottles {
     for route in line.routes key route.from.id {
       <Bottles route={route} stoppage={stoppage} time={trial.time}/>
     }
@@ -45,6 +42,7 @@ view PlacedPiece(piece: Piece, ...g) {
     class="piece {@status.name}"
     class.loose={not piece.is_machine() and not line.counted_ids.has(piece.id)}
     class.too-narrow={piece.lane_width < line.bottle.width}
+    class.colliding={line.colliding.any(other => other.id == piece.id)}
     role="button"
     tabindex="0"
     aria-label={piece.name()}

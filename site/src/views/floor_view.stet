@@ -6,6 +6,7 @@ import ../state/document
 import ../state/dragging
 import ../state/selection
 import ./floor_drawing { FloorDrawing }
+import ./floor_notices { FloorNotices }
 
 pub view FloorView() {
   var pointers = gestures.Pointers.new()
@@ -60,6 +61,7 @@ pub view FloorView() {
         <FloorDrawing on.press={press_piece(value.0, value.1)}/>
       </g>
     </svg>
+    <FloorNotices/>
     <p class="scale-bar" style.width="{camera.place.scale * 1000.0}px">"1 m"</p>
     <buttons.Buttons
       can_zoom_in={camera.can_zoom_in}

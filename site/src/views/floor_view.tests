@@ -75,3 +75,16 @@ test "dragging the bare floor pans it, and Show all brings the line back" {
   tab.click("Show all")
   expect pixel(tab, 0, 0) == before
 }
+
+test "the floor says what's wrong with the layout" {
+  tab = open_tab("/")
+  expect tab.texts(css(".notices p")).is_empty()
+  tab.click("1 L salon")
+  grab_at(tab, 10_400, 0)
+  drop_at(tab, 6300, 2300)
+  expect tab.texts(css(".notices p")) == [
+    "Too narrow for this 88 mm bottle: Bend 16",
+    "Overlapping: Belt 6, Labeler",
+    "Not counted: 6 conveyors on no route between machines",
+  ]
+}
