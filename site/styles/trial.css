@@ -26,6 +26,18 @@
 .verdict h2 { margin: 0; font-size: 1rem; line-height: 1.3rem }
 .verdict p { margin: 0.1rem 0 0; font-size: 0.82rem }
 
+.remedy {
+  height: auto;
+  margin: 0.4rem 0 0 -1.8rem;
+  padding-block: 0.3rem;
+  background: var(--card);
+  box-shadow: inset 0 0 0 1px color-mix(in srgb, var(--tone) 55%, transparent);
+  text-align: start;
+  white-space: normal;
+}
+
+.remedy:hover { box-shadow: inset 0 0 0 2px var(--tone) }
+
 .timeline { display: grid; gap: 0.6rem; margin-top: 0.2rem; font-size: 0.8rem }
 .timeline :is(ol, ul) { margin: 0; padding: 0; list-style: none }
 .timeline ol { display: grid; gap: 0.45rem; max-height: 17rem; overflow: hidden auto }

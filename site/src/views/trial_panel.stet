@@ -5,6 +5,7 @@ import ../rules/stoppage { Stoppage }
 import ../rules/wording { duration }
 import ../state/line
 import ../state/trial
+import ./remedy_button { RemedyButton }
 import ./timeline { Timeline }
 
 pub view TrialPanel() {
@@ -62,6 +63,9 @@ view Verdict(stoppage: Stoppage, direction: Direction) {
     <div>
       <h2>{headline}</h2>
       <p>{detail}</p>
+      if outcome is :stops(_, _) {
+        <RemedyButton stoppage={stoppage} direction={direction}/>
+      }
     </div>
   </div>
 }

@@ -7,8 +7,8 @@ with test_tabs
 test "a new label roll stops the filler" {
   tab = open_tab("/")
   expect tab.texts(css(".verdict")) == [
-    "Filler backs up after 48 s The spare room fills, and it stands for 42 s.",
-    "Case packer runs dry after 60 s The gap reaches it, and it stands for 90 s.",
+    "Filler backs up after 48 s The spare room fills, and it stands for 42 s. Swap Belt 8 for a table 0.4 m wide",
+    "Case packer runs dry after 60 s The gap reaches it, and it stands for 90 s. Swap Belt 15 for a table 0.5 m wide, 90% full",
   ]
   expect tab.texts(css(".timeline ol li")) == [
     "Unscrambler Keeps running",

@@ -1,0 +1,38 @@
+// The offer of a holding table that would keep a neighbor running.
+import icons { Icon }
+import ../rules/arranging { with_pieces }
+import ../rules/remedy { Remedy, remedy_for }
+import ../rules/spread { Direction }
+import ../rules/stoppage { Stoppage }
+import ../rules/wording { meters }
+import ../state/document
+import ../state/line
+import ../state/selection
+
+pub view RemedyButton(stoppage: Stoppage, direction: Direction) {
+  nearest = stoppage.spread(direction).arrivals.first() else return
+
+  if remedy_for(nearest.route, direction, stoppage.seconds, stoppage.bottle, line.floor)
+      is some(remedy) {
+    <button class="small remedy" on.click={apply(remedy)}>
+      <Icon name={icons.wrench}/>{describe(remedy)}
+    </button>
+  } else {
+    <p class="muted">"No one table that fits on this route would cover it."</p>
+  }
+}
+
+fn describe(remedy: Remedy) -> Text {
+  (name, holding) = (remedy.original.name(), remedy.holding)
+  kept = if holding.reserve > 0 { ", {holding.reserve}% full" } else { "" }
+  if remedy.original.shape is :holding(_) {
+    return "Make {name} {meters(holding.width)} wide{kept}"
+  }
+
+  "Swap {name} for a table {meters(holding.width)} wide{kept}"
+}
+
+fn apply(remedy: Remedy) {
+  document.rearrange(floor => with_pieces(floor, [remedy.piece()]))
+  selection.select(remedy.original.id)
+}

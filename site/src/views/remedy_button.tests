@@ -1,0 +1,31 @@
+import test_tabs { css, open_tab }
+import ./steps { enter, rows }
+
+with test_tabs
+
+// A roll change takes 180 bottles. Belt 8 is 20 bottles long, so six rows add 120 places to the 96.
+// Belt 15 needs ten rows of 20 to keep 180 in reserve.
+test "two presses keep the line running through a new roll, and the two tables get ordered" {
+  tab = open_tab("/")
+  tab.click("Pieces to order")
+  tab.click("Mark all as on site")
+  tab.click("Swap Belt 8 for a table 0.4 m wide")
+  tab.click("Swap Belt 15 for a table 0.5 m wide, 90% full")
+  expect tab.texts(css(".verdict")) == [
+    "Filler keeps running It has 18 s to spare.",
+    "Case packer keeps running It has 0 s to spare.",
+  ]
+  expect rows(tab)
+    == ["Holding table 1.2 m × 0.4 m 100 mm 1", "Holding table 1.2 m × 0.5 m 100 mm 1"]
+
+  tab.click("Torn label web, 150 s")
+  tab.click("Make Table 8 0.6 m wide")
+  expect tab.texts(css(".verdict h2"))[0] == "Filler keeps running"
+}
+
+test "the page says so when no table would do" {
+  tab = open_tab("/")
+  enter(tab, "For (seconds)", "3600")
+  expect tab.count(css(".remedy")) == 0
+  expect tab.is_visible("No one table that fits on this route would cover it.")
+}
