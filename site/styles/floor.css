@@ -4,6 +4,10 @@
 #floor text { text-anchor: middle; dominant-baseline: central; text-rendering: geometricPrecision }
 .grid-line { fill: none; stroke: var(--floor-line); stroke-width: 18 }
 
+.bare-floor { position: absolute; inset: 1rem; display: grid; place-content: center; text-align: center; pointer-events: none }
+.bare-floor b { font-size: 1.2rem }
+.dropping .floor-frame { background: var(--selected) }
+
 .notices { position: absolute; inset: auto 8.5rem 0.6rem 5.5rem; display: flex; flex-wrap: wrap; gap: 0.3rem; pointer-events: none }
 .notices p { height: auto; margin: 0; padding: 0.2rem 0.6rem; box-shadow: inset 0 0 0 1px; white-space: normal }
 

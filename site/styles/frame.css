@@ -17,10 +17,14 @@ html, body { background: var(--sidebar) }
 .top-bar hgroup { display: flex; flex-wrap: wrap; align-items: center; gap: 0 0.9rem; margin-inline-end: auto }
 .top-bar h1 { display: flex; align-items: center; gap: 0.35rem; margin: 0; font-size: 1.2rem }
 .top-bar h1 svg { color: var(--primary-text) }
-.top-bar p { margin: 0; color: var(--muted-foreground) }
+.top-bar hgroup p { margin: 0; color: var(--muted-foreground) }
 .top-bar .sizes { flex-wrap: wrap; max-width: 100% }
 .tools { display: flex; align-items: center; gap: 0.15rem }
 .app > .alert { margin-bottom: 0.75rem }
+
+dialog.help { width: 52rem }
+.help h2 { outline: none }
+.help p { margin-block: 0.6rem }
 
 @media (width < 62rem) {
   .app { padding-inline: 0.5rem }

@@ -48,6 +48,11 @@ pub fn choose(machine_id: Int, stop: Choice = :typical(0)) {
   seek(0)
 }
 
+pub fn reset() {
+  @chosen = none
+  seek(0)
+}
+
 pub fn seek(second: Int) { (@position, @is_playing) = (F64(second), false) }
 
 pub fn toggle_playing() {

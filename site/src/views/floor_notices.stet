@@ -5,6 +5,11 @@ import ../state/line
 pub view FloorNotices() {
   live narrow = line.floor.pieces.filter(piece => piece.lane_width < line.bottle.width)
 
+  if line.floor.pieces.is_empty() {
+    <p class="bare-floor">
+      <b>"An empty floor"</b>"Add a machine, then some conveyors, then another machine."
+    </p>
+  }
   <div class="notices" role="status">
     if not @narrow.is_empty() {
       <p class="badge danger">

@@ -1,7 +1,9 @@
 // The floor, with the pieces to add above it and the selected piece below it.
+import uploads
 import widgets/shortcuts
 import ../rules/catalog { Kind }
 import ../state/commands
+import ../state/files
 import ../state/selection
 import ./floor_view { FloorView }
 import ./inspector { Inspector }
@@ -16,7 +18,9 @@ pub view Workbench() {
 
   <section class="workbench" aria-label="Layout" on.keydown={press(event)}>
     <Catalog/>
-    <FloorView/>
+    <uploads.DropZone on.files={for file in value { files.open(file) }}>
+      <FloorView/>
+    </uploads.DropZone>
     if selection.piece is some(piece) {
       <Inspector piece={piece} key={piece.id}/>
     } else {

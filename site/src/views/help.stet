@@ -1,0 +1,35 @@
+// How the figures are worked out, and the keys.
+import widgets/dialog
+import widgets/shortcuts
+import ../state/commands
+
+pub view Help(on.close) {
+  <dialog.Dialog class="help" aria-label="Help" on.close={on.close()}>
+    <div class="columns">
+      <section>
+        <h2 tabindex="-1" autofocus>"How it's counted"</h2>
+        <p>
+          <b>"A route"</b>
+          " runs from one machine's outlet to another's inlet. Only pieces that join end to end, in the direction of flow, are part of it."
+        </p>
+        <p>
+          <b>"Spare room"</b>
+          " is the whole bottles that fit in the lane and in the tables' rows, less those that are traveling or kept in reserve. The number traveling is the lane's length times the rate, divided by the belt speed."
+        </p>
+        <p>
+          <b>"Upstream"</b>" of a stop, a machine runs until the spare room ahead of it is full."
+        </p>
+        <p>
+          <b>"Downstream"</b>
+          ", even a short stop leaves a gap in the flow. Traveling bottles only delay it. To fill it, keep a holding table partly full."
+        </p>
+      </section>
+      <section>
+        <h2>"Keys"</h2>
+        <shortcuts.Sheet commands={commands.anywhere + commands.on_the_floor}/>
+        <p class="muted">"Drag the bare floor to pan. Pinch, or scroll with Ctrl held, to zoom."</p>
+      </section>
+    </div>
+    <footer><button on.click={on.close()}>"Close"</button></footer>
+  </dialog.Dialog>
+}
