@@ -43,16 +43,14 @@ pub fn added_after(floor: Floor, anchor: Piece, kind: Kind) -> Floor {
   spliced(floor, anchor, [anchor, added])
 }
 
+pub fn new_piece(floor: Floor, inlet: Pose, kind: Kind) -> Piece {
+  id = unused_id(floor)
+  Piece { id, inlet, shape: kind.shape(id, usual_length), lane_width: usual_lane_width }
+}
+
 // The piece goes on the first clear floor at or south of `place`.
 pub fn added_near(floor: Floor, place: Pose, kind: Kind) -> Floor {
-  id = unused_id(floor)
-  var added = Piece {
-    id,
-    inlet: place,
-    shape: kind.shape(id, usual_length),
-    lane_width: usual_lane_width,
-  }
-
+  var added = new_piece(floor, place, kind)
   while floor.pieces.any(other => bounds(other).grown(walkway).overlaps(bounds(added))) {
     added.inlet.y += walkway
   }

@@ -55,6 +55,14 @@ pub fn zoom(factor: F64) {
 // The point of the floor that's in the middle of the frame.
 pub fn middle() -> (F64, F64) { @place.point_under(@width / 2.0, @height / 2.0) }
 
+// The point of the floor that's under a pointer, or none if that's outside the frame.
+pub fn point_under(event: PointerEvent) -> (F64, F64)? {
+  frame = try page.rect("#floor")
+  (x, y) = (event.client_x - frame.x, event.client_y - frame.y)
+  if not (0.0 <= x <= frame.width and 0.0 <= y <= frame.height) { return none }
+  @place.point_under(x, y)
+}
+
 pub fn bring_into_view(piece: Piece) {
   area = bounds(piece)
   (left, top) = @place.point_under(0.0, 0.0)

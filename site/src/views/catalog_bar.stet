@@ -1,0 +1,76 @@
+// The pieces that can be added. A press adds one, and so does dragging it onto the floor.
+import extra/gestures
+import ../rules/catalog { Kind, new_piece }
+import ../rules/pose { Pose }
+import ../state/camera
+import ../state/document
+import ../state/dragging { on_grid }
+import ../state/selection
+
+pub view CatalogBar() {
+  <div class="catalog" role="group" aria-label="Add a piece">
+    for kind in Kind.all { <KindButton kind={kind}/> }
+    <span class="muted">
+      if selection.piece is some(piece) {
+        "Adds after {piece.name()}"
+      } else {
+        "Press or drag to add"
+      }
+    </span>
+  </div>
+}
+
+view KindButton(kind: Kind) {
+  var pointers = gestures.Pointers.new()
+  var has_reached_floor = false
+
+  fn press(event: PointerEvent) {
+    if event.button != 0 or dragging.is_holding { return }
+    @pointers.press(event)
+    @has_reached_floor = false
+  }
+
+  fn move(event: PointerEvent) {
+    motion = @pointers.move(event) else return
+    if @has_reached_floor { return dragging.move_by(motion.dx, motion.dy) }
+    (x, y) = camera.point_under(event) else return
+    @has_reached_floor = true
+    piece = new_piece(document.plan.floor, Pose { x: on_grid(x), y: on_grid(y) }, kind)
+    selection.select(piece.id)
+    dragging.grab(piece, with_followers: false)
+    dragging.move_by(0.0, 0.0)
+  }
+
+  fn lift(event: PointerEvent) {
+    @pointers.lift(event)
+    if camera.point_under(event) is none { dragging.cancel() } else { dragging.drop() }
+  }
+
+  // The browser also sends a click when a drag ends. A click that comes from a key has no count.
+  fn click(event: PointerEvent) {
+    if event.click_count == 0 or not @has_reached_floor { selection.add(kind) }
+  }
+
+  <button
+    aria-label="Add {kind.label.lower_ascii()}"
+    on.pointerdown={press(event)}
+    on.pointermove={move(event)}
+    on.pointerup={lift(event)}
+    on.pointercancel={
+      @pointers.cancel(event)
+      dragging.cancel()
+    }
+    on.click={click(event)}
+  >
+    <svg viewBox="0 0 24 24" aria-hidden="true"><path d={outline(kind)}/></svg>
+    {kind.label}
+  </button>
+}
+
+table outline(kind: Kind) -> Str {
+  :machine    => "M5 5h14v14H5z M1 12h4 M19 12h4 M11 9l3 3-3 3"
+  :belt       => "M2 9h20v6H2z M8 9l2 3-2 3 M14 9l2 3-2 3"
+  :left_bend  => "M4 14a10 10 0 0 0 10-10h6a16 16 0 0 1-16 16z"
+  :right_bend => "M4 10a10 10 0 0 1 10 10h6a16 16 0 0 0-16-16z"
+  :holding    => "M4 3h16v18H4z M1 12h22 M8 7.5h.1 M12 7.5h.1 M16 7.5h.1 M8 16.5h.1 M12 16.5h.1 M16 16.5h.1"
+}
