@@ -1,4 +1,5 @@
 // The selected piece, and what can be done to it.
+import browser
 import widgets/toasts
 import ../rules/arranging { followers, snapped, spliced, unused_id, with_pieces, without_pieces }
 import ../rules/catalog { Kind, added_after, added_near }
@@ -15,6 +16,19 @@ var selected_id: Int? = none
 pub live piece = document.plan.floor.pieces.first_where(it => it.id == @selected_id)
 
 pub fn select(id: Int?) { @selected_id = id }
+
+// A finger or a pen doesn't take the focus from a field as a mouse does. So the focus is moved
+// first, and what was typed reaches its piece before that piece's fields go.
+pub action select_by_pointer(id: Int?, event: PointerEvent) {
+  restart if running
+
+  if event.touch or event.pen {
+    browser.document.element("svg#floor").focus(prevent_scroll: true)
+    await next_draw()
+  }
+
+  @selected_id = id
+}
 
 // The new piece is selected in its turn, so a line can be built by adding one after another.
 pub fn add(kind: Kind) {

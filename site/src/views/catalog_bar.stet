@@ -36,7 +36,7 @@ view KindButton(kind: Kind) {
     (x, y) = camera.point_under(event) else return
     @has_reached_floor = true
     piece = new_piece(document.plan.floor, Pose { x: on_grid(x), y: on_grid(y) }, kind)
-    selection.select(piece.id)
+    selection.select_by_pointer(piece.id, event)
     dragging.grab(piece, with_followers: false)
     dragging.move_by(0.0, 0.0)
   }

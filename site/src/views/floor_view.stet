@@ -16,7 +16,7 @@ pub view FloorView() {
   // This runs before the floor itself hears of the press.
   fn press_piece(id: Int, event: PointerEvent) {
     if event.button != 0 or @pointers.count() > 0 { return }
-    selection.select(id)
+    selection.select_by_pointer(id, event)
     dragging.grab(document.plan.floor.piece(id) else return, with_followers: event.shift)
   }
 
@@ -35,7 +35,7 @@ pub view FloorView() {
 
   fn lift(event: PointerEvent) {
     is_click = @pointers.lift(event)
-    if is_click and not dragging.is_holding { selection.select(none) }
+    if is_click and not dragging.is_holding { selection.select_by_pointer(none, event) }
     dragging.drop()
   }
 

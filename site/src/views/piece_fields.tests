@@ -1,5 +1,5 @@
 import test_tabs { css, open_tab }
-import ./steps { enter, example_labels, grab_at, route_labels, select }
+import ./steps { enter, example_labels, grab_at, pixel, route_labels, select }
 
 with test_tabs
 
@@ -50,4 +50,14 @@ test "a name that's typed goes to its own machine when another is pressed, and i
   expect tab.texts(css(".machine-name"))
     == ["Unscrambler", "Enchedora jr", "Labeler", "Case packer"]
   expect tab.value("Name") == "Labeler" and route_labels(tab) == example_labels
+}
+
+test "an entry isn't lost when a finger taps the floor or another piece" {
+  tab = open_tab("/")
+  select(tab, "Filler")
+  tab.type("Name", "Enchedora")
+  (x, y) = pixel(tab, 6300, each(1400, 2800))
+  tab.finger_down(css("#floor"), x, y)
+  tab.finger_up()
+  expect tab.texts(css(".machine-name")) == ["Unscrambler", "Enchedora", "Labeler", "Case packer"]
 }
