@@ -8,6 +8,7 @@
 @palette { color: #0b7a75; gray: cool }
 
 :root {
+  --background: var(--card);
   --floor: light-dark(#f5f4ee, #151b1e);
   --floor-line: light-dark(#e3e1d6, #222b30);
   --steel: light-dark(#a9b4ba, #55646c);

@@ -28,3 +28,13 @@ test "a saved plan that can't be read gives way to the example, and the page say
   expect tab.is_visible("The plan that was saved here couldn't be read, so this is the example.")
   expect tab.count(css(".piece")) == 20
 }
+
+test "the page fits a phone" {
+  tab = open_tab("/")
+  tab.resize(390, 800)
+  tab.click("1 L salon")
+  for report in ["Typical stops", "Spare room", "Bottle sizes", "Pieces to order"] {
+    tab.click(report)
+    expect not tab.overflows_horizontally(css("html"))
+  }
+}

@@ -1,5 +1,5 @@
 /* The factory floor. Inside the drawing, a "px" is a millimeter. */
-.floor-frame { position: relative; height: clamp(22rem, 100vh - 20rem, 52rem); background: var(--floor) }
+.floor-frame { position: relative; height: clamp(28rem, 100vh - 20rem, 52rem); background: var(--floor) }
 #floor { display: block; width: 100%; height: 100%; touch-action: none; user-select: none; cursor: move; outline: none }
 #floor text { text-anchor: middle; dominant-baseline: central; text-rendering: geometricPrecision }
 .grid-line { fill: none; stroke: var(--floor-line); stroke-width: 18 }
@@ -9,7 +9,7 @@
 .dropping .floor-frame { background: var(--selected) }
 
 .notices { position: absolute; inset: auto 8.5rem 0.6rem 5.5rem; display: flex; flex-wrap: wrap; gap: 0.3rem; pointer-events: none }
-.notices p { height: auto; margin: 0; padding: 0.2rem 0.6rem; box-shadow: inset 0 0 0 1px; white-space: normal }
+.notices p { max-width: 100%; height: auto; margin: 0; padding: 0.2rem 0.6rem; box-shadow: inset 0 0 0 1px; white-space: normal }
 
 .scale-bar {
   position: absolute;
@@ -28,10 +28,12 @@
 .piece .grip { stroke: transparent }
 .piece .frame { stroke: var(--edge) }
 .piece .lane { stroke: var(--lane) }
-.piece .seam { stroke: var(--housing); stroke-width: 22; pointer-events: none }
+.piece .seam { stroke: var(--muted-foreground); stroke-width: 22; pointer-events: none }
 .piece .deck { fill: var(--deck); stroke: var(--edge); stroke-width: 90; paint-order: stroke }
 .piece .housing { fill: var(--housing) }
-.piece .arrow { stroke: #fff8; stroke-width: 32; stroke-linecap: round; stroke-linejoin: round }
+.piece .lamp { fill: #fff }
+.piece.running .lamp { fill: #4be0c6 }
+.piece .conveyor-name { fill: var(--muted-foreground); font-size: 170px }
 .piece .machine-name { fill: #fff; font-weight: 600 }
 .piece .machine-status { fill: #fff; font-size: 190px }
 .piece:not(.running) .housing { fill: color-mix(in srgb, var(--tone) 78%, #000) }
@@ -59,4 +61,5 @@
 
 @media (width < 40rem) {
   .floor-frame { height: 20rem }
+  .notices { inset: 0.4rem 0.4rem auto }
 }

@@ -1,5 +1,6 @@
 /* The top bar, and where the page's parts go. */
 html, body { background: var(--sidebar) }
+html { scrollbar-gutter: stable }
 
 .app { max-width: 110rem; margin-inline: auto; padding: 0 1rem 2rem }
 .app > main { display: grid; grid-template-columns: minmax(0, 1fr) 22.5rem; gap: 0.75rem }

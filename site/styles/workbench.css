@@ -1,6 +1,16 @@
 /* The bars above and below the floor. */
 .catalog { display: flex; flex-wrap: wrap; align-items: center; gap: 0.35rem; padding: 0.5rem 0.6rem; border-bottom: 1px solid var(--border) }
-.catalog > span { margin-inline: auto 0.3rem; font-size: 0.8rem }
+.catalog > button { cursor: grab; touch-action: none }
+
+/* Its words change as a piece is pressed, and mustn't move the floor from under the pointer. */
+.catalog > span {
+  flex: 1 1 6rem;
+  overflow: hidden;
+  font-size: 0.8rem;
+  text-align: end;
+  text-overflow: ellipsis;
+  white-space: nowrap;
+}
 
 .catalog svg {
   width: 1.3rem;
@@ -30,6 +40,6 @@
 .inspector > button { align-self: end; margin-bottom: 0.2rem }
 .inspector > label { width: 5.2rem; gap: 0.1rem; color: var(--muted-foreground); font-size: 0.78rem }
 .inspector > label.roomy { width: 11rem }
-.inspector > label input { width: 100%; color: var(--foreground) }
+.inspector > label input:not([type="checkbox"]) { width: 100%; color: var(--foreground) }
 .inspector input:invalid { border-color: var(--destructive) }
 .inspector > .on-site { display: grid; grid-template: auto 2rem / auto; place-items: center; width: auto }

@@ -17,6 +17,7 @@ pub const on_the_floor: List<Command<Action>> = [
   Command { id: :turn, label: "Turn the piece", keys: "r" },
   Command { id: :join, label: "Join it to the nearest open end", keys: "j" },
   Command { id: :remove, label: "Remove it", keys: "delete" },
+  Command { id: :remove, label: "Remove it", keys: "backspace" },
   Command { id: :let_go, label: "Cancel a drag, or deselect", keys: "escape" },
   Command { id: :nudge(:west), label: "Move it 100 mm left", keys: "left" },
   Command { id: :nudge(:east), label: "Move it 100 mm right", keys: "right" },

@@ -31,8 +31,11 @@ pub view Bottles(route: Route, stoppage: Stoppage, time: F64) {
 view Stock(piece: Piece, count: Int, bottle: Bottle) {
   reserve = min(count, reserve_on(piece, bottle))
 
-  <path class="running" d={on_table(0, reserve, piece, bottle)}/>
-  <path class="blocked" d={on_table(reserve, count, piece, bottle)}/>
+  // These touch on every side, so they're drawn slimmer, or they'd merge into one block.
+  <g stroke-width={min(bottle.width, bottle.length) * 4 / 5}>
+    <path class="running" d={on_table(0, reserve, piece, bottle)}/>
+    <path class="blocked" d={on_table(reserve, count, piece, bottle)}/>
+  </g>
 }
 
 fn in_lane(distances: [F64], route: Route, bottle: Bottle) -> Text {

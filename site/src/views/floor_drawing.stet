@@ -7,7 +7,7 @@ import ../state/line
 import ../state/selection
 import ../state/trial
 import ./bottles_drawing { Bottles }
-import ./piece_drawing { MachineName, PieceDrawing }
+import ./piece_drawing { ConveyorName, MachineName, PieceDrawing }
 import ./route_label { RouteLabel }
 
 // `on.press` has the id of the piece that was pressed.
@@ -52,7 +52,11 @@ view PlacedPiece(piece: Piece, ...g) {
     ...
   >
     <PieceDrawing piece={piece}/>
-    if piece.is_machine() { <MachineName piece={piece} status={@status}/> }
+    if piece.is_machine() {
+      <MachineName piece={piece} status={@status}/>
+    } else {
+      <ConveyorName piece={piece}/>
+    }
   </g>
 }
 

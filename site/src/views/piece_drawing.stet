@@ -1,5 +1,5 @@
 // A piece as it looks from above. One unit is a millimeter.
-import ../rules/footprint { bounds, middle_of, overall_width }
+import ../rules/footprint { bounds, middle_of, overall_width, point_on }
 import ../rules/piece { Piece }
 import ../rules/stoppage { Status }
 
@@ -9,10 +9,7 @@ pub view PieceDrawing(piece: Piece) {
 
   <g transform="translate({piece.inlet.x} {piece.inlet.y}) rotate({piece.inlet.heading.degrees})">
     match piece.shape {
-      :machine(_) => {
-        <rect class="housing" y={-width / 2} width={length} height={width} rx="110"/>
-        <path class="arrow" transform="translate({length - 150} 0)" d="M-50 -90 L40 0 L-50 90"/>
-      }
+      :machine(_) => <rect class="housing" y={-width / 2} width={length} height={width} rx="110"/>
       :holding(_) => {
         <rect class="deck" y={-width / 2} width={length} height={width} rx="40"/>
         <path class="lane" d="M0 0 H{length}" stroke-width={piece.lane_width}/>
@@ -38,8 +35,27 @@ pub view MachineName(piece: Piece, status: Status) {
   (middle, area, name) = (middle_of(piece), bounds(piece), piece.name())
   size = min(250, (area.right - area.left) * 13 / 10 / max(1, name.char_count()))
 
+  <circle class="lamp" cx={middle.x} cy={middle.y - 320.0} r="65"/>
   <text class="machine-name" x={middle.x} y={middle.y} font-size={size}>{name}</text>
   if status != :running {
     <text class="machine-status" x={middle.x} y={middle.y + 310.0}>{status.label}</text>
+  }
+}
+
+// A conveyor's name goes below it, or inside its curve. One that runs up or down has it on the
+// left.
+pub view ConveyorName(piece: Piece) {
+  gap = F64(overall_width(piece) / 2 + 170)
+  middle = middle_of(piece)
+
+  if piece.shape is :bend(bend) {
+    inside = point_on(piece, F64(piece.lane_length()) / 2.0, F64(bend.side.sign) * (gap + 160.0))
+    <text class="conveyor-name" x={inside.x} y={inside.y}>{piece.name()}</text>
+  } else if piece.inlet.heading.dy == 0 {
+    <text class="conveyor-name" x={middle.x} y={middle.y + gap}>{piece.name()}</text>
+  } else {
+    <text class="conveyor-name" transform="translate({middle.x - gap} {middle.y}) rotate(-90)">
+      {piece.name()}
+    </text>
   }
 }

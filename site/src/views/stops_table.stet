@@ -80,7 +80,7 @@ view Comparison(row: StopRow, direction: Direction) {
 fn describe(outcome: Outcome, stop: Stop) -> (Text, Text) {
   match outcome {
     :no_neighbor => ("No machine", "")
-    :flagged(neighbor) => ("No time for {neighbor}", "The route is flagged")
+    :flagged(neighbor) => ("No figure for {neighbor}", "The route is flagged")
     :keeps_running(neighbor, margin) => ("{neighbor} keeps running", "{duration(margin)} to spare")
     :stops(neighbor, halt) => (
       "{neighbor} stands for {duration(halt.length)}",

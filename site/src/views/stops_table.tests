@@ -14,7 +14,7 @@ test "each typical stop is compared with the room on both sides" {
   ]
   tab.click("1 L salon")
   expect rows(tab)[2]
-    == "New label roll Labeler 90 s 10× Filler keeps running 6 s to spare No time for Case packer The route is flagged"
+    == "New label roll Labeler 90 s 10× Filler keeps running 6 s to spare No figure for Case packer The route is flagged"
 }
 
 test "a stop is added only once its form is complete, and can then be played and removed" {

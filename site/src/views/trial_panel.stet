@@ -83,7 +83,7 @@ fn describe(outcome: Outcome, direction: Direction) -> (Text, Text) {
   match outcome {
     :no_neighbor => ("Nothing {direction.name}", "No machine is joined on this side.")
     :flagged(neighbor) =>
-      ("No time for {neighbor}", "This bottle can't run on the route {direction.name}.")
+      ("No figure for {neighbor}", "This bottle can't run on the route {direction.name}.")
     :keeps_running(neighbor, margin) =>
       ("{neighbor} keeps running", "It has {duration(margin)} to spare.")
     :stops(neighbor, halt) if direction == :upstream => (

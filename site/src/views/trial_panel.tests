@@ -49,7 +49,7 @@ test "any machine can be stopped for any time, and a time that makes no sense is
 test "a flagged route gets no time" {
   tab = open_tab("/")
   tab.click("1 L salon")
-  expect tab.texts(css(".verdict h2")) == ["Filler keeps running", "No time for Case packer"]
+  expect tab.texts(css(".verdict h2")) == ["Filler keeps running", "No figure for Case packer"]
 }
 
 fn queued_before_labeler(tab: BrowserTab) -> Int {
