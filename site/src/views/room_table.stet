@@ -22,6 +22,7 @@ data RoomRow {
   spare: Int? = none,
   backs_up: Int? = none,
   runs_dry: Int? = none,
+  reserve_lasts: Int? = none,
 }
 
 RoomRow is fields.Fields
@@ -39,11 +40,12 @@ pub view RoomTable() {
     column("spare", "Spare"),
     column("backs_up", "Backs up in"),
     column("runs_dry", "Runs dry in"),
+    column("reserve_lasts", "Reserve lasts"),
   ]
   live table = data_table.table(@rows, row => row.id, @columns)
 
   <p class="lead">
-    "Spare room is what a route holds, less the bottles that are traveling or kept in reserve. A route backs up when the machine after it stops, and runs dry when the one before it stops."
+    "Spare room is what a route holds, less the bottles that are traveling or kept in reserve. A route backs up when the machine after it stops, and runs dry when the one before it stops for longer than the reserve lasts."
   </p>
   <Results
     table={@table}
@@ -60,6 +62,7 @@ pub view RoomTable() {
         "spare" => <b>{@table.cell_text(row, field)}</b>
         "backs_up" => "{row.backs_up.map(duration) else ""}"
         "runs_dry" => "{row.runs_dry.map(duration) else ""}"
+        "reserve_lasts" => "{row.reserve_lasts.map(duration) else ""}"
         else => "{@table.cell_text(row, field)}"
       }
     }
@@ -83,6 +86,7 @@ fn row_for(route: Route, bottle: Bottle) -> RoomRow {
       spare: room.spare,
       backs_up: bottle.seconds_for(room.spare),
       runs_dry: bottle.seconds_for(room.supply),
+      reserve_lasts: bottle.seconds_for(room.reserve),
     }
     :too_wide(pieces) => RoomRow {
       ..row,
