@@ -1,5 +1,5 @@
-// Counting the room on a route, in whole bottles. Every rounding goes against the engineer, so the
-// page never promises a bottle that the line doesn't have.
+// Counting the room on a route, in whole bottles. A part of a bottle is never counted as room, or
+// as a supply, so the page doesn't promise a bottle that the line doesn't have.
 import ./bottle { Bottle }
 import ./piece { Piece }
 import ./route { Route }
@@ -39,6 +39,10 @@ fn count_room(route: Route, bottle: Bottle) -> Room {
   proved require belts_keep_up(bottle)
   claim result.spare == result.holds - result.traveling - result.reserve
   claim result.spare >= 0 and 0 <= result.supply <= result.traveling + result.reserve
+  claim result.holds
+    == route.lane_length() / bottle.length
+      + route.conveyors.sum(piece => places_beside_lane(piece, bottle))
+  claim result.traveling == lane_room(route.lane_length(), bottle).traveling
 
   lane = lane_room(route.lane_length(), bottle)
   beside = route.conveyors.sum(piece => places_beside_lane(piece, bottle))
@@ -57,7 +61,9 @@ fn lane_room(length: Size, bottle: Bottle) -> Room {
   spec speed = bottle.belt_speed * 1000
   claim result.holds * bottle.length <= length < (result.holds + 1) * bottle.length
   claim result.spare == result.holds - result.traveling and result.spare >= 0
-  claim 0 <= result.supply <= result.traveling <= result.supply + 1
+  claim 0 <= result.supply <= result.traveling
+  claim (result.traveling - 1) * speed < length * bottle.per_minute
+  claim length * bottle.per_minute <= result.traveling * speed or result.spare == 0
   claim result.supply * speed <= length * bottle.per_minute < (result.supply + 1) * speed
 
   // The harm would be a jam. The spare bottles fit in the gaps that the traveling ones leave.
@@ -82,7 +88,10 @@ pub fn rows_on_each_side(piece: Piece, bottle: Bottle) -> Size {
 }
 
 pub fn places_beside_lane(piece: Piece, bottle: Bottle) -> Size {
-  claim result * bottle.length <= 2 * rows_on_each_side(piece, bottle) * piece.lane_length()
+  // The rows fit on the table, and wouldn't if each had one more bottle.
+  spec rows = 2 * rows_on_each_side(piece, bottle)
+  claim result * bottle.length <= rows * piece.lane_length()
+  claim rows == 0 or rows * piece.lane_length() < (result + rows) * bottle.length
 
   2 * rows_on_each_side(piece, bottle) * (piece.lane_length() / bottle.length)
 }

@@ -49,3 +49,41 @@ test "cutting a belt in two changes no count" (first: Length, second: Length, bo
   :counted(room) = capacity_of([belt(whole)], bottle) else return
   expect capacity_of([belt(first), belt(second)], bottle) == :counted(room)
 }
+
+// A plain model, which moves every bottle along a belt whose far end is shut, and counts how many
+// more get on. Each is known by where its front is. Lengths are scaled by the rate to keep them
+// whole.
+fn bottles_fed_until_blocked(belt_length: Int, bottle: Bottle) -> Int {
+  (end, size, step) =
+    (belt_length * bottle.per_minute, bottle.length * bottle.per_minute, bottle.belt_speed * 1000)
+  var fronts = List<Int>(), front = end
+  while front >= size {
+    fronts.push(front)
+    front -= step
+  }
+
+  var fed = 0
+  loop {
+    var limit = end
+    for edit position in fronts {
+      position = min(position + step, limit)
+      limit = position - size
+    }
+
+    front = min(front + step, limit)
+    if front < size { return fed }
+    fronts.push(front)
+    front -= step
+    fed += 1
+  }
+}
+
+type ShortLength = Int where 100 <= it <= 4000
+
+test "a belt that's filled bottle by bottle takes its spare room, and at most one more" (
+  length: ShortLength,
+  bottle: Bottle,
+) {
+  :counted(room) = capacity_of([belt(length)], Bottle { ..bottle, width: 50 }) else return
+  expect room.spare <= bottles_fed_until_blocked(length, bottle) <= room.spare + 1
+}

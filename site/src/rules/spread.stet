@@ -101,6 +101,12 @@ pub fn Arrival.halt(self, stop_seconds: Int, bottle: Bottle) -> Halt? {
       and (stop_seconds - halt.length) * bottle.per_minute <= @cushion * 60
   }
 
+  // Nor is either figure out by a whole second the other way.
+  claim if result is some(halt) {
+    @delay * 60 < (halt.start + 1) * bottle.per_minute
+      and @cushion * 60 < (stop_seconds - halt.length + 1) * bottle.per_minute
+  }
+
   length = stop_seconds - bottle.seconds_for(@cushion)
   if length <= 0 { return none }
   Halt { start: bottle.seconds_for(@delay), length }

@@ -25,6 +25,8 @@ pub const on_the_floor: List<Command<Action>> = [
   Command { id: :nudge(:south), label: "Move it 100 mm down", keys: "down" },
 ]
 
+pub const all: List<Command<Action>> = anywhere + on_the_floor
+
 pub fn perform(chosen: Action) {
   match chosen {
     :undo => document.step_back()

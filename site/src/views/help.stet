@@ -26,7 +26,7 @@ pub view Help(on.close) {
       </section>
       <section>
         <h2>"Keys"</h2>
-        <shortcuts.Sheet commands={commands.anywhere + commands.on_the_floor}/>
+        <shortcuts.Sheet commands={commands.all}/>
         <p class="muted">"Drag the bare floor to pan. Pinch, or scroll with Ctrl held, to zoom."</p>
       </section>
     </div>
