@@ -1,4 +1,8 @@
+import json
 import test_tabs { css, open_blank_tab, open_tab }
+import ./rules/plan { Plan }
+import ./rules/samples { belt, line, machine, oval }
+import ./views/steps { drop_at, grab_at, route_labels, select }
 
 with test_tabs
 
@@ -37,4 +41,33 @@ test "the page fits a phone" {
     tab.click(report)
     expect not tab.overflows_horizontally(css("html"))
   }
+}
+
+// Nine belts make 9000 mm, which hold 128 bottles with 60 traveling.
+test "a full floor is counted and rearranged, and takes no more" {
+  set_time_limit(120s)
+  shapes = List.filled_by(200, index => if index % 10 == 0 { machine("M") } else { belt(1000) })
+  tab = open_blank_tab()
+  tab.store(:local, "plan", json.encode(Plan { floor: line(shapes), bottles: [oval] }))
+  tab.visit("/")
+  expect tab.count(css(".route-label", text: "68 spare · 34 s")) == 19
+  tab.click("Add belt")
+  expect tab.is_visible("A floor can have up to 200 pieces.")
+  grab_at(tab, 111_000, 0)
+  drop_at(tab, 111_000, 30_000)
+  expect route_labels(tab).size == 17
+}
+
+test "with the browser's storage full, the page says that a change wasn't saved" {
+  tab = open_tab("/")
+  tab.set_storage_full(true)
+  select(tab, "Belt 6")
+  tab.click("Remove")
+  expect tab.is_visible("Your changes couldn't be saved on this device.")
+  expect route_labels(tab).size == 2
+}
+
+test "the page survives someone pressing things at random" {
+  set_time_limit(180s)
+  open_tab("/").run_random_steps(80)
 }
