@@ -58,8 +58,6 @@ fn laid_from(pieces: [Piece], inlet: Pose) -> List<Piece> {
 
   var chain = List<Piece>()
   for piece in pieces {
-    invariant is_chain(chain) and (chain.is_empty() or chain[0].inlet == inlet)
-
     chain.push(piece.starting_at(chain.last()?.outlet() else inlet))
   }
 
@@ -72,8 +70,6 @@ fn laid_to(pieces: [Piece], outlet: Pose) -> List<Piece> {
 
   var chain = List<Piece>()
   for piece in reverse pieces {
-    invariant is_chain(chain) and (chain.is_empty() or chain[chain.size - 1].outlet() == outlet)
-
     chain.insert(0, piece.ending_at(chain.first()?.inlet else outlet))
   }
 

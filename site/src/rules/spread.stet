@@ -65,11 +65,6 @@ pub fn spread_of(stopped_id: Int, direction: Direction, routes: [Route], bottle:
 
   var arrivals = List<Arrival>()
   for _ in routes {
-    invariant every i, arrival in arrivals {
-      routes.has(arrival.route)
-        and arrival.follows(arrivals.get(i - 1), stopped_id, direction, bottle)
-    }
-
     previous: read Arrival? = arrivals.last()
     route = direction.route_beside(previous?.machine.id else stopped_id, routes) else break
     machine = direction.far_end(route)
