@@ -15,11 +15,11 @@ pub fn with_pieces(floor: Floor, placed: [Piece]) -> Floor {
     }
   }
 
-  Floor.holding(pieces)
+  Floor.from_pieces(pieces)
 }
 
 pub fn without_pieces(floor: Floor, removed: [Piece]) -> Floor {
-  Floor.holding(floor.pieces.filter(piece => removed.all(other => other.id != piece.id)))
+  Floor.from_pieces(floor.pieces.filter(piece => removed.all(other => other.id != piece.id)))
 }
 
 // The number of a removed piece is used again, which keeps names such as "Belt 7" short.

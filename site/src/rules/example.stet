@@ -76,6 +76,6 @@ pub fn shampoo_line() -> Plan {
     pieces.push(piece)
   }
 
-  floor = Floor.holding(pieces) catch _ { panic("the example has no forks") }
+  floor = Floor.from_pieces(pieces) catch _ { panic("the example has no forks") }
   Plan { floor, bottles }
 }

@@ -34,7 +34,7 @@ fn are_separate(pieces: [Piece]) -> Bool {
 
 pub type Refusal = too_many_pieces | out_of_reach | joint_taken
 
-pub fn Floor.holding(take pieces: List<Piece>) -> Floor {
+pub fn Floor.from_pieces(take pieces: List<Piece>) -> Floor {
   claim if succeeds { result.pieces == pieces }
 
   if pieces.size > max_pieces { fail Refusal.too_many_pieces }

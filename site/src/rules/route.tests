@@ -11,7 +11,7 @@ fn short_line() -> Floor {
 test "a route runs from each machine to the next, in whatever order the pieces were added" {
   floor = line([machine("A"), belt(1000), bend(:left), machine("B"), machine("C"), belt(500)])
   expect ids_of_routes(floor) == [[1, 2, 3, 4], [4, 5]]
-  expect ids_of_routes(Floor.holding(floor.pieces.reversed())) == [[4, 5], [1, 2, 3, 4]]
+  expect ids_of_routes(Floor.from_pieces(floor.pieces.reversed())) == [[4, 5], [1, 2, 3, 4]]
 }
 
 test "a gap of one millimeter breaks a route" {
@@ -34,9 +34,9 @@ test "a ring of conveyors is a route only if it has a machine in it" {
 test "a floor refuses a fork, a merge and a piece that's out of reach" {
   pieces = short_line().pieces
   extra = Piece { ..pieces[1], id: 9, shape: bend(:right) }
-  expect Floor.holding(pieces + [extra]) fails :joint_taken
-  expect Floor.holding(pieces + [extra.ending_at(pieces[4].inlet)]) fails :joint_taken
-  expect Floor.holding([extra.starting_at(Pose { x: 500_001, y: 0 })]) fails :out_of_reach
+  expect Floor.from_pieces(pieces + [extra]) fails :joint_taken
+  expect Floor.from_pieces(pieces + [extra.ending_at(pieces[4].inlet)]) fails :joint_taken
+  expect Floor.from_pieces([extra.starting_at(Pose { x: 500_001, y: 0 })]) fails :out_of_reach
 }
 
 test "a floor takes 200 pieces, and no more" {

@@ -24,13 +24,13 @@ pub fn line(shapes: [Shape]) -> Floor {
     pieces.push(piece)
   }
 
-  Floor.holding(pieces)
+  Floor.from_pieces(pieces)
 }
 
 pub fn changed(floor: Floor, id: Int, change: fn(edit Piece)) -> Floor {
   var pieces = floor.pieces
   change(edit pieces[id - 1])
-  Floor.holding(pieces)
+  Floor.from_pieces(pieces)
 }
 
 // Two of these pass each second, 150 mm apart.
