@@ -27,13 +27,13 @@ The claims are in site/src/rules. They cover the calls that return, and it isn't
 
 **Only pieces that connect end to end in the direction of flow add capacity** (route.stet). It's proved that every route is such a chain, from a machine's outlet to a machine's inlet, that every such chain is found, and that no conveyor is on two machines' routes or twice on one. Where a piece's outlet lies is only tested.
 
-**Capacity is counted in whole bottles, leaving out those already traveling** (room.stet). It's proved that a route holds just the whole bottles that fit its lane and its tables' rows, that the traveling ones are rounded up, to at most a full lane, and that the spare room is what's left after those and the reserve. It's never negative, a lane's spare bottles fit in the gaps between the traveling ones, and a bend is never counted as longer than its arc. The size of a reserve, and adding it to the bottles that still arrive downstream, are only tested.
+**Capacity is counted in whole bottles, leaving out those already traveling** (room.stet). It's proved that a route holds just the whole bottles that fit its lane and its tables' rows, that the traveling ones are rounded up, to at most a full lane, and that the spare room is what's left after those and the reserve. It's never negative, a lane's spare bottles fit in the gaps between the traveling ones, and a bend is never counted as longer than its arc. Adding up a route's length, sizing a reserve, and adding that to the bottles that still arrive downstream, are only tested.
 
 **A bottle too wide for any piece is flagged for that route** (room.stet). It's proved that a route is flagged as too narrow exactly when the bottle is wider than the lane of one of its conveyors or its two machines, that just the narrow conveyors are named, and that a flagged route gets no count.
 
 These are proved too:
 
-- Each machine that a stop is shown to reach gets the sum of the routes on the way. It's said to keep running exactly when that covers the stop, and otherwise its times err on the safe side of the count, by under a second (spread.stet). That no machine is left out is only tested.
+- Each machine that a stop is shown to reach gets the sum of the routes on the way. It's said to keep running exactly when that covers the stop, and otherwise its times err on the safe side of the count, by under a second (spread.stet). That no machine is left out, and that each direction uses the right count, are only tested.
 - Given the routes' conveyors, the order list has each part that isn't on site once, with the right quantity (order.stet).
 - A suggested table has the same inlet and outlet as the piece that it replaces, and takes no spare room or reserve away (remedy.stet). That it covers the stop and overlaps nothing is only tested.
 
