@@ -35,7 +35,11 @@ pub data Piece {
   is_on_site: Bool = false,
 }
 
-pub fn Piece.is_machine(self) -> Bool { @shape is :machine(_) }
+pub fn Piece.is_machine(self) -> Bool {
+  claim result == (@shape is not :belt(_) | :bend(_) | :holding(_))
+
+  @shape is :machine(_)
+}
 
 pub fn Piece.stops(self) -> List<Stop> {
   if @shape is :machine(machine) { machine.stops } else { [] }
@@ -52,6 +56,10 @@ pub fn Piece.name(self) -> Text {
 
 // How far a bottle travels from the inlet to the outlet.
 pub fn Piece.lane_length(self) -> Length {
+  claim if @shape is :machine(machine) { result == machine.length }
+  claim if @shape is :belt(belt) { result == belt.length }
+  claim if @shape is :holding(holding) { result == holding.length }
+
   // A bend is never taken to be longer than its arc, which is 1.570796… times its radius.
   claim if @shape is :bend(bend) {
     0 <= bend.radius * 1_570_796 - result * 1_000_000 < 1_000_000
@@ -66,6 +74,23 @@ pub fn Piece.lane_length(self) -> Length {
 }
 
 pub fn Piece.outlet(self) -> Pose {
+  spec entering = @inlet.heading
+  spec leaving = result.heading
+
+  // A straight piece ends its own length ahead.
+  claim if @shape is not :bend(_) {
+    leaving == entering
+      and result.x == @inlet.x + entering.dx * @lane_length()
+      and result.y == @inlet.y + entering.dy * @lane_length()
+  }
+
+  // A bend turns a quarter to its side, and ends one radius along each of its two headings.
+  claim if @shape is :bend(bend) {
+    leaving.degrees == (entering.degrees + (if bend.side == :right { 90 } else { 270 })) % 360
+      and result.x == @inlet.x + (entering.dx + leaving.dx) * bend.radius
+      and result.y == @inlet.y + (entering.dy + leaving.dy) * bend.radius
+  }
+
   match @shape {
     :bend(bend) => @inlet.stepped(bend.radius).turned(bend.side).stepped(bend.radius)
     else => @inlet.stepped(@lane_length())
@@ -74,7 +99,13 @@ pub fn Piece.outlet(self) -> Pose {
 
 // Whether bottles pass from this piece into `next`. The two ends have to be at the same point, and
 // flow the same way.
-pub fn Piece.feeds(self, next: Piece) -> Bool { @outlet() == next.inlet }
+pub fn Piece.feeds(self, next: Piece) -> Bool {
+  spec end = @outlet()
+  claim result
+    == (end.x == next.inlet.x and end.y == next.inlet.y and end.heading == next.inlet.heading)
+
+  @outlet() == next.inlet
+}
 
 pub fn Piece.starting_at(self, inlet: Pose) -> Piece { Piece { ..self, inlet } }
 

@@ -5,7 +5,22 @@ import ./pose { Pose }
 
 pub data Route { from: Piece, conveyors: List<Piece>, to: Piece }
 
-pub fn Route.lane_length(self) -> Int { @conveyors.sum(piece => piece.lane_length()) }
+pub fn Route.lane_length(self) -> Int {
+  // Each conveyor counts once, and the machines at the two ends don't count.
+  claim result == @conveyors.sum(piece => center_line(piece))
+
+  @conveyors.sum(piece => piece.lane_length())
+}
+
+// The length down the middle of a lane, in whole millimeters.
+spec fn center_line(piece: Piece) -> Int {
+  match piece.shape {
+    :machine(machine) => machine.length
+    :belt(belt) => belt.length
+    :holding(holding) => holding.length
+    :bend(bend) => 2 * 3_141_592 * bend.radius / 4_000_000
+  }
+}
 
 // Where a bottle is once it has left `machine` and passed the first `count` conveyors.
 spec fn place_after(machine: Piece, conveyors: [Piece], count: Int) -> Pose {
@@ -79,8 +94,15 @@ pub fn routes_on(floor: Floor) -> List<Route> {
     if piece.is_machine() and route_from(floor, piece) is some(route) { result.has(route) }
   }
 
+  // A route that was listed twice would have its conveyors ordered twice.
+  claim every i, a in result {
+    every j, b in result { i == j or a.from.id != b.from.id }
+  }
+
   var routes = List<Route>()
-  for piece in floor.pieces {
+  for at, piece in floor.pieces {
+    invariant every route in routes { floor.pieces[..at].has(route.from) }
+
     if piece.is_machine() and route_from(floor, piece) is some(route) { routes.push(route) }
   }
 
@@ -118,4 +140,31 @@ pub proof fn no_conveyor_is_shared(floor: Floor, a: Route, i: Size, b: Route, j:
   claim a.from == b.from and i == j
 
   if i > 0 and j > 0 { no_conveyor_is_shared(floor, a, i - 1, b, j - 1) }
+}
+
+// The harm would be to count a length that isn't on the floor. A route with no bends is exactly as
+// long as the gap between its machines.
+pub proof fn a_straight_route_spans_its_gap(floor: Floor, route: Route) {
+  require route.is_connected(floor)
+  require every piece in route.conveyors { piece.shape is not :bend(_) }
+
+  spec start = route.from.outlet()
+  claim (route.to.inlet.x - start.x).abs() + (route.to.inlet.y - start.y).abs()
+    == route.lane_length()
+
+  straight_on(floor, route.from, route.conveyors, route.conveyors.size)
+}
+
+proof fn straight_on(floor: Floor, machine: Piece, conveyors: [Piece], count: Size) {
+  require lead_away_from(machine, conveyors, floor) and count <= conveyors.size
+  require every piece in conveyors { piece.shape is not :bend(_) }
+
+  spec start = machine.outlet()
+  spec end = place_after(machine, conveyors, count)
+  spec length = conveyors[..count].sum(piece => piece.lane_length())
+  claim end.heading == start.heading
+  claim end.x == start.x + start.heading.dx * length
+    and end.y == start.y + start.heading.dy * length
+
+  if count > 0 { straight_on(floor, machine, conveyors, count - 1) }
 }
