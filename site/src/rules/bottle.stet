@@ -20,7 +20,11 @@ pub Bottle is fields.Fields
 pub fn Bottle.belt_mm_per_minute(self) -> Int { @belt_speed * 1000 }
 
 // Belts that are slower than this couldn't keep up, even with the bottles touching.
-pub fn Bottle.slowest_belt_speed(self) -> Int { (@per_minute * @length).ceil_div(1000) }
+pub fn Bottle.slowest_belt_speed(self) -> Int {
+  claim (result - 1) * 1000 < @per_minute * @length <= result * 1000
+
+  (@per_minute * @length).ceil_div(1000)
+}
 
 // How many whole seconds a machine can run on this many bottles, or on room for this many.
 pub fn Bottle.seconds_for(self, bottles: Int) -> Int {

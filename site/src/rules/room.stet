@@ -20,6 +20,18 @@ pub fn capacity(route: Route, bottle: Bottle) -> Capacity {
     every piece in route.conveyors { named.has(piece) == (bottle.width > piece.lane_width) }
   }
 
+  claim if result is :too_wide(named) {
+    named.has(route.from) == (bottle.width > route.from.lane_width)
+      and named.has(route.to) == (bottle.width > route.to.lane_width)
+  }
+
+  // The harm would be a flag that names nothing to widen, or that names a piece of another route.
+  claim if result is :too_wide(named) {
+    not named.is_empty() and every piece in named {
+      piece == route.from or piece == route.to or route.conveyors.has(piece)
+    }
+  }
+
   claim (result is :counted(_)) == (not is_too_wide and belts_keep_up(bottle))
   claim if result is :counted(room) { room == count_room(route, bottle) }
 
@@ -34,6 +46,10 @@ spec fn belts_keep_up(bottle: Bottle) -> Bool {
   bottle.per_minute * bottle.length <= bottle.belt_speed * 1000
 }
 
+pub spec fn is_kept_stocked(piece: Piece) -> Bool {
+  piece.shape is :holding(holding) and holding.reserve > 0
+}
+
 // The lane is counted as one length, since a bottle can stand across a joint.
 fn count_room(route: Route, bottle: Bottle) -> Room {
   proved require belts_keep_up(bottle)
@@ -43,6 +59,14 @@ fn count_room(route: Route, bottle: Bottle) -> Room {
     == route.lane_length() / bottle.length
       + route.conveyors.sum(piece => places_beside_lane(piece, bottle))
   claim result.traveling == lane_room(route.lane_length(), bottle).traveling
+  claim result.reserve == route.conveyors.sum(piece => reserve_on(piece, bottle))
+
+  // The reserve still arrives, and so does each whole bottle that was on its way.
+  claim result.supply
+    == result.reserve + route.lane_length() * bottle.per_minute / (bottle.belt_speed * 1000)
+
+  // The harm would be to rely on bottles that nobody keeps.
+  claim if every piece in route.conveyors { not is_kept_stocked(piece) } { result.reserve == 0 }
 
   lane = lane_room(route.lane_length(), bottle)
   beside = route.conveyors.sum(piece => places_beside_lane(piece, bottle))
@@ -93,11 +117,22 @@ pub fn places_beside_lane(piece: Piece, bottle: Bottle) -> Size {
   claim result * bottle.length <= rows * piece.lane_length()
   claim rows == 0 or rows * piece.lane_length() < (result + rows) * bottle.length
 
+  // The odd ends of several rows never add up to a place.
+  claim if rows == 0 { result == 0 } else { result % rows == 0 }
+
   2 * rows_on_each_side(piece, bottle) * (piece.lane_length() / bottle.length)
 }
 
 pub fn reserve_on(piece: Piece, bottle: Bottle) -> Size {
-  claim result <= places_beside_lane(piece, bottle)
+  spec places = places_beside_lane(piece, bottle)
+  claim result <= places
+
+  // It's the table's share of those places, rounded down to a whole bottle.
+  claim if piece.shape is :holding(holding) {
+    result * 100 <= places * holding.reserve < (result + 1) * 100
+  } else {
+    result == 0
+  }
 
   :holding(holding) = piece.shape else return 0
   places_beside_lane(piece, bottle) * holding.reserve / 100
