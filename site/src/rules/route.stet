@@ -109,6 +109,34 @@ pub fn routes_on(floor: Floor) -> List<Route> {
   routes
 }
 
+// Each machine has at most one route out, and at most one route in.
+pub spec fn never_fork(routes: [Route]) -> Bool {
+  every i, a in routes {
+    every j, b in routes { i == j or (a.from.id != b.from.id and a.to.id != b.to.id) }
+  }
+}
+
+pub proof fn found_routes_never_fork(floor: Floor) {
+  claim never_fork(routes_on(floor))
+
+  prove every a in routes_on(floor) {
+    every b in routes_on(floor) {
+      if a.to.id == b.to.id { a.from == b.from }
+    }
+  } by {
+    only_one_way_back(floor, a, a.conveyors.size, b, b.conveyors.size)
+  }
+}
+
+proof fn only_one_way_back(floor: Floor, a: Route, i: Size, b: Route, j: Size) {
+  require a.is_connected(floor) and b.is_connected(floor)
+  require i <= a.conveyors.size and j <= b.conveyors.size
+  require place_after(a.from, a.conveyors, i) == place_after(b.from, b.conveyors, j)
+  claim a.from == b.from
+
+  if i > 0 and j > 0 { only_one_way_back(floor, a, i - 1, b, j - 1) }
+}
+
 // No route is overlooked.
 pub proof fn every_connected_route_is_found(floor: Floor, route: Route) {
   require route.is_connected(floor)

@@ -7,7 +7,7 @@
 import ./bottle { Bottle }
 import ./piece { Piece }
 import ./room { Room, capacity }
-import ./route { Route }
+import ./route { Route, never_fork }
 
 pub type Direction = upstream | downstream
 
@@ -42,6 +42,22 @@ pub data Arrival { machine: Piece, route: Route, delay: Int, cushion: Int }
 // Nothing is known about the machines beyond a `flagged` route.
 pub data Spread { direction: Direction, arrivals: List<Arrival>, flagged: Route? = none }
 
+// The claims spell out each direction for themselves. If they used Direction's methods, a slip in
+// one of those would change the code and its claims alike.
+spec fn leaves(route: Route, machine_id: Int, direction: Direction) -> Bool {
+  match direction {
+    :upstream => route.to.id == machine_id
+    :downstream => route.from.id == machine_id
+  }
+}
+
+spec fn neighbor_on(route: Route, direction: Direction) -> Piece {
+  match direction {
+    :upstream => route.from
+    :downstream => route.to
+  }
+}
+
 // Each arrival is one route on from the one before, and adds just what that route has.
 spec fn Arrival.follows(
   self,
@@ -51,10 +67,13 @@ spec fn Arrival.follows(
   bottle: Bottle,
 ) -> Bool {
   :counted(room) = capacity(@route, bottle) else return false
-  direction.near_end(@route).id == (previous?.machine.id else stopped_id)
-    and direction.far_end(@route) == @machine
-    and @delay == (previous?.delay else 0) + direction.delay(room)
-    and @cushion == (previous?.cushion else 0) + direction.cushion(room)
+  (delay, cushion) = (@delay - (previous?.delay else 0), @cushion - (previous?.cushion else 0))
+  leaves(@route, previous?.machine.id else stopped_id, direction)
+    and neighbor_on(@route, direction) == @machine
+    and match direction {
+      :upstream => delay == room.spare and cushion == room.spare
+      :downstream => delay == room.supply and cushion == room.reserve
+    }
 }
 
 pub fn spread_of(stopped_id: Int, direction: Direction, routes: [Route], bottle: Bottle) -> Spread {
@@ -63,8 +82,38 @@ pub fn spread_of(stopped_id: Int, direction: Direction, routes: [Route], bottle:
       and arrival.follows(result.arrivals.get(i - 1), stopped_id, direction, bottle)
   }
 
+  claim result.direction == direction
+
+  // No machine is reached twice, even on a ring.
+  claim every arrival in result.arrivals { arrival.machine.id != stopped_id }
+  claim if never_fork(routes) { result.arrivals.all_distinct(arrival => arrival.machine.id) }
+
+  // No machine is left out. The list ends only at a route that has no count, at the end of the
+  // line, or where a ring closes.
+  spec last_id = result.arrivals.last()?.machine.id else stopped_id
+  claim if result.flagged is some(route) {
+    routes.has(route)
+      and leaves(route, last_id, direction)
+      and capacity(route, bottle) is not :counted(_)
+  }
+
+  claim if result.flagged is none and never_fork(routes) {
+    every route in routes {
+      if leaves(route, last_id, direction) { neighbor_on(route, direction).id == stopped_id }
+    }
+  }
+
   var arrivals = List<Arrival>()
-  for _ in routes {
+  for count, _ in routes {
+    invariant arrivals.size == count
+    invariant every i, arrival in arrivals {
+      routes.has(arrival.route)
+        and arrival.machine.id != stopped_id
+        and arrival.follows(arrivals.get(i - 1), stopped_id, direction, bottle)
+    }
+
+    invariant if never_fork(routes) { arrivals.all_distinct(arrival => arrival.machine.id) }
+
     previous: read Arrival? = arrivals.last()
     route = direction.route_beside(previous?.machine.id else stopped_id, routes) else break
     machine = direction.far_end(route)
@@ -76,6 +125,15 @@ pub fn spread_of(stopped_id: Int, direction: Direction, routes: [Route], bottle:
     delay = (previous?.delay else 0) + direction.delay(room)
     cushion = (previous?.cushion else 0) + direction.cushion(room)
     arrivals.push(Arrival { machine, route, delay, cushion })
+  }
+
+  // If the loop ran out, it has taken every route, so there's none left to take.
+  prove if never_fork(routes) and arrivals.size == routes.size {
+    every route in routes {
+      any arrival in arrivals { arrival.route == route }
+    }
+  } by {
+    pigeonhole(arrivals, arrival => arrival.route, routes)
   }
 
   Spread { direction, arrivals }
