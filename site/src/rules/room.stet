@@ -35,6 +35,11 @@ pub fn capacity(route: Route, bottle: Bottle) -> Capacity {
   claim (result is :counted(_)) == (not is_too_wide and belts_keep_up(bottle))
   claim if result is :counted(room) { room == count_room(route, bottle) }
 
+  // Another harm would be to rely on bottles that nobody keeps.
+  claim if result is :counted(room) and room.reserve != 0 {
+    any piece in route.conveyors { is_kept_stocked(piece) }
+  }
+
   narrow_pieces =
     ([route.from] + route.conveyors + [route.to]).filter(piece => piece.lane_width < bottle.width)
   if not narrow_pieces.is_empty() { return :too_wide(narrow_pieces) }
@@ -64,9 +69,6 @@ fn count_room(route: Route, bottle: Bottle) -> Room {
   // The reserve still arrives, and so does each whole bottle that was on its way.
   claim result.supply
     == result.reserve + route.lane_length() * bottle.per_minute / (bottle.belt_speed * 1000)
-
-  // The harm would be to rely on bottles that nobody keeps.
-  claim if every piece in route.conveyors { not is_kept_stocked(piece) } { result.reserve == 0 }
 
   lane = lane_room(route.lane_length(), bottle)
   beside = route.conveyors.sum(piece => places_beside_lane(piece, bottle))

@@ -5,8 +5,8 @@
 // bottles that are traveling only put off its arrival, and nothing but a table's reserve can fill
 // it.
 import ./bottle { Bottle }
-import ./piece { Piece }
-import ./room { Room, capacity }
+import ./piece { Piece, StopSeconds }
+import ./room { Room, capacity, is_kept_stocked }
 import ./route { Route, never_fork }
 
 pub type Direction = upstream | downstream
@@ -172,7 +172,41 @@ pub type Outcome =
   | keeps_running(neighbor: Text, margin: Int)
   | stops(neighbor: Text, halt: Halt)
 
+// The verdict on a machine that has this `delay` and this `cushion`, in bottles.
+spec fn Outcome.is_true_of(
+  self,
+  machine: Piece,
+  delay: Int,
+  cushion: Int,
+  stop_seconds: Int,
+  bottle: Bottle,
+) -> Bool {
+  match self {
+    :no_neighbor | :flagged(_) => false
+    :keeps_running(neighbor, margin) =>
+      neighbor == machine.name() and margin >= 0 and lasts(cushion, stop_seconds + margin, bottle)
+    :stops(neighbor, halt) => neighbor == machine.name()
+      and halt.length > 0
+      and lasts(cushion, stop_seconds - halt.length, bottle)
+      and lasts(delay, halt.start, bottle)
+  }
+}
+
+// This many bottles last for this many seconds, and not for a whole second more.
+spec fn lasts(bottles: Int, seconds: Int, bottle: Bottle) -> Bool {
+  seconds * bottle.per_minute <= bottles * 60 < (seconds + 1) * bottle.per_minute
+}
+
 pub fn Spread.outcome(self, stop_seconds: Int, bottle: Bottle) -> Outcome {
+  claim (result is :no_neighbor) == (@arrivals.is_empty() and @flagged is none)
+  claim if @arrivals.is_empty() and @flagged is some(route) {
+    result == :flagged(neighbor_on(route, @direction).name())
+  }
+
+  claim if @arrivals.first() is some(nearest) {
+    result.is_true_of(nearest.machine, nearest.delay, nearest.cushion, stop_seconds, bottle)
+  }
+
   nearest = @arrivals.first() else {
     route = @flagged else return :no_neighbor
     return :flagged(@direction.far_end(route).name())
@@ -181,4 +215,60 @@ pub fn Spread.outcome(self, stop_seconds: Int, bottle: Bottle) -> Outcome {
   neighbor = nearest.machine.name()
   if nearest.halt(stop_seconds, bottle) is some(halt) { return :stops(neighbor, halt) }
   :keeps_running(neighbor, bottle.seconds_for(nearest.cushion) - stop_seconds)
+}
+
+// From the routes to the verdict. If a route joins the machine that stops to another one, the
+// verdict on that side is about that neighbor, and comes from that route's count.
+pub proof fn a_verdict_comes_from_the_route_beside(
+  routes: [Route],
+  route: Route,
+  stopped_id: Int,
+  direction: Direction,
+  seconds: StopSeconds,
+  bottle: Bottle,
+) {
+  require never_fork(routes) and routes.has(route) and route.from.id != route.to.id
+  require leaves(route, stopped_id, direction)
+  claim if spread_of(stopped_id, direction, routes, bottle) returns spread
+      and spread.outcome(seconds, bottle) returns verdict {
+    match (capacity(route, bottle), direction) {
+      (:counted(room), :upstream) =>
+        verdict.is_true_of(route.from, room.spare, room.spare, seconds, bottle)
+      (:counted(room), :downstream) =>
+        verdict.is_true_of(route.to, room.supply, room.reserve, seconds, bottle)
+      else => verdict == :flagged(neighbor_on(route, direction).name())
+    }
+  }
+
+  prove every other in routes {
+    if leaves(other, stopped_id, direction) { other == route }
+  }
+
+  prove if spread_of(stopped_id, direction, routes, bottle) returns spread {
+    if spread.arrivals.is_empty() {
+      spread.flagged == route
+    } else {
+      spread.arrivals[0].route == route
+        and spread.arrivals[0].follows(none, stopped_id, direction, bottle)
+    }
+  }
+}
+
+// The harm would be to count on traveling bottles downstream. However long the belts are, a
+// neighbor that has no reserve stands for the whole length of the stop.
+pub proof fn only_a_reserve_protects_downstream(
+  routes: [Route],
+  route: Route,
+  seconds: StopSeconds,
+  bottle: Bottle,
+) {
+  require never_fork(routes) and routes.has(route) and route.from.id != route.to.id
+  require every piece in route.conveyors { not is_kept_stocked(piece) }
+  claim if capacity(route, bottle) returns :counted(_)
+      and spread_of(route.from.id, :downstream, routes, bottle) returns spread
+      and spread.outcome(seconds, bottle) returns verdict {
+    verdict is :stops(_, halt) and halt.length == seconds
+  }
+
+  a_verdict_comes_from_the_route_beside(routes, route, route.from.id, :downstream, seconds, bottle)
 }

@@ -22,6 +22,10 @@ pub data Stoppage {
 }
 
 pub fn Stoppage.new(machine: Piece, seconds: Int, routes: [Route], bottle: Bottle) -> Stoppage {
+  claim result.machine == machine and result.seconds == seconds and result.bottle == bottle
+  claim result.upstream == spread_of(machine.id, :upstream, routes, bottle)
+  claim result.downstream == spread_of(machine.id, :downstream, routes, bottle)
+
   upstream = spread_of(machine.id, :upstream, routes, bottle)
   downstream = spread_of(machine.id, :downstream, routes, bottle)
   Stoppage { machine, seconds, bottle, upstream, downstream }
@@ -32,14 +36,32 @@ pub fn Stoppage.spread(self, direction: Direction) -> read Spread {
 }
 
 pub fn Stoppage.outcome(self, direction: Direction) -> Outcome {
+  claim if direction == :upstream { result == @upstream.outcome(@seconds, @bottle) }
+  claim if direction == :downstream { result == @downstream.outcome(@seconds, @bottle) }
+
   @spread(direction).outcome(@seconds, @bottle)
 }
 
 // A machine has this `status` during its halt, and is running at all other times.
 pub data Effect { machine_id: Int, name: Text, status: Status, halt: Halt? }
 
+spec fn Effect.is_for(self, machine: Piece, status: Status, halt: Halt?) -> Bool {
+  @machine_id == machine.id and @name == machine.name() and @status == status and @halt == halt
+}
+
 // The machines that are joined to the one that stops, in the direction of flow.
 pub fn Stoppage.effects(self) -> List<Effect> {
+  spec middle = @upstream.arrivals.size
+  claim result.size == middle + 1 + @downstream.arrivals.size
+  claim result[middle].is_for(@machine, :stopped, Halt { start: 0, length: @seconds })
+  claim every i, arrival in @upstream.arrivals {
+    result[middle - 1 - i].is_for(arrival.machine, :blocked, arrival.halt(@seconds, @bottle))
+  }
+
+  claim every i, arrival in @downstream.arrivals {
+    result[middle + 1 + i].is_for(arrival.machine, :starved, arrival.halt(@seconds, @bottle))
+  }
+
   own = Effect {
     machine_id: @machine.id,
     name: @machine.name(),
