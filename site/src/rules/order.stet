@@ -16,6 +16,9 @@ pub data OrderLine { part: Part, quantity: Int }
 
 // A machine isn't a conveyor, so it has none.
 fn part_of(piece: Piece) -> Part? {
+  claim (result is none) == (piece.shape is :machine(_))
+  claim every part: Part { part.describes(piece) == (result == part) }
+
   build: Build = match piece.shape {
     :machine(_) => return none
     :belt(belt) => :belt(belt.length)
@@ -26,8 +29,25 @@ fn part_of(piece: Piece) -> Part? {
   Part { build, lane_width: piece.lane_width }
 }
 
+// Whether a supplier who sent this part would have sent this piece. The claims use this in place of
+// part_of, so that a slip there can't change them too.
+spec fn Part.describes(self, piece: Piece) -> Bool {
+  @lane_width == piece.lane_width and match (@build, piece.shape) {
+    (:belt(length), :belt(belt)) => length == belt.length
+    (:bend(side, radius), :bend(bend)) => side == bend.side and radius == bend.radius
+    (:holding(length, width), :holding(holding)) =>
+      length == holding.length and width == holding.width
+    else => false
+  }
+}
+
 // A piece that's given other sizes is no longer the one that's on site.
 pub fn in_place_of(original: Piece, changed: Piece) -> Piece {
+  claim result == Piece { ..changed, is_on_site: result.is_on_site }
+  claim if part_of(changed) is some(part) {
+    result.is_on_site == (original.is_on_site and part.describes(original))
+  }
+
   Piece { ..changed, is_on_site: original.is_on_site and part_of(original) == part_of(changed) }
 }
 
@@ -38,12 +58,14 @@ pub fn order_for(conveyors: [Piece]) -> List<OrderLine> {
   }
 
   claim every line in result {
-    line.quantity == missing(conveyors, line.part) and line.quantity > 0
+    line.quantity > 0
+      and line.quantity
+        == conveyors.count(piece => not piece.is_on_site and line.part.describes(piece))
   }
 
   claim every piece in conveyors {
-    if not piece.is_on_site and part_of(piece) is some(part) {
-      any line in result { line.part == part }
+    if not piece.is_on_site and piece.shape is not :machine(_) {
+      any line in result { line.part.describes(piece) }
     }
   }
 
@@ -58,6 +80,8 @@ pub fn order_for(conveyors: [Piece]) -> List<OrderLine> {
 }
 
 fn missing(conveyors: [Piece], part: Part) -> Int {
+  claim result == conveyors.count(piece => not piece.is_on_site and part.describes(piece))
+
   conveyors.count(piece => not piece.is_on_site and part_of(piece) == part)
 }
 

@@ -109,6 +109,59 @@ pub fn routes_on(floor: Floor) -> List<Route> {
   routes
 }
 
+// The conveyors that add capacity, and so get ordered.
+pub fn conveyors_on(routes: [Route]) -> List<Piece> {
+  claim every piece in result {
+    any route in routes { route.conveyors.has(piece) }
+  }
+
+  claim every route in routes {
+    every piece in route.conveyors { result.has(piece) }
+  }
+
+  // The harm would be to order one conveyor twice.
+  claim if share_no_conveyor(routes) { result.all_distinct(piece => piece.id) }
+
+  var conveyors = List<Piece>()
+  for at, route in routes {
+    invariant every piece in conveyors {
+      any earlier in 0..at { routes[earlier].conveyors.has(piece) }
+    }
+
+    invariant if share_no_conveyor(routes) { conveyors.all_distinct(piece => piece.id) }
+
+    conveyors += route.conveyors
+  }
+
+  conveyors
+}
+
+spec fn share_no_conveyor(routes: [Route]) -> Bool {
+  every m, first in routes {
+    every n, second in routes {
+      every i, a in first.conveyors {
+        every j, b in second.conveyors { a.id != b.id or (m == n and i == j) }
+      }
+    }
+  }
+}
+
+pub proof fn found_routes_share_no_conveyor(floor: Floor) {
+  claim share_no_conveyor(routes_on(floor))
+
+  prove every first in routes_on(floor) {
+    every second in routes_on(floor) {
+      every i, a in first.conveyors {
+        every j, b in second.conveyors {
+          if a.id == b.id { first.from == second.from and i == j }
+        }
+      }
+    }
+  } by {
+    no_conveyor_is_shared(floor, first, i, second, j)
+  }
+}
+
 // Each machine has at most one route out, and at most one route in.
 pub spec fn never_fork(routes: [Route]) -> Bool {
   every i, a in routes {

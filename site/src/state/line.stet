@@ -1,7 +1,7 @@
 // The line as it's shown, and the size of bottle that it's counted for.
 import ../rules/footprint
 import ../rules/room { capacity }
-import ../rules/route { routes_on }
+import ../rules/route { conveyors_on, routes_on }
 import ./document
 import ./dragging
 
@@ -18,7 +18,7 @@ pub live floor = dragging.preview else document.plan.floor
 pub live routes = routes_on(@floor)
 
 // The conveyors that are on a route. The others add no capacity.
-pub live counted = @routes.flat_map(route => route.conveyors)
+pub live counted = conveyors_on(@routes)
 pub live counted_ids = Set.of(@counted.map(piece => piece.id))
 pub live loose_count = @floor.pieces.count(piece => not piece.is_machine()) - @counted.size
 
