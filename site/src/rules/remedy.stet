@@ -33,10 +33,25 @@ pub fn remedy_for(
   shortfall = bottle.needed_for(seconds) - direction.cushion(room)
   if shortfall <= 0 { return none }
 
-  // Changing a table beats adding another. After that the least floor wins, and a tie goes to the
-  // piece that's nearest the end of the route, where a queue starts.
-  var remedies =
-    route.conveyors.reversed().filter_map(piece => table_for(piece, direction, shortfall, bottle))
+  // A round width is easier to order, but a tight spot may only take one that's cut to its rows.
+  best_table(route, direction, shortfall, bottle, floor, :round)
+    else best_table(route, direction, shortfall, bottle, floor, :exact)
+}
+
+type Sizing = round | exact
+
+// Changing a table beats adding another. After that the least floor wins, and a tie goes to the
+// piece that's nearest the end of the route, where a queue starts.
+fn best_table(
+  route: Route,
+  direction: Direction,
+  extra: Int,
+  bottle: Bottle,
+  floor: Floor,
+  sizing: Sizing,
+) -> Remedy? {
+  var remedies = route.conveyors.reversed()
+    .filter_map(piece => table_for(piece, direction, extra, bottle, sizing))
   remedies.sort_by(remedy => (remedy.original.shape is not :holding(_), remedy.added_floor()))
   remedies.first_where(remedy => is_clear(remedy.piece(), floor))
 }
@@ -46,7 +61,13 @@ fn is_clear(piece: Piece, floor: Floor) -> Bool {
 }
 
 // The narrowest table that has `extra` bottles more cushion than this piece has.
-fn table_for(piece: Piece, direction: Direction, extra: Int, bottle: Bottle) -> Remedy? {
+fn table_for(
+  piece: Piece,
+  direction: Direction,
+  extra: Int,
+  bottle: Bottle,
+  sizing: Sizing,
+) -> Remedy? {
   // The harm would be to help one neighbor by taking from the other.
   claim if result is some(remedy) {
     spare_on(remedy.piece(), bottle)
@@ -63,25 +84,50 @@ fn table_for(piece: Piece, direction: Direction, extra: Int, bottle: Bottle) -> 
   spare = spare_on(piece, bottle) + (if direction == :upstream { extra } else { 0 })
   reserve = reserve_on(piece, bottle) + (if direction == :downstream { extra } else { 0 })
 
-  var next_width = max(narrowest_table, overall_width(piece))
-  while TableWidth.of(next_width) is some(width) {
-    if table_keeping(reserve, piece, width, bottle) is some(remedy)
-        and spare_on(remedy.piece(), bottle) >= spare {
-      return remedy
-    }
+  match sizing {
+    :round => round_table(piece, spare, reserve, bottle)
+    :exact => exact_table(piece, spare, reserve, bottle)
+  }
+}
 
+fn round_table(original: Piece, spare: Int, reserve: Int, bottle: Bottle) -> Remedy? {
+  var next_width = max(narrowest_table, overall_width(original))
+  while TableWidth.of(next_width) is some(width) {
+    if table_of_width(width, original, spare, reserve, bottle) is some(remedy) { return remedy }
     next_width += width_step
   }
 
   none
 }
 
-// A table of this width that's kept just full enough for `reserve` bottles.
-fn table_keeping(reserve: Int, original: Piece, width: TableWidth, bottle: Bottle) -> Remedy? {
+// A reserve is set in whole percents, so the fewest rows that have the places may not be enough.
+fn exact_table(original: Piece, spare: Int, reserve: Int, bottle: Bottle) -> Remedy? {
+  in_two_rows = 2 * (original.lane_length() / bottle.length)
+  if in_two_rows == 0 { return none }
+
+  var rows = (spare + reserve).ceil_div(in_two_rows)
+  while TableWidth.of(max(narrowest_table, original.lane_width + 2 * rows * bottle.width))
+      is some(width) {
+    if table_of_width(width, original, spare, reserve, bottle) is some(remedy) { return remedy }
+    rows += 1
+  }
+
+  none
+}
+
+// A table that's kept just full enough for `reserve` bottles, if that leaves `spare` places.
+fn table_of_width(
+  width: TableWidth,
+  original: Piece,
+  spare: Int,
+  reserve: Int,
+  bottle: Bottle,
+) -> Remedy? {
   var remedy = Remedy { original, holding: HoldingTable { length: original.lane_length(), width } }
   places = places_beside_lane(remedy.piece(), bottle)
   if places == 0 { return none }
   remedy.holding.reserve = try Percent.of((100 * reserve).ceil_div(places))
+  if spare_on(remedy.piece(), bottle) < spare { return none }
   remedy
 }
 

@@ -1,4 +1,5 @@
 // Short ways for tests to build a floor.
+import random { Rng }
 import ./bottle { Bottle }
 import ./floor { Floor }
 import ./piece {
@@ -35,3 +36,30 @@ pub fn changed(floor: Floor, id: Int, change: fn(edit Piece)) -> Floor {
 
 // Two of these pass each second, 150 mm apart.
 pub const oval = Bottle { name: "Oval", width: 50, length: 70, per_minute: 120, belt_speed: 18 }
+
+// A generated Bottle is nearly always flagged. This one passes a 100 mm lane, on belts that keep
+// up.
+pub fn drawn_bottle(edit rng: Rng) -> Bottle {
+  (width, length, per_minute) = (rng.between(10, 100), rng.between(10, 300), rng.between(1, 300))
+  belt_speed = (per_minute * length).ceil_div(1000) + rng.below(30)
+  Bottle { name: "Drawn", width, length, per_minute, belt_speed }
+}
+
+pub fn drawn_conveyor(edit rng: Rng) -> Shape {
+  match rng.below(4) {
+    0 => :bend(Bend { side: Side.all[rng.below(2)], radius: rng.between(300, 3000) })
+    1 => holding(rng.between(100, 4000), rng.between(400, 4000), reserve: rng.between(0, 100))
+    else => belt(rng.between(100, 4000))
+  }
+}
+
+// Machines with up to four conveyors between each two. The line may cross itself.
+pub fn drawn_line(edit rng: Rng, machines: Int) -> Floor {
+  var shapes: List<Shape> = [machine("M1")]
+  for number in 2..=machines {
+    for _ in 0..rng.below(5) { shapes.push(drawn_conveyor(edit rng)) }
+    shapes.push(machine("M{number}"))
+  }
+
+  line(shapes)
+}
