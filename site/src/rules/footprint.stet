@@ -95,9 +95,29 @@ pub fn colliding(pieces: [Piece]) -> List<Piece> {
 
 // Whether two different pieces need the same floor.
 pub fn collide(a: Piece, b: Piece) -> Bool {
+  claim if a.shape is not :bend(_) { result == is_in_the_way(b, a) }
+
   if a.id == b.id { return false }
   others = solid_areas(b)
   solid_areas(a).any(area => others.any(other => area.overlaps(other)))
+}
+
+pub spec fn is_in_the_way(other: Piece, straight: Piece) -> Bool {
+  other.id != straight.id and any area in solid_areas(other) { lies_over(straight, area) }
+}
+
+// A straight piece takes a strip of its own length and width, ahead of its inlet.
+spec fn lies_over(straight: Piece, area: Area) -> Bool {
+  (x, y) = (straight.inlet.x, straight.inlet.y)
+  (length, half) = (straight.lane_length(), overall_width(straight) / 2)
+  (left, top, right, bottom) = match straight.inlet.heading {
+    :east => (x, y - half, x + length, y + half)
+    :south => (x - half, y, x + half, y + length)
+    :west => (x - length, y - half, x, y + half)
+    :north => (x - half, y - length, x + half, y)
+  }
+
+  left < area.right and area.left < right and top < area.bottom and area.top < bottom
 }
 
 // A bend leaves most of its bounds clear, so it's taken as a string of squares along its arc.

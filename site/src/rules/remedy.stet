@@ -2,10 +2,10 @@
 // a straight piece of the same length, so nothing else on the floor has to move.
 import ./bottle { Bottle }
 import ./floor { Floor }
-import ./footprint { collide, overall_width }
+import ./footprint { collide, is_in_the_way, overall_width }
 import ./order { in_place_of }
 import ./piece { HoldingTable, Percent, Piece, TableWidth }
-import ./room { capacity, places_beside_lane, reserve_on }
+import ./room { Room, capacity, places_beside_lane, reserve_on, rows_on_each_side }
 import ./route { Route }
 import ./spread { Direction }
 
@@ -15,11 +15,44 @@ const width_step = 100
 pub data Remedy { original: Piece, holding: HoldingTable }
 
 pub fn Remedy.piece(self) -> Piece {
+  claim result.shape == :holding(@holding) and result.id == @original.id
+  claim result.inlet == @original.inlet and result.lane_width == @original.lane_width
+
   in_place_of(@original, Piece { ..@original, shape: :holding(@holding) })
 }
 
 fn Remedy.added_floor(self) -> Int {
   (@holding.width - overall_width(@original)) * @holding.length
+}
+
+// The table is as long as the straight piece that it replaces, and has at least this many spare
+// places and this many bottles in reserve.
+spec fn Remedy.provides(self, spare: Int, reserve: Int, bottle: Bottle) -> Bool {
+  @original.shape is not :bend(_)
+    and @holding.length == @original.lane_length()
+    and spare_on(@piece(), bottle) >= spare
+    and reserve_on(@piece(), bottle) >= reserve
+}
+
+// It adds `extra` bottles to the cushion on one side, and takes none from the other.
+spec fn Remedy.adds(self, extra: Int, direction: Direction, bottle: Bottle) -> Bool {
+  (spare, reserve) = (spare_on(@original, bottle), reserve_on(@original, bottle))
+  match direction {
+    :upstream => @provides(spare + extra, reserve, bottle)
+    :downstream => @provides(spare, reserve + extra, bottle)
+  }
+}
+
+spec fn Remedy.fits(self, floor: Floor) -> Bool {
+  every other in floor.pieces { not is_in_the_way(other, @piece()) }
+}
+
+// How many more bottles the neighbor needs if it's to keep running through a stop.
+spec fn lacking(room: Room, direction: Direction, seconds: Int, bottle: Bottle) -> Int {
+  (seconds * bottle.per_minute).ceil_div(60) - match direction {
+    :upstream => room.spare
+    :downstream => room.reserve
+  }
 }
 
 pub fn remedy_for(
@@ -29,6 +62,20 @@ pub fn remedy_for(
   bottle: Bottle,
   floor: Floor,
 ) -> Remedy? {
+  claim if result is some(remedy) {
+    capacity(route, bottle) is :counted(room)
+      and route.conveyors.has(remedy.original)
+      and remedy.adds(lacking(room, direction, seconds, bottle), direction, bottle)
+      and remedy.fits(floor)
+  }
+
+  // If a table is needed and none is offered, each one that would do has something in its way.
+  claim if result is none
+      and capacity(route, bottle) is :counted(room)
+      and lacking(room, direction, seconds, bottle) > 0 {
+    none_fits(route, direction, lacking(room, direction, seconds, bottle), bottle, floor)
+  }
+
   :counted(room) = capacity(route, bottle) else return none
   shortfall = bottle.needed_for(seconds) - direction.cushion(room)
   if shortfall <= 0 { return none }
@@ -36,6 +83,20 @@ pub fn remedy_for(
   // A round width is easier to order, but a tight spot may only take one that's cut to its rows.
   best_table(route, direction, shortfall, bottle, floor, :round)
     else best_table(route, direction, shortfall, bottle, floor, :exact)
+}
+
+spec fn none_fits(
+  route: Route,
+  direction: Direction,
+  extra: Int,
+  bottle: Bottle,
+  floor: Floor,
+) -> Bool {
+  every remedy: Remedy {
+    if route.conveyors.has(remedy.original) and remedy.adds(extra, direction, bottle) {
+      not remedy.fits(floor)
+    }
+  }
 }
 
 type Sizing = round | exact
@@ -50,14 +111,63 @@ fn best_table(
   floor: Floor,
   sizing: Sizing,
 ) -> Remedy? {
-  var remedies = route.conveyors.reversed()
-    .filter_map(piece => table_for(piece, direction, extra, bottle, sizing))
+  proved require extra > 0
+  claim if result is some(remedy) {
+    route.conveyors.has(remedy.original)
+      and remedy.adds(extra, direction, bottle)
+      and remedy.fits(floor)
+  }
+
+  claim if result is none and sizing == :exact { none_fits(route, direction, extra, bottle, floor) }
+
+  var remedies = List<Remedy>()
+  for at, piece in reverse route.conveyors {
+    invariant every remedy in remedies {
+      route.conveyors.has(remedy.original) and remedy.adds(extra, direction, bottle)
+    }
+
+    invariant every other: Remedy {
+      if sizing == :exact
+          and route.conveyors[at..].has(other.original)
+          and other.adds(extra, direction, bottle) {
+        any remedy in remedies { remedy.is_within(other) }
+      }
+    }
+
+    if table_for(piece, direction, extra, bottle, sizing) is some(remedy) { remedies.push(remedy) }
+  }
+
   remedies.sort_by(remedy => (remedy.original.shape is not :holding(_), remedy.added_floor()))
+
+  // A narrower table fits wherever a wider one would, so only the narrowest had to be tried.
+  prove every other: Remedy {
+    every remedy in remedies {
+      if remedy.is_within(other) and other.fits(floor) { remedy.fits(floor) }
+    }
+  } by {
+    a_narrower_table_fits_too(remedy, other, floor)
+  }
+
   remedies.first_where(remedy => is_clear(remedy.piece(), floor))
 }
 
 fn is_clear(piece: Piece, floor: Floor) -> Bool {
+  claim if piece.shape is not :bend(_) {
+    result == every other in floor.pieces { not is_in_the_way(other, piece) }
+  }
+
   not floor.pieces.any(other => collide(piece, other))
+}
+
+spec fn Remedy.is_within(self, other: Remedy) -> Bool {
+  @original == other.original
+    and @holding.length == other.holding.length
+    and @holding.width <= other.holding.width
+}
+
+proof fn a_narrower_table_fits_too(narrow: Remedy, wide: Remedy, floor: Floor) {
+  require narrow.is_within(wide) and wide.fits(floor)
+  claim narrow.fits(floor)
 }
 
 // The narrowest table that has `extra` bottles more cushion than this piece has.
@@ -68,6 +178,17 @@ fn table_for(
   bottle: Bottle,
   sizing: Sizing,
 ) -> Remedy? {
+  proved require extra > 0
+  claim if result is some(remedy) {
+    remedy.original == piece and remedy.adds(extra, direction, bottle)
+  }
+
+  claim every other: Remedy {
+    if sizing == :exact and other.original == piece and other.adds(extra, direction, bottle) {
+      result is some(remedy) and remedy.is_within(other)
+    }
+  }
+
   // The harm would be to help one neighbor by taking from the other.
   claim if result is some(remedy) {
     spare_on(remedy.piece(), bottle)
@@ -91,6 +212,11 @@ fn table_for(
 }
 
 fn round_table(original: Piece, spare: Int, reserve: Int, bottle: Bottle) -> Remedy? {
+  proved require original.shape is not :bend(_)
+  claim if result is some(remedy) {
+    remedy.original == original and remedy.provides(spare, reserve, bottle)
+  }
+
   var next_width = max(narrowest_table, overall_width(original))
   while TableWidth.of(next_width) is some(width) {
     if table_of_width(width, original, spare, reserve, bottle) is some(remedy) { return remedy }
@@ -102,12 +228,32 @@ fn round_table(original: Piece, spare: Int, reserve: Int, bottle: Bottle) -> Rem
 
 // A reserve is set in whole percents, so the fewest rows that have the places may not be enough.
 fn exact_table(original: Piece, spare: Int, reserve: Int, bottle: Bottle) -> Remedy? {
+  proved require original.shape is not :bend(_)
+    and spare >= 0
+    and reserve >= 0
+    and spare + reserve > 0
+  claim if result is some(remedy) {
+    remedy.original == original and remedy.provides(spare, reserve, bottle)
+  }
+
+  claim every other: Remedy {
+    if other.original == original and other.provides(spare, reserve, bottle) {
+      result is some(remedy) and remedy.is_within(other)
+    }
+  }
+
   in_two_rows = 2 * (original.lane_length() / bottle.length)
   if in_two_rows == 0 { return none }
 
   var rows = (spare + reserve).ceil_div(in_two_rows)
   while TableWidth.of(max(narrowest_table, original.lane_width + 2 * rows * bottle.width))
       is some(width) {
+    invariant every other: Remedy {
+      if other.original == original and other.provides(spare, reserve, bottle) {
+        rows_on_each_side(other.piece(), bottle) >= rows
+      }
+    }
+
     if table_of_width(width, original, spare, reserve, bottle) is some(remedy) { return remedy }
     rows += 1
   }
@@ -123,6 +269,24 @@ fn table_of_width(
   reserve: Int,
   bottle: Bottle,
 ) -> Remedy? {
+  proved require original.shape is not :bend(_)
+  claim if result is some(remedy) {
+    remedy.original == original
+      and remedy.holding.width == width
+      and remedy.provides(spare, reserve, bottle)
+  }
+
+  // If this fails, no other share would do on as many rows.
+  claim every other: Remedy {
+    if result is none
+        and reserve >= 0
+        and spare + reserve > 0
+        and other.original == original
+        and other.provides(spare, reserve, bottle) {
+      rows_on_each_side(other.piece(), bottle) != (width - original.lane_width) / (2 * bottle.width)
+    }
+  }
+
   var remedy = Remedy { original, holding: HoldingTable { length: original.lane_length(), width } }
   places = places_beside_lane(remedy.piece(), bottle)
   if places == 0 { return none }
