@@ -6,8 +6,34 @@ import ./pose { Pose }
 
 // Replaces the pieces that have these ids, and adds any that are new.
 pub fn with_pieces(floor: Floor, placed: [Piece]) -> Floor {
+  claim if succeeds and placed.all_distinct(piece => piece.id) {
+    every piece in placed { result.pieces.has(piece) }
+  }
+
+  claim if succeeds {
+    every piece in floor.pieces {
+      result.pieces.has(piece) or any other in placed { other.id == piece.id }
+    }
+  }
+
+  claim if succeeds {
+    every piece in result.pieces { floor.pieces.has(piece) or placed.has(piece) }
+  }
+
   var pieces = floor.pieces
-  for piece in placed {
+  for at, piece in placed {
+    invariant if placed.all_distinct(it => it.id) {
+      every done in placed[..at] { pieces.has(done) }
+    }
+
+    invariant every i, kept in floor.pieces {
+      i < pieces.size
+        and (pieces[i] == kept or any other in placed { other.id == kept.id })
+        and pieces[i].id == kept.id
+    }
+
+    invariant every it in pieces { floor.pieces.has(it) or placed.has(it) }
+
     if pieces.find_where(other => other.id == piece.id) is some(index) {
       pieces[index] = piece
     } else {

@@ -1,12 +1,13 @@
 // Finding a holding table that would keep a neighbor running through a stop. It takes the place of
 // a straight piece of the same length, so nothing else on the floor has to move.
+import ./arranging { with_pieces }
 import ./bottle { Bottle }
 import ./floor { Floor }
 import ./footprint { collide, is_in_the_way, overall_width }
 import ./order { in_place_of }
 import ./piece { HoldingTable, Percent, Piece, TableWidth }
 import ./room { Room, capacity, places_beside_lane, reserve_on, rows_on_each_side }
-import ./route { Route }
+import ./route { Route, no_conveyor_is_shared }
 import ./spread { Direction }
 
 const narrowest_table = 400
@@ -297,4 +298,60 @@ fn table_of_width(
 
 fn spare_on(piece: Piece, bottle: Bottle) -> Int {
   places_beside_lane(piece, bottle) - reserve_on(piece, bottle)
+}
+
+// `mended` is the route with the table in place of its conveyor at `index`.
+spec fn Remedy.turns(self, route: Route, index: Size, mended: Route) -> Bool {
+  route.conveyors.get(index) == @original
+    and mended.from == route.from
+    and mended.to == route.to
+    and mended.conveyors == route.conveyors.with_item_at(index, @piece())
+}
+
+// Putting the table on the floor leaves its route joined.
+pub proof fn a_remedy_keeps_its_route(
+  floor: Floor,
+  route: Route,
+  index: Size,
+  remedy: Remedy,
+  mended: Route,
+) {
+  require route.is_connected(floor) and remedy.turns(route, index, mended)
+  require remedy.original.shape is not :bend(_)
+    and remedy.holding.length == remedy.original.lane_length()
+  claim if with_pieces(floor, [remedy.piece()]) returns changed { mended.is_connected(changed) }
+
+  prove every i, piece in route.conveyors { i == index or piece.id != remedy.original.id } by {
+    if piece.id == remedy.original.id { no_conveyor_is_shared(floor, route, i, route, index) }
+  }
+
+  prove remedy.piece().outlet() == remedy.original.outlet()
+  prove route.from.id != remedy.original.id and route.to.id != remedy.original.id
+}
+
+// Once the table is in, the route's new count covers the stop, and neither neighbor is worse off.
+pub proof fn a_remedy_covers_the_stop(
+  route: Route,
+  index: Size,
+  remedy: Remedy,
+  mended: Route,
+  direction: Direction,
+  seconds: Int,
+  bottle: Bottle,
+) {
+  require remedy.turns(route, index, mended)
+  claim if capacity(route, bottle) returns :counted(before)
+      and capacity(mended, bottle) returns recounted
+      and lacking(before, direction, seconds, bottle) > 0
+      and remedy.adds(lacking(before, direction, seconds, bottle), direction, bottle) {
+    recounted is :counted(after)
+      and after.spare >= before.spare
+      and after.reserve >= before.reserve
+      and (if direction == :upstream { after.spare } else { after.reserve }) * 60
+        >= seconds * bottle.per_minute
+  }
+
+  sum_with(route.conveyors, index, remedy.piece(), piece => reserve_on(piece, bottle))
+  sum_with(route.conveyors, index, remedy.piece(), piece => places_beside_lane(piece, bottle))
+  sum_with(route.conveyors, index, remedy.piece(), piece => piece.lane_length())
 }

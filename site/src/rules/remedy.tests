@@ -1,5 +1,4 @@
 import random { Rng }
-import ./arranging { with_pieces }
 import ./example { shampoo_line }
 import ./footprint { colliding }
 import ./piece { StopSeconds }

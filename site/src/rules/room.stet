@@ -35,6 +35,14 @@ pub fn capacity(route: Route, bottle: Bottle) -> Capacity {
   claim (result is :counted(_)) == (not is_too_wide and belts_keep_up(bottle))
   claim if result is :counted(room) { room == count_room(route, bottle) }
 
+  // Beside the lane, each conveyor adds its own places, whatever the others are.
+  claim if result is :counted(room) {
+    room.reserve == route.conveyors.sum(piece => reserve_on(piece, bottle))
+      and room.spare + room.reserve
+        == spare_in_lane(route.lane_length(), bottle)
+          + route.conveyors.sum(piece => places_beside_lane(piece, bottle))
+  }
+
   // Another harm would be to rely on bottles that nobody keeps.
   claim if result is :counted(room) and room.reserve != 0 {
     any piece in route.conveyors { is_kept_stocked(piece) }
@@ -49,6 +57,10 @@ pub fn capacity(route: Route, bottle: Bottle) -> Capacity {
 
 spec fn belts_keep_up(bottle: Bottle) -> Bool {
   bottle.per_minute * bottle.length <= bottle.belt_speed * 1000
+}
+
+spec fn spare_in_lane(length: Int, bottle: Bottle) -> Int {
+  max(0, length / bottle.length - (length * bottle.per_minute).ceil_div(bottle.belt_speed * 1000))
 }
 
 pub spec fn is_kept_stocked(piece: Piece) -> Bool {
@@ -87,6 +99,7 @@ fn lane_room(length: Size, bottle: Bottle) -> Room {
   spec speed = bottle.belt_speed * 1000
   claim result.holds * bottle.length <= length < (result.holds + 1) * bottle.length
   claim result.spare == result.holds - result.traveling and result.spare >= 0
+  claim result.spare == spare_in_lane(length, bottle)
   claim 0 <= result.supply <= result.traveling
   claim (result.traveling - 1) * speed < length * bottle.per_minute
   claim length * bottle.per_minute <= result.traveling * speed or result.spare == 0
