@@ -1,8 +1,7 @@
-import json
 import test_tabs { css, open_blank_tab, open_tab }
 import ./rules/plan { Plan }
 import ./rules/samples { belt, line, machine, oval }
-import ./views/steps { drop_at, grab_at, route_labels, select }
+import ./views/steps { drop_at, grab_at, open_plan, route_labels, select }
 
 with test_tabs
 
@@ -47,9 +46,7 @@ test "the page fits a phone" {
 test "a full floor is counted and rearranged, and takes no more" {
   set_time_limit(120s)
   shapes = List.filled_by(200, index => if index % 10 == 0 { machine("M") } else { belt(1000) })
-  tab = open_blank_tab()
-  tab.store(:local, "plan", json.encode(Plan { floor: line(shapes), bottles: [oval] }))
-  tab.visit("/")
+  tab = open_plan(Plan { floor: line(shapes), bottles: [oval] })
   expect tab.count(css(".route-label", text: "68 spare · 34 s")) == 19
   tab.click("Add belt")
   expect tab.is_visible("A floor can have up to 200 pieces.")

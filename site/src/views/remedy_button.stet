@@ -19,6 +19,9 @@ pub view RemedyButton(stoppage: Stoppage, direction: Direction) {
     </button>
   } else {
     <p class="muted">"No one table that fits on this route would cover it."</p>
+    <p class="muted">
+      "One was tried in place of each straight piece, giving up no spare room or reserve."
+    </p>
   }
 }
 

@@ -1,5 +1,7 @@
 import test_tabs { css, open_tab }
-import ./steps { enter, rows }
+import ../rules/plan { Plan }
+import ../rules/samples { holding, line, machine, oval }
+import ./steps { enter, open_plan, rows, select }
 
 with test_tabs
 
@@ -28,4 +30,21 @@ test "the page says so when no table would do" {
   enter(tab, "For (seconds)", "3600")
   expect tab.count(css(".remedy")) == 0
   expect tab.is_visible("No one table that fits on this route would cover it.")
+}
+
+// The table has 2184 places. Half full, it leaves 1106 spare with the lane's 14, and the stop needs
+// 1200. Kept 45% full, it would leave 1216.
+test "no table is offered at the cost of a reserve, and the page says that none such was tried" {
+  floor = line([machine("A"), holding(2000, 4000, reserve: 50), machine("B")])
+  tab = open_plan(Plan { floor, bottles: [oval] })
+  tab.type("What if this stops", "B")
+  enter(tab, "For (seconds)", "600")
+  expect tab.texts(css(".verdict.upstream p")) == [
+    "The spare room fills, and it stands for 47 s.",
+    "No one table that fits on this route would cover it.",
+    "One was tried in place of each straight piece, giving up no spare room or reserve.",
+  ]
+  select(tab, "Table 2")
+  enter(tab, "Kept full (%)", "45")
+  expect tab.texts(css(".verdict.upstream")) == ["A keeps running It has 8 s to spare."]
 }

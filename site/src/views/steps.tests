@@ -1,5 +1,14 @@
 // Steps that several of the page's tests take.
-import test_tabs { BrowserTab, css }
+import json
+import test_tabs { BrowserTab, css, open_blank_tab }
+import ../rules/plan { Plan }
+
+pub fn open_plan(plan: Plan) -> BrowserTab {
+  tab = open_blank_tab()
+  tab.store(:local, "plan", json.encode(plan))
+  tab.visit("/")
+  tab
+}
 
 // Where a point of the floor, in millimeters, is drawn in the floor's frame.
 pub fn pixel(tab: BrowserTab, x: Int, y: Int) -> (F64, F64) {
