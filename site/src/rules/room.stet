@@ -48,8 +48,10 @@ pub fn capacity(route: Route, bottle: Bottle) -> Capacity {
     any piece in route.conveyors { is_kept_stocked(piece) }
   }
 
-  narrow_pieces =
-    ([route.from] + route.conveyors + [route.to]).filter(piece => piece.lane_width < bottle.width)
+  // A ring can have the same machine at both ends.
+  var pieces = [route.from] + route.conveyors
+  if route.to != route.from { pieces.push(route.to) }
+  narrow_pieces = pieces.filter(piece => piece.lane_width < bottle.width)
   if not narrow_pieces.is_empty() { return :too_wide(narrow_pieces) }
   if bottle.belt_speed < bottle.slowest_belt_speed() { return :belts_too_slow }
   :counted(count_room(route, bottle))

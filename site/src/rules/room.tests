@@ -44,6 +44,13 @@ test "a bottle passes a lane of its own width, and not one that's a millimeter l
   expect capacity(routes_on(tight)[0], oval) == :too_wide([tight.pieces[id - 1]])
 }
 
+test "on a ring, a narrow machine that's at both ends of its route is named once" {
+  turn = bend(:left)
+  ring =
+    changed(line([machine("A"), turn, turn, belt(2000), turn, turn]), 1, it => it.lane_width = 49)
+  expect capacity(routes_on(ring)[0], oval) == :too_wide([ring.pieces[0]])
+}
+
 test "cutting a belt in two changes no count" (first: Length, second: Length, bottle: Bottle) {
   whole = Length.of(first + second) else return
   :counted(room) = capacity_of([belt(whole)], bottle) else return
