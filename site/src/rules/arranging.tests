@@ -1,5 +1,7 @@
+import random
+import ./pose { Heading }
 import ./route { routes_on }
-import ./samples { belt, bend, line, machine }
+import ./samples { belt, bend, drawn_conveyor, drawn_line, line, machine }
 
 fn short_line() -> Floor {
   line([machine("A"), belt(1000), belt(1500), bend(:right), machine("B")])
@@ -52,4 +54,47 @@ test "nothing snaps to a joint that's in use" {
 test "the followers of a piece in a ring stop short of that piece" {
   ring = line(List.filled(4, bend(:left)))
   expect followers(ring, ring.pieces[2]).map(it => it.id) == [4, 1, 2]
+}
+
+// The model is the same shapes, laid afresh from the line's start.
+test "a drawn line stays joined and in order through any insertions and changes of size" (
+  seed: u32,
+) {
+  var rng = random.new(seed)
+  var floor = drawn_line(edit rng, machines: 3)
+  var model = floor.pieces.map(it => (it.id, it.shape))
+  for _ in 0..8 {
+    at = rng.below(model.size)
+    piece = floor.piece(model[at].0) else panic("no piece is removed")
+    shape = drawn_conveyor(edit rng)
+    if rng.chance(0.5) {
+      added = Piece { ..piece, id: unused_id(floor), shape }
+      floor = spliced(floor, piece, [piece, added])
+      model.insert(at + 1, (added.id, shape))
+    } else {
+      floor = spliced(floor, piece, [Piece { ..piece, shape }])
+      model[at].1 = shape
+    }
+
+    expect floor.pieces.size == model.size
+    for i, laid in line(model.map(it => it.1)).pieces {
+      expect floor.piece(model[i].0) == Piece { ..laid, id: model[i].0 }
+    }
+  }
+}
+
+test "either part of a drawn line that's been pulled apart snaps back to where it was" (
+  seed: u32,
+  is_head_moved: Bool,
+  heading: Heading,
+) {
+  var rng = random.new(seed)
+  floor = drawn_line(edit rng, machines: 3)
+  cut = rng.between(1, floor.pieces.size - 1)
+  joint = floor.pieces[cut].inlet
+  (dx, dy) = (rng.between(-20, 20), rng.between(-20, 20))
+  nearby = Pose { x: joint.x + dx, y: joint.y + dy, heading }
+  part = if is_head_moved { floor.pieces[..cut] } else { floor.pieces[cut..] }
+  moved = if is_head_moved { laid_to(part, nearby) } else { laid_from(part, nearby) }
+  expect snapped(floor, moved, 30) is some(chain) and chain == part
 }

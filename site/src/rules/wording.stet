@@ -19,3 +19,11 @@ pub fn meters(millimeters: Int) -> Text {
 expect meters(3000) == "3.0 m"
 expect meters(1050) == "1.05 m"
 expect meters(11_212) == "11.212 m"
+
+test "a size reads back to the millimeter" {
+  for millimeters in 0..=30_000 {
+    number =
+      meters(millimeters).strip_suffix(" m")?.to_float() else panic("it's a number and a unit")
+    expect (number * 1000.0).round() == F64(millimeters)
+  }
+}
