@@ -28,6 +28,8 @@ pub fn Area.overlaps(self, other: Area) -> Bool {
 }
 
 pub fn overall_width(piece: Piece) -> Int {
+  claim if piece.shape is :holding(holding) { result == holding.width }
+
   match piece.shape {
     :machine(_) => machine_width
     :holding(holding) => holding.width

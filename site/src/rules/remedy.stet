@@ -65,6 +65,7 @@ pub fn remedy_for(
 ) -> Remedy? {
   claim if result is some(remedy) {
     capacity(route, bottle) is :counted(room)
+      and lacking(room, direction, seconds, bottle) > 0
       and route.conveyors.has(remedy.original)
       and remedy.adds(lacking(room, direction, seconds, bottle), direction, bottle)
       and remedy.fits(floor)
