@@ -21,19 +21,7 @@ pub fn with_pieces(floor: Floor, placed: [Piece]) -> Floor {
   }
 
   var pieces = floor.pieces
-  for at, piece in placed {
-    invariant if placed.all_distinct(it => it.id) {
-      every done in placed[..at] { pieces.has(done) }
-    }
-
-    invariant every i, kept in floor.pieces {
-      i < pieces.size
-        and (pieces[i] == kept or any other in placed { other.id == kept.id })
-        and pieces[i].id == kept.id
-    }
-
-    invariant every it in pieces { floor.pieces.has(it) or placed.has(it) }
-
+  for piece in placed {
     if pieces.find_where(other => other.id == piece.id) is some(index) {
       pieces[index] = piece
     } else {

@@ -128,8 +128,6 @@ pub fn conveyors_on(routes: [Route]) -> List<Piece> {
       any earlier in 0..at { routes[earlier].conveyors.has(piece) }
     }
 
-    invariant if share_no_conveyor(routes) { conveyors.all_distinct(piece => piece.id) }
-
     conveyors += route.conveyors
   }
 

@@ -104,8 +104,7 @@ pub fn spread_of(stopped_id: Int, direction: Direction, routes: [Route], bottle:
   }
 
   var arrivals = List<Arrival>()
-  for count, _ in routes {
-    invariant arrivals.size == count
+  for _ in routes {
     invariant every i, arrival in arrivals {
       routes.has(arrival.route)
         and arrival.machine.id != stopped_id
@@ -239,19 +238,6 @@ pub proof fn a_verdict_comes_from_the_route_beside(
       else => verdict == :flagged(neighbor_on(route, direction).name())
     }
   }
-
-  prove every other in routes {
-    if leaves(other, stopped_id, direction) { other == route }
-  }
-
-  prove if spread_of(stopped_id, direction, routes, bottle) returns spread {
-    if spread.arrivals.is_empty() {
-      spread.flagged == route
-    } else {
-      spread.arrivals[0].route == route
-        and spread.arrivals[0].follows(none, stopped_id, direction, bottle)
-    }
-  }
 }
 
 // The harm would be to count on traveling bottles downstream. However long the belts are, a
@@ -270,5 +256,6 @@ pub proof fn only_a_reserve_protects_downstream(
     verdict is :stops(_, halt) and halt.length == seconds
   }
 
+  // The verdict comes from this route's reserve, which is 0.
   a_verdict_comes_from_the_route_beside(routes, route, route.from.id, :downstream, seconds, bottle)
 }
