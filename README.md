@@ -23,21 +23,25 @@ It's written in Stet, whose pages are experimental, and has only been tried in C
 
 ## The rules, and what's proved
 
-The claims are in site/src/rules. They cover the calls that return, and it isn't proved that the page never panics.
+The claims are in site/src/rules. They cover the calls that return, and it isn't proved that the page never panics. They stop at the figures: that the page passes in the right floor, bottle and stop, and prints what comes back, is only tested.
 
-**Only pieces that connect end to end in the direction of flow add capacity** (route.stet). It's proved that every route is such a chain, from a machine's outlet to a machine's inlet, that every such chain is found, and that no conveyor is on two machines' routes or twice on one. Where a piece's outlet lies is only tested.
+**Only pieces that connect end to end in the direction of flow add capacity** (piece.stet, route.stet). It's proved that a straight piece ends its own length ahead, and a bend a quarter turn to its side. Every route is a chain of pieces whose ends meet, from a machine's outlet to a machine's inlet. Every such chain is found once, and no conveyor is on two routes or twice on one. A route's length is the sum of its conveyors', and a bend is never counted as longer than its arc.
 
-**Capacity is counted in whole bottles, leaving out those already traveling** (room.stet). It's proved that a route holds just the whole bottles that fit its lane and its tables' rows, that the traveling ones are rounded up, to at most a full lane, and that the spare room is what's left after those and the reserve. It's never negative, a lane's spare bottles fit in the gaps between the traveling ones, and a bend is never counted as longer than its arc. Adding up a route's length, sizing a reserve, and adding that to the bottles that still arrive downstream, are only tested.
+**Capacity is counted in whole bottles, leaving out those already traveling** (room.stet). It's proved that a route holds just the whole bottles that fit its lane and each of its tables' rows, that the traveling ones are rounded up, to at most a full lane, and that each table's reserve is its share of those rows, rounded down. The spare room is what's left. It's never negative, and a lane's spare bottles fit in the gaps between the traveling ones. The bottles that still arrive downstream are the reserve and the traveling ones, there rounded down.
 
-**A bottle too wide for any piece is flagged for that route** (room.stet). It's proved that a route is flagged as too narrow exactly when the bottle is wider than the lane of one of its conveyors or its two machines, that just the narrow conveyors are named, and that a flagged route gets no count.
+**A bottle too wide for any piece is flagged for that route** (room.stet). It's proved that a route is flagged as too narrow exactly when the bottle is wider than the lane of one of its conveyors or its two machines, that the flag names all of those pieces and no others, and that a flagged route gets no count. The floor's red outlines and its notice compare the widths for themselves, and are only tested.
 
 These are proved too:
 
-- Each machine that a stop is shown to reach gets the sum of the routes on the way. It's said to keep running exactly when that covers the stop, and otherwise its times err on the safe side of the count, by under a second (spread.stet). That no machine is left out, and that each direction uses the right count, are only tested.
-- Given the routes' conveyors, the order list has each part that isn't on site once, with the right quantity (order.stet).
-- A suggested table has the same inlet and outlet as the piece that it replaces, and takes no spare room or reserve away (remedy.stet). That it covers the stop and overlaps nothing is only tested.
+- **A stop reaches every joined machine,** once in each direction, until a flagged route or the end of the line (spread.stet, stoppage.stet). Each gets the sum of the routes on the way, and a row of the timeline. It's said to keep running exactly when the spare room covers the stop, or downstream the reserve. Otherwise its times err on the safe side of the count, by under a second.
+- **A verdict is about the next machine, and comes from the route between the two.** Its seconds to spare are rounded down. With no reserve, the next machine downstream stands for the whole stop, however long the belts are. The totals for a shift are only tested.
+- **The order lists just the routes' conveyors that aren't on site,** with each part once, at its own sizes and in the right quantity (order.stet, route.stet). Sorting and wording the list, and the CSV file, are only tested.
+- **A suggested table covers the stop** (remedy.stet). Once it's put in, the route is still joined, and has lost no spare room or reserve. It overlaps no other piece, but the outlines of those pieces are only tested. So are which of several tables is offered, and that the floor accepts it.
+- **If a table is needed and none is offered, none would do.** That covers every width and every reserve, in place of any one belt or table of the route, at that piece's length and lane, and giving up no spare room or reserve.
 
-**All else is only tested:** snapping and the other edits, overlaps, saving, undo, files, the animation, and all that the page shows. The page tests compare its figures with ones worked out by hand, and a belt's spare room is also compared with a model that moves each bottle.
+**All else is only tested:** snapping and splicing, the warning of overlaps, saving, undo, files, the animation, and all that the page shows. The page tests compare its figures with ones worked out by hand. A belt's spare room is also compared with a model that moves each bottle, the suggested tables with a search of every size on generated layouts, and the edits with a line that's laid afresh.
+
+**Checked as the page runs:** a plan that's saved or opened has to keep the limits on its sizes and counts, and have no fork or merge, or it isn't read.
 
 ## Other things that you'd notice
 
@@ -46,7 +50,8 @@ These are proved too:
 - A bottle that's exactly as wide as a lane passes. Belts that are too slow to carry the rate are flagged as well.
 - Overlapping pieces get a warning, and are still counted, since one may run above the other.
 - Conveyors on no route aren't ordered. One that's marked as on site is ordered again if its size changes.
-- A suggested table is sized for the chosen bottle and stop, so check the other sizes afterward.
+- A suggested table is sized for the chosen bottle and stop, so check the other sizes afterward. Its width goes up in steps of 100 mm, unless only one in between would fit.
+- On a line that's laid out as a ring, a stop goes round once each way, so the timeline has two rows for each other machine.
 - Undo lasts until a reload, or until another tab changes the plan.
 
 ## The code
