@@ -96,5 +96,33 @@ test "either part of a drawn line that's been pulled apart snaps back to where i
   nearby = Pose { x: joint.x + dx, y: joint.y + dy, heading }
   part = if is_head_moved { floor.pieces[..cut] } else { floor.pieces[cut..] }
   moved = if is_head_moved { laid_to(part, nearby) } else { laid_from(part, nearby) }
-  expect snapped(floor, moved, 30) is some(chain) and chain == part
+
+  // Rarely, the part's other end lands nearer to the line's other end. A tie goes to the part's
+  // inlet.
+  (start, end) = (floor.pieces[0].inlet, floor.pieces[floor.pieces.size - 1].outlet())
+  (other, open) = if is_head_moved {
+    (moved[0].inlet, end)
+  } else {
+    (moved[moved.size - 1].outlet(), start)
+  }
+
+  further = (other.x - open.x).pow(2) + (other.y - open.y).pow(2) - dx * dx - dy * dy
+  var expected: List<Piece> = part
+  if is_head_moved and further <= 0 { expected = laid_from(part, end) }
+  if not is_head_moved and further < 0 { expected = laid_to(part, start) }
+  expect snapped(floor, moved, 30) == expected
+}
+
+// Turned back along the line, the piece has its inlet 10 mm from the line's outlet.
+test "a piece that has both its ends near open ones snaps by the nearer" {
+  (length, landing) = each((2999, 3000), (3000, 3000), (3001, -3001))
+  floor = line([belt(3000)])
+  held = Piece {
+    id: 9,
+    inlet: Pose { x: 3010, y: 0, heading: :west },
+    shape: belt(length),
+    lane_width: 100,
+  }
+
+  expect snapped(floor, [held], 30) == some([held.starting_at(Pose { x: landing, y: 0 })])
 }
