@@ -2,8 +2,9 @@ import random { Rng }
 import ./example { shampoo_line }
 import ./footprint { colliding }
 import ./piece { StopSeconds }
+import ./pose { Pose }
 import ./route { routes_on }
-import ./samples { belt, drawn_bottle, drawn_line, holding, line, machine, oval }
+import ./samples { belt, bend, drawn_bottle, drawn_line, holding, line, machine, oval }
 import ./spread { spread_of }
 
 // A plain model. It tries every number of rows and every percentage in place of each straight
@@ -150,4 +151,13 @@ test "a table that's less than a step from the widest is still widened" {
   expect remedy_for(route, :upstream, 1099, oval, floor)?.holding
     == HoldingTable { length: 2000, width: 4000 }
   expect remedy_for(route, :upstream, 1100, oval, floor) is none
+}
+
+// The stop needs a table 700 mm wide, which reaches 350 mm to each side.
+test "a table isn't offered where it would run into the end of a bend" {
+  (distance, width) = each((350, some(700)), (349, none), (300, none))
+  floor = line([machine("A"), belt(2000), machine("B")])
+  inlet = Pose { x: 3000, y: distance, heading: :south }
+  crowded = with_pieces(floor, [Piece { id: 9, inlet, shape: bend(:left), lane_width: 100 }])
+  expect remedy_for(routes_on(crowded)[0], :upstream, 170, oval, crowded)?.holding.width == width
 }
