@@ -99,9 +99,36 @@ pub fn colliding(pieces: [Piece]) -> List<Piece> {
 pub fn collide(a: Piece, b: Piece) -> Bool {
   claim if a.shape is not :bend(_) { result == is_in_the_way(b, a) }
 
+  // The harm would be to miss an overlap, however small.
+  claim every x: Int {
+    every y: Int {
+      if a.id != b.id and covers(a, x, y) and covers(b, x, y) { result }
+    }
+  }
+
   if a.id == b.id { return false }
   others = solid_areas(b)
   solid_areas(a).any(area => others.any(other => area.overlaps(other)))
+}
+
+// Whether this point of the floor is inside a piece's outline. This uses none of the areas that the
+// code compares, so that a slip in those can't change it too.
+spec fn covers(piece: Piece, x: Int, y: Int) -> Bool {
+  (east, south, heading) = (x - piece.inlet.x, y - piece.inlet.y, piece.inlet.heading)
+  (ahead, right) = match heading {
+    :east => (east, south)
+    :south => (south, -east)
+    :west => (-east, -south)
+    :north => (-south, east)
+  }
+
+  half = overall_width(piece) / 2
+  :bend(bend) = piece.shape else return 0 < ahead < piece.lane_length() and -half < right < half
+
+  // A bend is a quarter of a ring, whose center is one radius to the side of its inlet.
+  outward = bend.radius - (if bend.side == :right { right } else { -right })
+  (inner, outer) = (bend.radius - half, bend.radius + half)
+  ahead > 0 and outward > 0 and inner * inner < ahead * ahead + outward * outward < outer * outer
 }
 
 pub spec fn is_in_the_way(other: Piece, straight: Piece) -> Bool {
