@@ -102,5 +102,13 @@ test "pieces that are slid together collide just as their outlines meet" (
     sliding = next
   }
 
-  expect collide(fixed, sliding)
+  panic("one slid right through the other")
+}
+
+// Their frames are 240 mm wide.
+test "bends that run side by side collide only if their frames do" {
+  (gap, collides) = each((239, true), (242, false))
+  inner = line([bend(:right)]).pieces[0]
+  shape: Shape = :bend(Bend { side: :right, radius: 1000 + gap })
+  expect collide(inner, Piece { ..inner, id: 2, inlet: Pose { x: 0, y: -gap }, shape }) == collides
 }
