@@ -48,3 +48,17 @@ test "no table is offered at the cost of a reserve, and the page says that none 
   enter(tab, "Kept full (%)", "45")
   expect tab.texts(css(".verdict.upstream")) == ["A keeps running It has 8 s to spare."]
 }
+
+// The table goes from 600 mm and 50% to 700 mm and 35%. The 200 ml's reserve falls from 150 of 300
+// places to 122 of 350, and the 400 ml's from 100 of 200 to 84 of 240.
+test "the page says which other sizes a suggested table would leave worse off" {
+  tab = open_tab("/")
+  tab.click("1 L salon")
+  tab.type("What if this stops", "Unscrambler")
+  enter(tab, "For (seconds)", "41")
+  expect tab.texts(css(".verdict.downstream :is(button, .muted)")) == [
+    "Make Table 3 0.7 m wide, 35% full",
+    "With 200 ml, that would cut the reserve from 75 s to 61 s.",
+    "With 400 ml, that would cut the reserve from 60 s to 50 s.",
+  ]
+}
