@@ -1,4 +1,4 @@
-import test_tabs { css, open_tab }
+import test_tabs { BrowserTab, css, open_tab }
 import ../rules/plan { Plan }
 import ../rules/samples { holding, line, machine, oval }
 import ./steps { enter, open_plan, rows, select }
@@ -61,4 +61,42 @@ test "the page says which other sizes a suggested table would leave worse off" {
     "With 200 ml, that would cut the reserve from 75 s to 61 s.",
     "With 400 ml, that would cut the reserve from 60 s to 50 s.",
   ]
+}
+
+// The Spare room table's times for the first route, which has the example's table on it.
+fn times_on_first_route(tab: BrowserTab, column: Int) -> List<Text> {
+  tab.texts(css("tbody tr:nth-child(3n + 1) > :nth-child({column})"))
+}
+
+fn seconds_in(time: Str) -> Int {
+  numbers = time.split(' ').list().filter_map(word => word.to_int())
+  if time.contains("min") { 60 * numbers[0] + (numbers.get(1) else 0) } else { numbers[0] }
+}
+
+test "whichever table is offered, the page foretells just the times that it then cuts" {
+  set_time_limit(120s)
+  sizes = ["200 ml", "400 ml", "1 L salon"]
+  tab = open_tab("/")
+  tab.click("Spare room")
+  tab.click(sizes[each(0..3)])
+  (stopped, side) = each(("Unscrambler", "downstream"), ("Filler", "upstream"))
+  tab.type("What if this stops", stopped)
+  (spare, reserve) = (times_on_first_route(tab, 8), times_on_first_route(tab, 10))
+  for seconds in [100, 120, 145, 190, 600] {
+    enter(tab, "For (seconds)", "{seconds}")
+    foretold = tab.texts(css(".verdict.{side} .muted"))
+    tab.click(css(".verdict.{side} .remedy"))
+    var cuts = List<Text>()
+    for i, size in sizes {
+      for (what, before, column) in [("spare room", spare[i], 8), ("reserve", reserve[i], 10)] {
+        after = times_on_first_route(tab, column)[i]
+        if seconds_in(after) < seconds_in(before) {
+          cuts.push("With {size}, that would cut the {what} from {before} to {after}.")
+        }
+      }
+    }
+
+    expect foretold == cuts
+    tab.click("Undo")
+  }
 }
