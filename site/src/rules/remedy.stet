@@ -301,6 +301,65 @@ fn spare_on(piece: Piece, bottle: Bottle) -> Int {
   places_beside_lane(piece, bottle) - reserve_on(piece, bottle)
 }
 
+// How long a neighbor rides out a stop with this size, before a table is put in and after.
+pub data Setback { bottle: Bottle, direction: Direction, before: Int, after: Int }
+
+// A table is sized for one bottle. Another packs in other rows, so a new share can leave it with
+// less reserve, or with less spare room.
+pub fn Remedy.setbacks(self, route: Route, bottles: [Bottle]) -> List<Setback> {
+  spec mended = @put_into(route)
+  claim every setback in result {
+    bottles.has(setback.bottle)
+      and setback.after < setback.before
+      and longest_stop(route, setback.direction, setback.bottle) == setback.before
+      and longest_stop(mended, setback.direction, setback.bottle) == setback.after
+  }
+
+  // The harm would be a stop that a neighbor rides out today, and won't afterward, with no warning.
+  claim every bottle in bottles {
+    every direction: Direction {
+      if longest_stop(route, direction, bottle) is some(before)
+          and longest_stop(mended, direction, bottle) is some(after)
+          and after < before {
+        result.has(Setback { bottle, direction, before, after })
+      }
+    }
+  }
+
+  changed = @put_into(route)
+  var setbacks = List<Setback>()
+  for bottle in bottles {
+    for direction in [Direction.upstream, Direction.downstream] {
+      before = longest_stop(route, direction, bottle) else continue
+      after = longest_stop(changed, direction, bottle) else continue
+      if after < before { setbacks.push(Setback { bottle, direction, before, after }) }
+    }
+  }
+
+  setbacks
+}
+
+fn Remedy.put_into(self, route: Route) -> Route {
+  claim if route.conveyors.find(@original) is some(index) { @turns(route, index, result) }
+
+  var mended = route
+  index = route.conveyors.find(@original) else panic("a table is for a piece of this route")
+  mended.conveyors[index] = @piece()
+  mended
+}
+
+// The longest stop that the neighbor on this route never feels. A flagged route has none.
+fn longest_stop(route: Route, direction: Direction, bottle: Bottle) -> Int? {
+  claim match (capacity(route, bottle), direction) {
+    (:counted(room), :upstream) => result == bottle.seconds_for(room.spare)
+    (:counted(room), :downstream) => result == bottle.seconds_for(room.reserve)
+    else => result is none
+  }
+
+  :counted(room) = capacity(route, bottle) else return none
+  bottle.seconds_for(direction.cushion(room))
+}
+
 // `mended` is the route with the table in place of its conveyor at `index`.
 spec fn Remedy.turns(self, route: Route, index: Size, mended: Route) -> Bool {
   route.conveyors.get(index) == @original

@@ -1,10 +1,10 @@
 // The offer of a holding table that would keep a neighbor running.
 import icons { Icon }
 import ../rules/arranging { with_pieces }
-import ../rules/remedy { Remedy, remedy_for }
+import ../rules/remedy { Remedy, Setback, remedy_for }
 import ../rules/spread { Direction }
 import ../rules/stoppage { Stoppage }
-import ../rules/wording { meters }
+import ../rules/wording { duration, meters }
 import ../state/document
 import ../state/line
 import ../state/selection
@@ -17,6 +17,9 @@ pub view RemedyButton(stoppage: Stoppage, direction: Direction) {
     <button class="small remedy" on.click={apply(remedy)}>
       <Icon name={icons.wrench}/>{describe(remedy)}
     </button>
+    for index, setback in remedy.setbacks(nearest.route, document.plan.bottles) key index {
+      <p class="muted">{warn_of(setback)}</p>
+    }
   } else {
     <p class="muted">"No one table that fits on this route would cover it."</p>
     <p class="muted">
@@ -33,6 +36,12 @@ fn describe(remedy: Remedy) -> Text {
   }
 
   "Swap {name} for a table {meters(holding.width)} wide{kept}"
+}
+
+fn warn_of(setback: Setback) -> Text {
+  what = if setback.direction == :upstream { "spare room" } else { "reserve" }
+  (before, after) = (duration(setback.before), duration(setback.after))
+  "With {setback.bottle.name}, that would cut the {what} from {before} to {after}."
 }
 
 fn apply(remedy: Remedy) {
