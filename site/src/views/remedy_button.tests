@@ -32,6 +32,25 @@ test "the page says so when no table would do" {
   expect tab.is_visible("No one table that fits on this route would cover it.")
 }
 
+// Belts 10 and 11 make 4500 mm. At 3100 mm wide, that's 78 rows of 77, and the stop needs 6000.
+test "the page doesn't rule out a longer table, which it hasn't tried" {
+  tab = open_tab("/")
+  enter(tab, "For (seconds)", "3000")
+  advice = tab.texts(css(".verdict.upstream .muted"))
+  select(tab, "Belt 11")
+  tab.click("Remove")
+  select(tab, "Belt 10")
+  tab.click("Swap for a table")
+  enter(tab, "Length (mm)", "4500")
+  enter(tab, "Width (mm)", "3100")
+  expect tab.texts(css(".verdict.upstream")) == ["Filler keeps running It has 51 s to spare."]
+  expect tab.count(css(".notices p")) == 0
+  expect advice == [
+    "No table that fits in place of one straight piece would cover it.",
+    "Each was tried at that piece's length, giving up no spare room or reserve. A longer one may do.",
+  ]
+}
+
 // The table has 2184 places. Half full, it leaves 1106 spare with the lane's 14, and the stop needs
 // 1200. Kept 45% full, it would leave 1216.
 test "no table is offered at the cost of a reserve, and the page says that none such was tried" {
