@@ -21,9 +21,9 @@ pub view RemedyButton(stoppage: Stoppage, direction: Direction) {
       <p class="muted">{warn_of(setback)}</p>
     }
   } else {
-    <p class="muted">"No one table that fits on this route would cover it."</p>
+    <p class="muted">"No table that fits in place of one straight piece would cover it."</p>
     <p class="muted">
-      "One was tried in place of each straight piece, giving up no spare room or reserve."
+      "Each was tried at that piece's length, giving up no spare room or reserve. A longer one may do."
     </p>
   }
 }

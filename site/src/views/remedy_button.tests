@@ -29,7 +29,7 @@ test "the page says so when no table would do" {
   tab = open_tab("/")
   enter(tab, "For (seconds)", "3600")
   expect tab.count(css(".remedy")) == 0
-  expect tab.is_visible("No one table that fits on this route would cover it.")
+  expect tab.is_visible("No table that fits in place of one straight piece would cover it.")
 }
 
 // Belts 10 and 11 make 4500 mm. At 3100 mm wide, that's 78 rows of 77, and the stop needs 6000.
@@ -60,8 +60,8 @@ test "no table is offered at the cost of a reserve, and the page says that none 
   enter(tab, "For (seconds)", "600")
   expect tab.texts(css(".verdict.upstream p")) == [
     "The spare room fills, and it stands for 47 s.",
-    "No one table that fits on this route would cover it.",
-    "One was tried in place of each straight piece, giving up no spare room or reserve.",
+    "No table that fits in place of one straight piece would cover it.",
+    "Each was tried at that piece's length, giving up no spare room or reserve. A longer one may do.",
   ]
   select(tab, "Table 2")
   enter(tab, "Kept full (%)", "45")
