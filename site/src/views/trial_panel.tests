@@ -1,4 +1,8 @@
 import test_tabs { BrowserTab, css, open_tab, wait }
+import ../rules/piece { Machine, Stop }
+import ../rules/plan { Plan }
+import ../rules/samples { bend, line, machine, oval }
+import ./steps { open_plan, rows }
 
 with test_tabs
 
@@ -50,6 +54,27 @@ test "a flagged route gets no time" {
   tab = open_tab("/")
   tab.click("1 L salon")
   expect tab.texts(css(".verdict h2")) == ["Filler keeps running", "No figure for Case packer"]
+}
+
+// Each route has 23 places spare, which last 11 s, and 20 bottles traveling, which last 10 s.
+test "on a ring, a machine that runs dry isn't said to keep running" {
+  stops: List<Stop> = [Stop { cause: "Jam", seconds: 10, times_a_shift: 3 }]
+  turn = bend(:left)
+  floor = line([
+    :machine(Machine { name: "A", length: 2000, stops }),
+    turn,
+    turn,
+    machine("B"),
+    turn,
+    turn,
+  ])
+  tab = open_plan(Plan { floor, bottles: [oval] })
+  expect tab.texts(css(".verdict h2")) == ["B is reached the other way", "B runs dry after 10 s"]
+  expect tab.texts(css(".timeline ol li"))
+    == ["A Stopped from 0 to 10 s", "B No bottles from 10 to 20 s"]
+  expect rows(tab) == [
+    "Jam A 10 s 3× B stands for 10 s Reached the other way round the ring B stands for 10 s 30 s a shift",
+  ]
 }
 
 fn queued_before_labeler(tab: BrowserTab) -> Int {
