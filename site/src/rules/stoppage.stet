@@ -35,7 +35,22 @@ pub fn Stoppage.spread(self, direction: Direction) -> read Spread {
   if direction == :upstream { @upstream } else { @downstream }
 }
 
+// Whether the stop halts this machine from either side. On a ring it comes from both.
+spec fn Stoppage.halts(self, machine_id: Int) -> Bool {
+  (any it in @upstream.arrivals {
+    it.machine.id == machine_id and it.halt(@seconds, @bottle) is not none
+  })
+    or any it in @downstream.arrivals {
+      it.machine.id == machine_id and it.halt(@seconds, @bottle) is not none
+    }
+}
+
 pub fn Stoppage.outcome(self, direction: Direction) -> Outcome {
+  // The harm would be to say that a machine keeps running, when the stop halts it.
+  claim if result is :keeps_running(_, _) {
+    @spread(direction).arrivals.first() is some(nearest) and not @halts(nearest.machine.id)
+  }
+
   claim if direction == :upstream { result == @upstream.outcome(@seconds, @bottle) }
   claim if direction == :downstream { result == @downstream.outcome(@seconds, @bottle) }
 
@@ -61,6 +76,9 @@ pub fn Stoppage.effects(self) -> List<Effect> {
   claim every i, arrival in @downstream.arrivals {
     result[middle + 1 + i].is_for(arrival.machine, :starved, arrival.halt(@seconds, @bottle))
   }
+
+  // The harm would be a row that says "Keeps running" of a machine that the stop halts.
+  claim every effect in result { effect.halt is not none or not @halts(effect.machine_id) }
 
   own = Effect {
     machine_id: @machine.id,
