@@ -164,12 +164,14 @@ pub fn Arrival.halt(self, stop_seconds: Int, bottle: Bottle) -> Halt? {
   Halt { start: bottle.seconds_for(@delay), length }
 }
 
-// What a stop means for the nearest machine in one direction.
+// What a stop means for the nearest machine in one direction. On a ring, a machine that has enough
+// room on this side may still be halted from its other side, which only a Stoppage can tell.
 pub type Outcome =
   | no_neighbor
   | flagged(neighbor: Text)
   | keeps_running(neighbor: Text, margin: Int)
   | stops(neighbor: Text, halt: Halt)
+  | stops_the_other_way(neighbor: Text, halt: Halt)
 
 // The verdict on a machine that has this `delay` and this `cushion`, in bottles.
 spec fn Outcome.is_true_of(
@@ -181,7 +183,7 @@ spec fn Outcome.is_true_of(
   bottle: Bottle,
 ) -> Bool {
   match self {
-    :no_neighbor | :flagged(_) => false
+    :no_neighbor | :flagged(_) | :stops_the_other_way(_, _) => false
     :keeps_running(neighbor, margin) =>
       neighbor == machine.name() and margin >= 0 and lasts(cushion, stop_seconds + margin, bottle)
     :stops(neighbor, halt) => neighbor == machine.name()

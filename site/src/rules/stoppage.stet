@@ -51,10 +51,42 @@ pub fn Stoppage.outcome(self, direction: Direction) -> Outcome {
     @spread(direction).arrivals.first() is some(nearest) and not @halts(nearest.machine.id)
   }
 
-  claim if direction == :upstream { result == @upstream.outcome(@seconds, @bottle) }
-  claim if direction == :downstream { result == @downstream.outcome(@seconds, @bottle) }
+  // Otherwise the verdict is the one from that side.
+  spec side = if direction == :upstream { @upstream } else { @downstream }
+  claim if result is :stops_the_other_way(neighbor, halt) {
+    side.arrivals.first() is some(nearest)
+      and side.outcome(@seconds, @bottle) is :keeps_running(_, _)
+      and neighbor == nearest.machine.name()
+      and @halt_of(nearest.machine.id) == halt
+  } else {
+    result == side.outcome(@seconds, @bottle)
+  }
 
-  @spread(direction).outcome(@seconds, @bottle)
+  outcome = @spread(direction).outcome(@seconds, @bottle)
+  if outcome is :keeps_running(neighbor, _)
+      and @spread(direction).arrivals.first() is some(nearest)
+      and @halt_of(nearest.machine.id) is some(halt) {
+    return :stops_the_other_way(neighbor, halt)
+  }
+
+  outcome
+}
+
+fn Stoppage.halt_of(self, machine_id: Int) -> Halt? {
+  claim (result is not none) == @halts(machine_id)
+  claim if result is some(halt) {
+    any it in @upstream.arrivals + @downstream.arrivals {
+      it.machine.id == machine_id and it.halt(@seconds, @bottle) == halt
+    }
+  }
+
+  for arrival in @upstream.arrivals + @downstream.arrivals {
+    if arrival.machine.id == machine_id and arrival.halt(@seconds, @bottle) is some(halt) {
+      return halt
+    }
+  }
+
+  none
 }
 
 // A machine has this `status` during its halt, and is running at all other times.
@@ -66,6 +98,25 @@ spec fn Effect.is_for(self, machine: Piece, status: Status, halt: Halt?) -> Bool
 
 // The machines that are joined to the one that stops, in the direction of flow.
 pub fn Stoppage.effects(self) -> List<Effect> {
+  // The harm would be a row that says "Keeps running" of a machine that the stop halts.
+  claim every effect in result { effect.halt is not none or not @halts(effect.machine_id) }
+
+  // Those are the only rows that are left out, and a line that has none keeps its order.
+  spec all = @effects_each_way()
+  claim every effect in result { all.has(effect) }
+  claim every effect in all {
+    result.has(effect) or (effect.halt is none and @halts(effect.machine_id))
+  }
+
+  claim if every effect in all { effect.halt is not none or not @halts(effect.machine_id) } {
+    result == all
+  }
+
+  @effects_each_way().filter(it => it.halt is not none or @halt_of(it.machine_id) is none)
+}
+
+// On a ring, this has each other machine twice.
+fn Stoppage.effects_each_way(self) -> List<Effect> {
   spec middle = @upstream.arrivals.size
   claim result.size == middle + 1 + @downstream.arrivals.size
   claim result[middle].is_for(@machine, :stopped, Halt { start: 0, length: @seconds })
@@ -76,9 +127,6 @@ pub fn Stoppage.effects(self) -> List<Effect> {
   claim every i, arrival in @downstream.arrivals {
     result[middle + 1 + i].is_for(arrival.machine, :starved, arrival.halt(@seconds, @bottle))
   }
-
-  // The harm would be a row that says "Keeps running" of a machine that the stop halts.
-  claim every effect in result { effect.halt is not none or not @halts(effect.machine_id) }
 
   own = Effect {
     machine_id: @machine.id,

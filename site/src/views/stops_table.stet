@@ -3,7 +3,8 @@ import fields
 import icons { Icon }
 import extra/data_table { column }
 import ../rules/piece { Piece, Stop }
-import ../rules/spread { Direction, Outcome, spread_of }
+import ../rules/spread { Direction, Outcome }
+import ../rules/stoppage { Stoppage }
 import ../rules/wording { duration }
 import ../state/line
 import ../state/stops
@@ -70,8 +71,8 @@ fn rows_for(machine: Piece) -> List<StopRow> {
 }
 
 view Comparison(row: StopRow, direction: Direction) {
-  outcome = spread_of(row.machine_id, direction, line.routes, line.bottle)
-    .outcome(row.stop.seconds, line.bottle)
+  machine = line.floor.piece(row.machine_id) else return
+  outcome = Stoppage(machine, row.stop.seconds, line.routes, line.bottle).outcome(direction)
   (headline, detail) = describe(outcome, row.stop)
 
   <div class="comparison {tone(outcome, direction)}">{headline}<small>{detail}</small></div>
@@ -86,6 +87,8 @@ fn describe(outcome: Outcome, stop: Stop) -> (Text, Text) {
       "{neighbor} stands for {duration(halt.length)}",
       "{duration(halt.length * stop.times_a_shift)} a shift",
     )
+    :stops_the_other_way(neighbor, halt) =>
+      ("{neighbor} stands for {duration(halt.length)}", "Reached the other way round the ring")
   }
 }
 

@@ -76,6 +76,7 @@ pub fn tone(outcome: Outcome, direction: Direction) -> Literal {
     :flagged(_) => "stopped"
     :keeps_running(_, _) => "running"
     :stops(_, _) => if direction == :upstream { "blocked" } else { "starved" }
+    :stops_the_other_way(_, _) => if direction == :upstream { "starved" } else { "blocked" }
   }
 }
 
@@ -93,6 +94,10 @@ fn describe(outcome: Outcome, direction: Direction) -> (Text, Text) {
     :stops(neighbor, halt) => (
       "{neighbor} runs dry after {duration(halt.start)}",
       "The gap reaches it, and it stands for {duration(halt.length)}.",
+    )
+    :stops_the_other_way(neighbor, halt) => (
+      "{neighbor} is reached the other way",
+      "The stop comes round the ring after {duration(halt.start)}, and it stands for {duration(halt.length)}.",
     )
   }
 }
