@@ -45,3 +45,10 @@ test "the trial follows a change to its stop, unless that's canceled" {
   expect rows(tab).size == 5
   expect tab.texts(css(".verdict"))[0] == "Filler keeps running It has 3 s to spare."
 }
+
+test "the trial keeps its stop when the one above it is removed" {
+  tab = open_tab("/")
+  tab.click("Torn label web, 150 s")
+  tab.click("Remove New label roll")
+  expect tab.value("For (seconds)") == "150"
+}
