@@ -1,5 +1,8 @@
 import test_tabs { css, open_tab }
-import ./steps { rows }
+import ../rules/piece { Machine, Stop }
+import ../rules/plan { Plan }
+import ../rules/samples { line, oval }
+import ./steps { open_plan, rows }
 
 with test_tabs
 
@@ -51,4 +54,28 @@ test "the trial keeps its stop when the one above it is removed" {
   tab.click("Torn label web, 150 s")
   tab.click("Remove New label roll")
   expect tab.value("For (seconds)") == "150"
+}
+
+test "the trial keeps its stop whichever other one goes or comes back, here or in another tab" {
+  set_time_limit(120s)
+  stops = List.filled_by(3, i => Stop { cause: "Jam {i}", seconds: 10 + i, times_a_shift: 1 })
+  tab = open_plan(Plan {
+    floor: line([:machine(Machine { name: "A", length: 2000, stops })]),
+    bottles: [oval],
+  })
+
+  editor = if each(true, false) { open_tab("/") } else { tab }
+  chosen = each(0..3)
+  tab.click("Jam {chosen}, {10 + chosen} s")
+  editor.click("Change Jam {chosen}")
+  editor.type("How long (seconds)", "99")
+  editor.click("Save")
+  for removed in 0..3 {
+    if removed == chosen { continue }
+    for step in ["Remove Jam {removed}", "Undo", "Redo"] {
+      editor.click(step)
+      expect tab.texts(css(".typical-stops [aria-pressed=true]")) == ["Jam {chosen}, 99 s"]
+      expect tab.value("For (seconds)") == "99"
+    }
+  }
 }
