@@ -1,9 +1,9 @@
 // The stop that's being tried out.
-import ../rules/piece { Piece, StopSeconds }
+import ../rules/piece { Piece, Stop, StopSeconds }
 import ../rules/stoppage { Stoppage }
 import ./line
 
-// A typical stop is known by its place in its machine's list, so the trial follows edits to it.
+// A typical stop is given by its place in its machine's list.
 pub type Choice = typical(index: Size) | custom(StopSeconds)
 
 const default_seconds: StopSeconds = 60
@@ -11,15 +11,19 @@ const default_seconds: StopSeconds = 60
 // A longer stoppage is sped up, so that it plays in this time.
 const playing_seconds = 15.0
 
-var chosen: (Int, Choice)? = none
+// `stops` are the machine's typical stops as they were at the time.
+data Chosen { machine_id: Int, choice: Choice, stops: List<Stop> }
+
+var chosen: Chosen? = none
 var position = 0.0
 pub var is_playing = false
 
 // Until someone chooses, it's the machine that spends the most time stopped.
-pub live machine = line.floor.machines().max_by(it => (it.id == @chosen?.0, seconds_a_shift(it)))
+pub live machine =
+  line.floor.machines().max_by(it => (it.id == @chosen?.machine_id, seconds_a_shift(it)))
 
-pub live choice: Choice = if @chosen is some((id, choice)) and id == @machine?.id {
-  choice
+pub live choice: Choice = if @chosen is some(chosen) and chosen.machine_id == @machine?.id {
+  chosen.among(@typical_stops)
 } else {
   :typical(0)
 }
@@ -39,12 +43,26 @@ live end = F64(@stoppage?.end() else 0)
 pub live time = min(@position, @end)
 pub live halted = @stoppage?.halted_at(@time) else Map()
 
+// The trial follows its stop as that's edited, or as the others come and go. If the stop itself has
+// gone, the likeliest of the rest is tried.
+fn Chosen.among(self, current: [Stop]) -> Choice {
+  :typical(place) = @choice else return @choice
+  original = @stops.get(place) else return :typical(0)
+  likeliest = List.filled_by(current.size, index => Size(index)).max_by(at => {
+    stop = current[at]
+    (stop == original, not @stops.has(stop), stop.cause == original.cause, at == place)
+  })
+
+  :typical(likeliest else 0)
+}
+
 fn seconds_a_shift(piece: Piece) -> Int {
   piece.stops().sum(stop => stop.seconds * stop.times_a_shift)
 }
 
 pub fn choose(machine_id: Int, stop: Choice = :typical(0)) {
-  @chosen = (machine_id, stop)
+  stops = line.floor.piece(machine_id)?.stops() else []
+  @chosen = Chosen { machine_id, choice: stop, stops }
   seek(0)
 }
 

@@ -79,3 +79,17 @@ test "the trial keeps its stop whichever other one goes or comes back, here or i
     }
   }
 }
+
+test "the trial follows its stop to a new name, though another still has the old one" {
+  stops = List.filled_by(2, i => Stop { cause: "Jam", seconds: 10 + i, times_a_shift: 1 })
+  tab = open_plan(Plan {
+    floor: line([:machine(Machine { name: "A", length: 2000, stops })]),
+    bottles: [oval],
+  })
+
+  tab.click("Jam, 11 s")
+  tab.click(css("tbody tr:last-child [aria-label='Change Jam']"))
+  tab.type("What happens", "Long jam")
+  tab.click("Save")
+  expect tab.texts(css(".typical-stops [aria-pressed=true]")) == ["Long jam, 11 s"]
+}
