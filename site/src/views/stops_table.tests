@@ -2,7 +2,7 @@ import test_tabs { css, open_tab }
 import ../rules/piece { Machine, Stop }
 import ../rules/plan { Plan }
 import ../rules/samples { line, oval }
-import ./steps { open_plan, rows }
+import ./steps { open_plan, rows, select }
 
 with test_tabs
 
@@ -92,4 +92,18 @@ test "the trial follows its stop to a new name, though another still has the old
   tab.type("What happens", "Long jam")
   tab.click("Save")
   expect tab.texts(css(".typical-stops [aria-pressed=true]")) == ["Long jam, 11 s"]
+}
+
+test "a stop that's been typed isn't lost when another tab has removed its machine" {
+  (tab, other) = (open_tab("/"), open_tab("/"))
+  tab.click("Add a stop")
+  tab.type("What happens", "Glue")
+  tab.type("How long (seconds)", "100")
+  select(other, "Labeler")
+  other.click("Remove")
+  tab.click("Save")
+  expect tab.is_visible("That machine is no longer on the floor. Choose another.")
+  tab.type("Which machine", "Filler")
+  tab.click("Save")
+  expect rows(tab)[2].starts_with("Glue Filler 100 s")
 }
