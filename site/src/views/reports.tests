@@ -1,0 +1,37 @@
+import test_tabs { css, open_tab }
+import ./steps { rows, select }
+
+with test_tabs
+
+test "whatever another tab has removed, Save either keeps an entry or leaves it in its form" {
+  set_time_limit(120s)
+  (tab, other) = (open_tab("/"), open_tab("/"))
+  (report, opener, field) = each(
+    ("Typical stops", "Add a stop", "What happens"),
+    ("Typical stops", "Change New label roll", "What happens"),
+    ("Bottle sizes", "Change 400 ml", "Name of the size"),
+  )
+  tab.click(report)
+  tab.click(opener)
+  tab.type(field, "Typed")
+  if field == "What happens" { tab.type("How long (seconds)", "100") }
+
+  // A new piece takes the labeler's number.
+  (is_removed, added) =
+    each<(Bool, Text?)>((false, none), (true, none), (true, some("belt")), (true, some("machine")))
+  other.click("Remove New label roll")
+  other.click("Bottle sizes")
+  other.click("Remove 400 ml")
+  if is_removed {
+    select(other, "Labeler")
+    other.click("Remove")
+  }
+
+  if added is some(kind) { other.click("Add {kind}") }
+
+  tab.click("Save")
+  is_refused = is_removed and added != "machine" and report == "Typical stops"
+  expect rows(tab).count(row => row.starts_with("Typed")) == (if is_refused { 0 } else { 1 })
+  expect tab.count(css("dialog [role=alert]")) == (if is_refused { 1 } else { 0 })
+  if is_refused { expect tab.value(field) == "Typed" }
+}
