@@ -10,6 +10,7 @@ pub view StopDialog(first_machine_id: Int, original: Stop?, on.close) {
   var cause: Name? = original?.cause
   var seconds: StopSeconds? = original?.seconds
   var times: TimesAShift? = original?.times_a_shift else 1
+  var was_refused = false
 
   fn save() {
     stop = Stop {
@@ -18,8 +19,11 @@ pub view StopDialog(first_machine_id: Int, original: Stop?, on.close) {
       times_a_shift: @times else return,
     }
 
-    stops.save(@machine_id, stop, replacing: original)
-    on.close()
+    if stops.save(@machine_id, stop, replacing: original) {
+      on.close()
+    } else {
+      @was_refused = true
+    }
   }
 
   <dialog.Dialog aria-label="Typical stop" on.close={on.close()}>
@@ -29,7 +33,7 @@ pub view StopDialog(first_machine_id: Int, original: Stop?, on.close) {
       </h2>
       <label>
         "Which machine"
-        <select value={edit @machine_id} disabled={original is not none}>
+        <select value={edit @machine_id} disabled={original is not none and not @was_refused}>
           for machine in line.floor.machines() {
             <option value="{machine.id}">{machine.name()}</option>
           }
@@ -44,6 +48,11 @@ pub view StopDialog(first_machine_id: Int, original: Stop?, on.close) {
           "How often (times a shift)" <input required inputmode="numeric" value={edit @times}/>
         </label>
       </div>
+      if @was_refused {
+        <p class="alert danger" role="alert">
+          "That machine is no longer on the floor. Choose another."
+        </p>
+      }
       <footer>
         <button type="button" on.click={on.close()}>"Cancel"</button>
         <button class="primary">"Save"</button>
