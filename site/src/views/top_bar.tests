@@ -48,3 +48,13 @@ test "the help opens and closes" {
   tab.click("Close")
   expect not tab.is_visible("Join it to the nearest open end")
 }
+
+test "a look at the example doesn't replace someone's plan without asking" {
+  tab = open_tab("/")
+  select(tab, "Belt 10")
+  enter(tab, "Length (mm)", "5000")
+  tab.click("Plan")
+  tab.click("Open the shampoo example")
+  tab.reload()
+  expect route_labels(tab)[1] == "113 spare · 56 s"
+}
