@@ -1,4 +1,7 @@
-import test_tabs { css, open_tab }
+import json
+import test_tabs { BrowserTab, css, open_tab }
+import ../rules/plan { Plan }
+import ../rules/samples { line, machine, oval }
 import ./steps { enter, example_labels, route_labels, select }
 
 with test_tabs
@@ -57,4 +60,49 @@ test "a look at the example doesn't replace someone's plan without asking" {
   tab.click("Open the shampoo example")
   tab.reload()
   expect route_labels(tab)[1] == "113 spare · 56 s"
+}
+
+type Way = example | empty_floor | file
+
+test "each way to replace a plan asks first, just when that would lose something" {
+  set_time_limit(120s)
+  tab = open_tab("/")
+  (edited, way) = (each("nothing", "floor", "sizes"), each(Way.example, Way.empty_floor, Way.file))
+  if edited == "floor" {
+    select(tab, "Belt 6")
+    tab.click("Remove")
+  } else if edited == "sizes" {
+    tab.click("Bottle sizes")
+    tab.click("Remove 400 ml")
+  }
+
+  // An empty floor keeps the sizes.
+  before = tab.stored(:local, "plan")
+  would_lose = edited == "floor" or (edited == "sizes" and way != :empty_floor)
+  if would_lose {
+    replace_plan(tab, way)
+    tab.click("Cancel")
+    tab.reload()
+    expect tab.stored(:local, "plan") == before
+  }
+
+  replace_plan(tab, way)
+  if would_lose { tab.click("Replace it") }
+  expect tab.count(css("dialog")) == 0
+  expect tab.count(css(".piece")) == match way {
+    :example => 20
+    :empty_floor => 0
+    :file => 1
+  }
+}
+
+fn replace_plan(tab: BrowserTab, way: Way) {
+  if way == :file {
+    plan = Plan { floor: line([machine("A")]), bottles: [oval] }
+    tab.add_file("other.json", "application/json", json.encode(plan).bytes)
+    tab.drop_files(css("#floor"), ["other.json"])
+  } else {
+    tab.click("Plan")
+    tab.click(if way == :example { "Open the shampoo example" } else { "Start on an empty floor" })
+  }
 }
