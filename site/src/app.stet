@@ -1,4 +1,5 @@
 // Conveyor Room turns a filling line's layout into the seconds that each machine can stop for.
+import widgets/dialog
 import widgets/shortcuts
 import widgets/toasts
 import widgets/tooltips
@@ -27,6 +28,7 @@ view Page() {
       <TrialPanel/>
       <Reports/>
     </main>
+    <dialog.ConfirmDialog/>
     <toasts.ToastList/>
     <tooltips.Tooltips/>
   </div>

@@ -1,7 +1,9 @@
 // Starting another plan, and keeping one in a file.
 import browser
 import json
+import widgets/dialog
 import widgets/toasts
+import ../rules/bottle { Bottle }
 import ../rules/example
 import ../rules/floor { Floor }
 import ../rules/plan { Plan }
@@ -13,11 +15,18 @@ import ./trial
 // A full floor takes a small share of this.
 const max_file_bytes = 1_000_000
 
-pub fn clear_floor() {
-  switch_to(Plan { ..document.plan, floor: Floor {} }, "Cleared the floor.")
+pub action clear_floor() {
+  skip if running
+
+  await switch_to(Floor {}, none, "Cleared the floor.")
 }
 
-pub fn open_example() { switch_to(example.shampoo_line(), "Opened the example.") }
+pub action open_example() {
+  skip if running
+
+  plan = example.shampoo_line()
+  await switch_to(plan.floor, plan.bottles, "Opened the example.")
+}
 
 pub fn download() {
   Files.download(File([json.encode(document.plan)], "conveyor-plan.json"))
@@ -29,16 +38,39 @@ pub action open(file: File) {
   name = Files.name(file)
   text = if Files.size(file) <= max_file_bytes { await Files.read_text(file) } else { none }
   if text is some(contents) and json.try_decode<Plan>(contents) is some(plan) {
-    switch_to(plan, "Opened {name}.")
+    await switch_to(plan.floor, plan.bottles, "Opened {name}.")
   } else {
     toasts.show("{name} isn't a plan that this page can open.", kind: :error)
   }
 }
 
-fn switch_to(plan: Plan, news: Str) {
+// The sizes stay as they are if `bottles` is none.
+fn switch_to(floor: Floor, bottles: List<Bottle>?, news: Str) {
+  if would_lose_work(floor, bottles) {
+    detail = "Undo can bring it back only until this page is reloaded or closed. To keep it, download it first."
+    if not await dialog.confirm(
+      "Replace your plan?",
+      detail: detail,
+      accept: "Replace it",
+      is_destructive: true,
+    ) {
+      return
+    }
+  }
+
+  plan = Plan { floor, bottles: bottles else document.plan.bottles }
   toasts.show(if plan == document.plan { news } else { "{news} Undo brings back what you had." })
   document.commit(plan)
   selection.select(none)
   trial.reset()
   camera.fit()
+}
+
+// The example and an empty floor can always be had again.
+fn would_lose_work(floor: Floor, bottles: List<Bottle>?) -> Bool {
+  (current, given) = (document.plan, example.shampoo_line())
+  keeps_floor =
+    current.floor == floor or current.floor == given.floor or current.floor.pieces.is_empty()
+  keeps_sizes = bottles is none or current.bottles == bottles or current.bottles == given.bottles
+  not (keeps_floor and keeps_sizes)
 }

@@ -20,6 +20,7 @@ test "a line is built on an empty floor, one piece after another" {
   expect route_labels(tab) == ["792 spare · 6 min 36 s"]
   tab.click("Plan")
   tab.click("Open the shampoo example")
+  tab.click("Replace it")
   expect route_labels(tab) == example_labels
   tab.click("Undo")
   expect route_labels(tab) == ["792 spare · 6 min 36 s"]
