@@ -1,5 +1,7 @@
-import test_tabs { BrowserTab, open_tab }
-import ./steps { enter, rows, select }
+import test_tabs { BrowserTab, css, open_tab }
+import ../rules/plan { Plan }
+import ../rules/samples { belt, line, machine, oval }
+import ./steps { enter, open_plan, rows, select }
 
 with test_tabs
 
@@ -48,4 +50,12 @@ test "a piece that's on site is ordered only if its size changes" {
   expect rows(tab) == ["Holding table 1.75 m × 0.6 m 100 mm 1"]
   tab.click("On site")
   expect tab.is_visible("0 pieces to order, and 16 already on site.")
+}
+
+test "the order sorts by size as a length, and not as its words" {
+  floor = line([machine("A"), belt(1500), belt(1050), belt(1250), machine("B")])
+  tab = open_plan(Plan { floor, bottles: [oval] })
+  tab.click("Pieces to order")
+  tab.click("Size")
+  expect tab.texts(css("tbody tr > :nth-child(2)")) == ["1.05 m", "1.25 m", "1.5 m"]
 }
