@@ -101,6 +101,15 @@ pub fn Part.size(self) -> Text {
   }
 }
 
+// A number that sorts as the figures of `size` do. No table is 10 m wide.
+pub fn Part.size_rank(self) -> Int {
+  match @build {
+    :belt(length) => length * 10_000
+    :bend(_, radius) => radius * 10_000
+    :holding(length, width) => length * 10_000 + width
+  }
+}
+
 // Tables come first, then belts, then bends, with the largest of each kind at the top.
 pub fn Part.sort_key(self) -> (Int, Int) {
   match @build {

@@ -10,14 +10,14 @@ import ../state/document
 import ../state/line
 import ./results { Results }
 
-data OrderRow { piece: Text, size: Text, lane: Int, quantity: Int }
+data OrderRow { piece: Text, size: Text, size_rank: Int, lane: Int, quantity: Int }
 
 OrderRow is fields.Fields
 
 pub view OrderTable() {
   live order = order_for(line.counted).sorted_by(it => it.part.sort_key())
   live columns = [
-    column("piece", "Piece"), column("size", "Size"), column("lane", "Lane"),
+    column("piece", "Piece"), column("size_rank", "Size"), column("lane", "Lane"),
     column("quantity", "Quantity"),
   ]
   live table =
@@ -42,6 +42,7 @@ pub view OrderTable() {
   <Results table={@table} label="Conveyors to order" empty="There's nothing to order.">
     view cell(row, field) {
       match field {
+        "size_rank" => "{row.size}"
         "lane" => "{row.lane} mm"
         "quantity" => <b>"{row.quantity}"</b>
         else => "{@table.cell_text(row, field)}"
@@ -55,6 +56,7 @@ fn row_for(ordered: OrderLine) -> OrderRow {
   OrderRow {
     piece: part.name(),
     size: part.size(),
+    size_rank: part.size_rank(),
     lane: part.lane_width,
     quantity: ordered.quantity,
   }
