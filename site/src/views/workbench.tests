@@ -67,3 +67,12 @@ test "a piece that's removed in the middle of a drag doesn't come back at the dr
   drop_at(tab, 9000, 1400)
   expect tab.count(css(".piece")) == 19
 }
+
+test "Delete on a piece that was tabbed to doesn't remove another one" {
+  tab = open_tab("/")
+  select(tab, "Filler")
+  tab.press("tab")
+  expect tab.is_focused(css(".piece[aria-label='Belt 6']"))
+  tab.press("delete")
+  expect tab.count(css(".piece[aria-label='Filler']")) == 1
+}
