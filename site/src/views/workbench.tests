@@ -1,4 +1,5 @@
 import test_tabs { css, open_tab }
+import ../state/commands
 import ./steps { drop_at, example_labels, grab_at, point_at, route_labels, select }
 
 with test_tabs
@@ -75,4 +76,20 @@ test "Delete on a piece that was tabbed to doesn't remove another one" {
   expect tab.is_focused(css(".piece[aria-label='Belt 6']"))
   tab.press("delete")
   expect tab.count(css(".piece[aria-label='Filler']")) == 1
+}
+
+test "no key on a piece that isn't selected changes the plan, and Undo and Escape still work there" {
+  tab = open_tab("/")
+  select(tab, "Belt 6")
+  tab.press("up")
+  saved = tab.stored(:local, "plan")
+  for command in commands.on_the_floor {
+    if command.id == :let_go { continue }
+    tab.press_in(css(".piece[aria-label='Labeler']"), command.keys)
+    expect tab.stored(:local, "plan") == saved
+  }
+
+  tab.press("ctrl+z")
+  tab.press("escape")
+  expect route_labels(tab) == example_labels and tab.is_visible("Press or drag to add")
 }
