@@ -37,6 +37,14 @@ view Grid() {
 
 view PlacedPiece(piece: Piece, ...g) {
   live status = trial.halted.get(piece.id) else :running
+  live is_selected = piece.id == selection.piece?.id
+
+  // The floor's keys act on the selected piece, so they mustn't get there from any other.
+  fn hold_back(event: KeyEvent) {
+    if not (@is_selected or event.ctrl or event.meta or event.key == "Escape") {
+      event.stop_propagation()
+    }
+  }
 
   <g
     class="piece {@status.name}"
@@ -46,7 +54,8 @@ view PlacedPiece(piece: Piece, ...g) {
     role="button"
     tabindex="0"
     aria-label={piece.name()}
-    aria-pressed={piece.id == selection.piece?.id}
+    aria-pressed={@is_selected}
+    on.keydown={hold_back(event)}
     on.keydown.enter={selection.select(piece.id)}
     on.keydown.space.prevent={selection.select(piece.id)}
     ...
