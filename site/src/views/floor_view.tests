@@ -88,3 +88,19 @@ test "the floor says what's wrong with the layout" {
     "Not counted: 6 conveyors on no route between machines",
   ]
 }
+
+test "the keyboard can pan and zoom the floor" {
+  tab = open_tab("/")
+  before = pixel(tab, 0, 0)
+  tab.focus("Add holding table")
+  tab.press("tab")
+  tab.press("left")
+  expect pixel(tab, 0, 0).0 > before.0 + 50.0
+  tab.press("up")
+  expect pixel(tab, 0, 0).1 > before.1 + 20.0
+  meter = pixel(tab, 1000, 0).0 - pixel(tab, 0, 0).0
+  tab.press("+")
+  expect pixel(tab, 1000, 0).0 - pixel(tab, 0, 0).0 > meter
+  tab.press("0")
+  expect pixel(tab, 0, 0) == before and tab.is_disabled("Undo")
+}
