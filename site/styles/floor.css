@@ -1,6 +1,7 @@
 /* The factory floor. Inside the drawing, a "px" is a millimeter. */
 .floor-frame { position: relative; height: clamp(28rem, 100vh - 20rem, 52rem); background: var(--floor) }
 #floor { display: block; width: 100%; height: 100%; touch-action: none; user-select: none; cursor: move; outline: none }
+#floor:focus-visible { outline: 2px solid var(--chosen); outline-offset: -2px }
 #floor text { text-anchor: middle; dominant-baseline: central; text-rendering: geometricPrecision }
 .grid-line { fill: none; stroke: var(--floor-line); stroke-width: 18 }
 

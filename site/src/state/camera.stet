@@ -52,6 +52,13 @@ pub fn zoom(factor: F64) {
   follow(Motion { x: @width / 2.0, y: @height / 2.0, scale: factor })
 }
 
+// The arrows pan, + and - zoom, and 0 shows the whole line.
+pub fn follow_key(event: KeyEvent) {
+  motion = gestures.key(event, @width, @height) else return
+  event.prevent_default()
+  if motion.scale == 0.0 { fit() } else { follow(motion) }
+}
+
 // The point of the floor that's in the middle of the frame.
 pub fn middle() -> (F64, F64) { @place.point_under(@width / 2.0, @height / 2.0) }
 

@@ -44,7 +44,8 @@ pub view FloorView() {
       id="floor"
       role="group"
       aria-label="Factory floor"
-      tabindex="-1"
+      tabindex="0"
+      on.keydown={if selection.piece is none { camera.follow_key(event) }}
       on.pointerdown={press(event)}
       on.pointermove={move(event)}
       on.pointerup={lift(event)}

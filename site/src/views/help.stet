@@ -27,7 +27,9 @@ pub view Help(on.close) {
       <section>
         <h2>"Keys"</h2>
         <shortcuts.Sheet commands={commands.all}/>
-        <p class="muted">"Drag the bare floor to pan. Pinch, or scroll with Ctrl held, to zoom."</p>
+        <p class="muted">
+          "Drag the bare floor to pan. Pinch, or scroll with Ctrl held, to zoom. Or tab to the floor with nothing selected, and use the arrows, +, - and 0."
+        </p>
       </section>
     </div>
     <footer><button on.click={on.close()}>"Close"</button></footer>
