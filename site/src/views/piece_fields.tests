@@ -1,4 +1,4 @@
-import test_tabs { css, open_tab }
+import test_tabs { css, open_tab, wait }
 import ./steps { enter, example_labels, grab_at, pixel, route_labels, select }
 
 with test_tabs
@@ -60,4 +60,13 @@ test "an entry isn't lost when a finger taps the floor or another piece" {
   tab.finger_down(css("#floor"), x, y)
   tab.finger_up()
   expect tab.texts(css(".machine-name")) == ["Unscrambler", "Enchedora", "Labeler", "Case packer"]
+}
+
+test "a field's tip shows when the keyboard comes to it" {
+  tab = open_tab("/")
+  select(tab, "Table 3")
+  tab.focus("Width (mm)")
+  tab.press("tab")
+  wait(1s)
+  expect tab.is_visible("A reserve feeds the next machine during a stop, but takes up spare room")
 }
