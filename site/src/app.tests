@@ -68,3 +68,18 @@ test "the page survives someone pressing things at random" {
   set_time_limit(180s)
   open_tab("/").run_random_steps(80)
 }
+
+test "every tip is on something that the keyboard can reach" {
+  tab = open_tab("/")
+  for (piece, report) in [
+    ("Filler", "Typical stops"),
+    ("Belt 6", "Spare room"),
+    ("Bend 7", "Bottle sizes"),
+    ("Table 3", "Pieces to order"),
+  ] {
+    select(tab, piece)
+    tab.click(report)
+    expect tab.count(css("[data-tip]")) > 0
+    expect tab.count(css("[data-tip]:not(button, input, select, [tabindex='0'])")) == 0
+  }
+}
