@@ -9,18 +9,24 @@ pub view PieceFields(piece: Piece) {
     :bend(bend) => <BendFields bend={bend}/>
     :holding(holding) => <TableFields holding={holding}/>
   }
-  <label data-tip="The clear width between the guide rails">
+  <label>
     "Lane (mm)"
     <input
+      data-tip="The clear width between the guide rails"
       inputmode="numeric"
       value={piece.lane_width}
       on.change={selection.set_lane_width(value)}
     />
   </label>
   if not piece.is_machine() {
-    <label class="on-site" data-tip="A piece that's on site isn't ordered">
+    <label class="on-site">
       "On site"
-      <input type="checkbox" checked={piece.is_on_site} on.change={selection.set_on_site(checked)}/>
+      <input
+        data-tip="A piece that's on site isn't ordered"
+        type="checkbox"
+        checked={piece.is_on_site}
+        on.change={selection.set_on_site(checked)}
+      />
     </label>
   }
 }
@@ -86,9 +92,10 @@ view TableFields(holding: HoldingTable) {
       on.change={reshape(:holding(HoldingTable { ..holding, width: value }))}
     />
   </label>
-  <label data-tip="A reserve feeds the next machine during a stop, but takes up spare room">
+  <label>
     "Kept full (%)"
     <input
+      data-tip="A reserve feeds the next machine during a stop, but takes up spare room"
       inputmode="numeric"
       value={holding.reserve}
       on.change={reshape(:holding(HoldingTable { ..holding, reserve: value }))}
