@@ -12,14 +12,19 @@ It's written in Stet, whose pages are experimental, and has only been tried in C
 
 - **Lay out the line.** Drag machines, belts, bends and holding tables onto the floor, where outlets snap to inlets. Or select a piece, and press a kind to add one after it. When a piece is inserted or resized, everything downstream moves along and stays joined.
 - **Choose a bottle size.** Each route between two machines shows its spare room, and how long that takes to fill.
-- **Stop a machine.** The timeline shows when the stop reaches the others, and Play shows the bottles queueing and running out. Where a neighbor has to stop, one press puts in a holding table that keeps it running, if one fits.
+- **Stop a machine.** The timeline shows when the stop reaches the others, and Play shows the bottles queueing and running out. Where a neighbor has to stop, one press puts in a holding table that keeps it running, if one fits. The page says first if that would leave another size worse off.
 - **Read the tables** for the typical stops, the count for every size, and the pieces to order, which download as CSV.
 
 ## Open questions about the brief
 
 - **Do traveling bottles protect the machine downstream?** Here they only delay a stop, since the gap in the flow still arrives. That machine rides out a stop only on a table's *reserve*, the share of it that's kept full. The page shows both times.
 - **Can belts run at different speeds?** Here each bottle size has one rate and one belt speed for the whole line.
-- **How does the line recover?** That isn't modeled. Each stop starts from a line that has caught up, so the totals for a shift are too hopeful if stops come close together.
+- **How does the line recover?** That isn't modeled. Each stop starts from a line that has caught up, so the totals for a shift are too hopeful if stops come close together. If no machine can run faster than the line, it never catches up, and the example's filler loses 14 minutes a shift to roll changes, where the page says 7.
+- **Does a bottle need more lane in a bend?** Here only its width is compared, so one that's exactly as wide as a bend passes. An oblong one sweeps more: under 1 mm more for the example's 400 ml, but 31 mm more for one of 100 × 300 mm in the tightest bend. Bottles are also counted along a bend's center line, though oblong ones would touch on its inner side.
+- **What may a suggested table give up?** Here it gives up nothing for the chosen size, and only warns of what the other sizes lose. So it may widen a table where a higher reserve would do, and it's never longer than the piece that it replaces. It could instead keep every size's times, or trade spare room for reserve.
+- **Should the order hold back pieces that are flagged?** Here it lists a piece that's too narrow for one of the plan's sizes, such as the example's 80 mm bend, or that overlaps another, and neither the list nor its file says so.
+- **Which spreadsheet opens the order?** The CSV has commas and decimal points. Excel that's set up for Brazil expects semicolons.
+- **Is saving in the browser enough?** A browser that's killed can lose the last minute of changes, and one that clears its storage loses the plan. A saved plan that can't be read is moved to the key "plan.unread" at the next change, and the page has no way to get it back.
 
 ## The rules, and what's proved
 
@@ -33,13 +38,14 @@ The claims are in site/src/rules. They cover the calls that return, and it isn't
 
 These are proved too:
 
-- **A stop reaches every joined machine,** once in each direction, until a flagged route or the end of the line (spread.stet, stoppage.stet). Each gets the sum of the routes on the way, and a row of the timeline. It's said to keep running exactly when the spare room covers the stop, or downstream the reserve. Otherwise its times err on the safe side of the count, by under a second.
-- **A verdict is about the next machine, and comes from the route between the two.** Its seconds to spare are rounded down. With no reserve, the next machine downstream stands for the whole stop, however long the belts are. The totals for a shift are only tested.
+- **A stop reaches every joined machine,** once in each direction, until a flagged route or the end of the line (spread.stet, stoppage.stet). Each gets the sum of the routes on the way, and a row of the timeline. It's said to keep running exactly when the spare room covers the stop, or downstream the reserve, and on a ring only when both do. Otherwise the start and the length of its halt err on the safe side of the count, by under a second. The end is their sum, so it can be out by that much either way.
+- **A verdict is about the next machine, and comes from the route between the two,** unless the stop comes round a ring and halts it from the other side. Its seconds to spare are rounded down. With no reserve, the next machine downstream stands for the whole stop, however long the belts are. The totals for a shift are only tested.
 - **The order lists just the routes' conveyors that aren't on site,** with each part once, at its own sizes and in the right quantity (order.stet, route.stet). Sorting and wording the list, and the CSV file, are only tested.
-- **A suggested table covers the stop** (remedy.stet). Once it's put in, the route is still joined, and has lost no spare room or reserve. It overlaps no other piece, but the outlines of those pieces are only tested. So are which of several tables is offered, and that the floor accepts it.
+- **A suggested table covers the stop** (remedy.stet). Once it's put in, the route is still joined, and has lost no spare room or reserve for the chosen size. It overlaps no other piece. Wherever another size would ride out a shorter stop than before, that's listed, with both times. Which of several tables is offered, and that the floor accepts it, are only tested.
 - **If a table is needed and none is offered, none would do.** That covers every width and every reserve, in place of any one belt or table of the route, at that piece's length and lane, and giving up no spare room or reserve.
+- **Comparing two pieces never misses an overlap** (footprint.stet). That's to the millimeter, with a bend as a quarter of a ring. The widths of machines and frames are the page's own assumptions. That pieces which are apart aren't flagged, and that the floor's warning compares every pair, are only tested.
 
-**All else is only tested:** snapping and splicing, the warning of overlaps, saving, undo, files, the animation, and all that the page shows. The page tests compare its figures with ones worked out by hand. A belt's spare room is also compared with a model that moves each bottle, the suggested tables with a search of every size on generated layouts, and the edits with a line that's laid afresh.
+**All else is only tested:** snapping and splicing, saving, undo, files, the animation, and all that the page shows. The page tests compare its figures with ones worked out by hand. A belt's spare room is also compared with a model that moves each bottle, the suggested tables with a search of every size on generated layouts, the overlaps with outlines that are slid together, and the edits with a line that's laid afresh.
 
 **Checked as the page runs:** a plan that's saved or opened has to keep the limits on its sizes and counts, and have no fork or merge, or it isn't read.
 
@@ -50,9 +56,11 @@ These are proved too:
 - A bottle that's exactly as wide as a lane passes. Belts that are too slow to carry the rate are flagged as well.
 - Overlapping pieces get a warning, and are still counted, since one may run above the other.
 - Conveyors on no route aren't ordered. One that's marked as on site is ordered again if its size changes.
-- A suggested table is sized for the chosen bottle and stop, so check the other sizes afterward. Its width goes up in steps of 100 mm, unless only one in between would fit.
-- On a line that's laid out as a ring, a stop goes round once each way, so the timeline has two rows for each other machine.
-- Undo lasts until a reload, or until another tab changes the plan.
+- A suggested table is sized for the chosen bottle and stop, and may not cover that stop for the other sizes. Its width goes up in steps of 100 mm, unless only one in between would fit.
+- On a line that's laid out as a ring, a stop goes round once each way, and the two ways are timed separately. A machine that's halted from both sides, or from neither, has two rows in the timeline. Resizing or inserting a piece opens the ring.
+- A new straight piece is cut to fit a gap, unless that's under 100 mm. Join closes those.
+- The floor's keys act on the selected piece, and do nothing while another piece has the focus. With nothing selected, they pan and zoom.
+- Undo goes back 200 steps, and lasts until a reload, or until another tab changes the plan. So the page asks before the example, an empty floor or a file replaces a plan that's been worked on.
 
 ## The code
 
