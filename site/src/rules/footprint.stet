@@ -106,7 +106,6 @@ pub fn collide(a: Piece, b: Piece) -> Bool {
     }
   } by {
     if covers(a, x, y) { a_covered_point_is_in_bounds(a, x, y) }
-    if covers(b, x, y) { a_covered_point_is_in_bounds(b, x, y) }
   }
 
   if a.id == b.id { return false }
@@ -251,9 +250,7 @@ spec fn squared_gap(a: Int, b: Int) -> Int { (a - b) * (a - b) }
 
 proof fn a_covered_point_is_in_bounds(piece: Piece, x: Int, y: Int) {
   require covers(piece, x, y)
-  claim if bounds(piece) returns box { box.left < x < box.right and box.top < y < box.bottom } by {
-    cases piece.inlet.heading
-  }
+  claim if bounds(piece) returns box { box.left < x < box.right and box.top < y < box.bottom }
 
   if piece.shape is :bend(bend) {
     (center_x, center_y) = center_of(piece.inlet, bend)

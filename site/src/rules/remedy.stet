@@ -146,8 +146,6 @@ fn best_table(
     every remedy in remedies {
       if remedy.is_within(other) and other.fits(floor) { remedy.fits(floor) }
     }
-  } by {
-    a_narrower_table_fits_too(remedy, other, floor)
   }
 
   remedies.first_where(remedy => is_clear(remedy.piece(), floor))
@@ -165,11 +163,6 @@ spec fn Remedy.is_within(self, other: Remedy) -> Bool {
   @original == other.original
     and @holding.length == other.holding.length
     and @holding.width <= other.holding.width
-}
-
-proof fn a_narrower_table_fits_too(narrow: Remedy, wide: Remedy, floor: Floor) {
-  require narrow.is_within(wide) and wide.fits(floor)
-  claim narrow.fits(floor)
 }
 
 // The narrowest table that has `extra` bottles more cushion than this piece has.
