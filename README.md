@@ -17,14 +17,18 @@ It's written in Stet, whose pages are experimental, and has only been tried in C
 
 ## Open questions about the brief
 
-- **Do traveling bottles protect the machine downstream?** Here they only delay a stop, since the gap in the flow still arrives. That machine rides out a stop only on a table's *reserve*, the share of it that's kept full. The page shows both times.
-- **Can belts run at different speeds?** Here each bottle size has one rate and one belt speed for the whole line.
-- **How does the line recover?** That isn't modeled. Each stop starts from a line that has caught up, so the totals for a shift are too hopeful if stops come close together. If no machine can run faster than the line, it never catches up, and the example's filler loses 14 minutes a shift to roll changes, where the page says 7.
-- **Does a bottle need more lane in a bend?** Here only its width is compared, so one that's exactly as wide as a bend passes. An oblong one sweeps more: under 1 mm more for the example's 400 ml, but 31 mm more for one of 100 × 300 mm in the tightest bend. Bottles are also counted along a bend's center line, though oblong ones would touch on its inner side.
-- **What may a suggested table give up?** Here it gives up nothing for the chosen size, and only warns of what the other sizes lose. So it may widen a table where a higher reserve would do, and it's never longer than the piece that it replaces. It could instead keep every size's times, or trade spare room for reserve.
+- **Does a bottle need more lane in a bend?** Here only its width is compared, so one that's exactly as wide as a bend passes. An oblong one sweeps more: under 1 mm more for the example's 400 ml, but 31 mm more for one of 100 × 300 mm in the tightest bend.
 - **Should the order hold back pieces that are flagged?** Here it lists a piece that's too narrow for one of the plan's sizes, such as the example's 80 mm bend, or that overlaps another, and neither the list nor its file says so.
 - **Which spreadsheet opens the order?** The CSV has commas and decimal points. Excel that's set up for Brazil expects semicolons.
-- **Is saving in the browser enough?** A browser that's killed can lose the last minute of changes, and one that clears its storage loses the plan. A saved plan that can't be read is moved to the key "plan.unread" at the next change, and the page has no way to get it back.
+
+## Rules and limits that the owner has settled
+
+- **Traveling bottles only delay a stop downstream,** since the gap in the flow still arrives. Only a table's *reserve*, the share of it that's kept full, covers one. The page shows both times.
+- **Each size has one belt speed,** and one rate, for the whole line.
+- **Bottles are counted along a bend's center line,** though oblong ones would touch on its inner side.
+- **A suggested table gives up nothing for the chosen size,** and is offered with a warning of what the other sizes lose. So it may widen a table where a higher reserve would do, and it's never longer than the piece that it replaces.
+- **The plan is saved in the browser, and the downloaded plan is the backup.** A browser that's killed can lose the last minute of changes, and one that clears its storage loses the plan. A saved plan that can't be read is moved to the key "plan.unread" at the next change, and the page has no way to get it back.
+- **For now, each stop starts from a line that has caught up.** So the totals for a shift are too hopeful if stops come close together. If no machine can run faster than the line, it never catches up, and the example's filler loses 14 minutes a shift to roll changes, where the page says 7.
 
 ## The rules, and what's proved
 
