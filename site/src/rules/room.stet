@@ -1,6 +1,7 @@
 // Counting the room on a route, in whole bottles. A part of a bottle is never counted as room, or
 // as a supply, so the page doesn't promise a bottle that the line doesn't have.
 import ./bottle { Bottle }
+import ./passage { jams_in }
 import ./piece { Piece }
 import ./route { Route }
 
@@ -12,17 +13,17 @@ pub type Capacity = counted(Room) | too_wide(narrow_pieces: List<Piece>) | belts
 
 pub fn capacity(route: Route, bottle: Bottle) -> Capacity {
   // A bottle is flagged exactly when it's too wide for some piece, and each such piece is named.
-  spec is_too_wide = bottle.width > route.from.lane_width
-    or bottle.width > route.to.lane_width
-    or any piece in route.conveyors { bottle.width > piece.lane_width }
+  spec is_too_wide = jams_in(route.from, bottle)
+    or jams_in(route.to, bottle)
+    or any piece in route.conveyors { jams_in(piece, bottle) }
   claim (result is :too_wide(_)) == is_too_wide
   claim if result is :too_wide(named) {
-    every piece in route.conveyors { named.has(piece) == (bottle.width > piece.lane_width) }
+    every piece in route.conveyors { named.has(piece) == jams_in(piece, bottle) }
   }
 
   claim if result is :too_wide(named) {
-    named.has(route.from) == (bottle.width > route.from.lane_width)
-      and named.has(route.to) == (bottle.width > route.to.lane_width)
+    named.has(route.from) == jams_in(route.from, bottle)
+      and named.has(route.to) == jams_in(route.to, bottle)
   }
 
   // The harm would be a flag that names nothing to widen, or that names a piece of another route.

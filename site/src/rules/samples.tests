@@ -3,7 +3,7 @@ import random { Rng }
 import ./bottle { Bottle }
 import ./floor { Floor }
 import ./piece {
-  Belt, Bend, HoldingTable, Length, Machine, Name, Percent, Piece, Shape, TableWidth,
+  Belt, Bend, HoldingTable, LaneWidth, Length, Machine, Name, Percent, Piece, Shape, TableWidth,
 }
 import ./pose { Pose, Side }
 
@@ -37,8 +37,8 @@ pub fn changed(floor: Floor, id: Int, change: fn(edit Piece)) -> Floor {
 // Two of these pass each second, 150 mm apart.
 pub const oval = Bottle { name: "Oval", width: 50, length: 70, per_minute: 120, belt_speed: 18 }
 
-// A generated Bottle is nearly always flagged. This one passes a 100 mm lane, on belts that keep
-// up.
+// A generated Bottle is nearly always flagged. This one passes a straight 100 mm lane, on belts
+// that keep up.
 pub fn drawn_bottle(edit rng: Rng) -> Bottle {
   (width, length, per_minute) = (rng.between(10, 100), rng.between(10, 300), rng.between(1, 300))
   belt_speed = (per_minute * length).ceil_div(1000) + rng.below(30)
@@ -62,4 +62,30 @@ pub fn drawn_line(edit rng: Rng, machines: Int) -> Floor {
   }
 
   line(shapes)
+}
+
+// A plain model of the owner's rule. Halves and their squares are exact in an F64.
+pub fn gets_through(bottle: Bottle, piece: Piece) -> Bool {
+  :bend(curve) = piece.shape else return bottle.width <= piece.lane_width
+  half_lane = F64(piece.lane_width) / 2.0
+  (inner, outer) = (F64(curve.radius) - half_lane, F64(curve.radius) + half_lane)
+  (out, along) = (inner + F64(bottle.width), F64(bottle.length) / 2.0)
+  out * out + along * along <= outer * outer
+}
+
+// It tries each lane in turn.
+pub fn least_lane(bottle: Bottle, piece: Piece) -> LaneWidth {
+  var tried = Piece { ..piece, lane_width: 20 }
+  while not gets_through(bottle, tried) { tried.lane_width += 1 }
+  tried.lane_width
+}
+
+// Each lane is just enough for this bottle, or now and then a millimeter less.
+pub fn with_snug_lanes(edit rng: Rng, floor: Floor, bottle: Bottle) -> Floor {
+  var pieces = floor.pieces
+  for edit piece in pieces {
+    piece.lane_width = max(20, least_lane(bottle, piece) - (if rng.chance(0.3) { 1 } else { 0 }))
+  }
+
+  Floor.from_pieces(pieces)
 }

@@ -1,9 +1,15 @@
+import json
+import random
 import test_tabs { BrowserTab, css, open_tab }
 import ../rules/bottle { Bottle, BottleSize }
-import ../rules/piece { Bend }
+import ../rules/floor { Floor }
+import ../rules/piece { Bend, Piece }
 import ../rules/plan { Plan }
-import ../rules/samples { belt, line, machine }
-import ./steps { enter, open_plan, route_labels, select }
+import ../rules/route { routes_on }
+import ../rules/samples {
+  belt, drawn_bottle, drawn_line, gets_through, least_lane, line, machine, with_snug_lanes,
+}
+import ./steps { enter, open_plan, route_labels, rows, select }
 
 with test_tabs
 
@@ -56,4 +62,57 @@ test "the example's narrow bend needs the lane that the notice gives" {
 
   set_lane(tab, "Bend 16", 90)
   expect route_labels(tab)[2] == "101 spare · 2 min 1 s" and notices(tab).is_empty()
+}
+
+fn as_noticed(piece: Piece, bottle: Bottle) -> Text {
+  if piece.shape is not :bend(_) { return piece.name() }
+  "{piece.name()} (needs a {least_lane(bottle, piece)} mm lane)"
+}
+
+fn expect_agreement(tab: BrowserTab, floor: Floor, bottle: Bottle) {
+  narrow = floor.pieces.filter(piece => not gets_through(bottle, piece))
+  expect tab.texts(css(".too-narrow :is(.conveyor-name, .machine-name)"))
+    == narrow.map(it => it.name())
+
+  var listed = narrow[..min(3, narrow.size)].map(piece => as_noticed(piece, bottle)).join(", ")
+  if narrow.size > 3 { listed.add(" and {narrow.size - 3} more") }
+  expect notices(tab).filter(it => it.starts_with("Too narrow"))
+    == (if narrow.is_empty() {
+      []
+    } else {
+      ["Too narrow for this {bottle.width} mm bottle: {listed}"]
+    })
+
+  jams = routes_on(floor)
+    .map(route => ([route.from] + route.conveyors + [route.to]).filter(it => narrow.has(it)))
+  expect route_labels(tab).map(it => it == "Bottle too wide") == jams.map(it => not it.is_empty())
+  tab.click("Spare room")
+  expect tab.texts(css("tbody .badge")) == jams
+    .filter(it => not it.is_empty())
+    .map(pieces => "Too wide for {pieces.map(it => it.name()).join(", ")}")
+
+  flagged = jams.count(it => not it.is_empty())
+  tab.click("Bottle sizes")
+  expect rows(tab)[0].ends_with(
+    if flagged == 0 {
+      "Fits every route"
+    } else {
+      "Too wide for {flagged.with_noun("route", "routes")}"
+    }
+  )
+}
+
+test "on drawn lines, every part of the page agrees about which pieces a bottle passes" {
+  set_time_limit(120s)
+  var rng = random.new(1), bends = List<Bool>()
+  tab = open_tab("/")
+  for _ in 0..10 {
+    (bottle, laid) = (drawn_bottle(edit rng), drawn_line(edit rng, machines: 4))
+    floor = with_snug_lanes(edit rng, laid, bottle)
+    tab.store(:local, "plan", json.encode(Plan { floor, bottles: [bottle] }))
+    expect_agreement(tab, floor, bottle)
+    bends += floor.pieces.filter(it => it.shape is :bend(_)).map(it => gets_through(bottle, it))
+  }
+
+  expect bends.count(it => it) >= 3 and bends.count(it => not it) >= 3
 }
