@@ -17,7 +17,6 @@ It's written in Stet, whose pages are experimental, and has only been tried in C
 
 ## Open questions about the brief
 
-- **Does a bottle need more lane in a bend?** Here only its width is compared, so one that's exactly as wide as a bend passes. An oblong one sweeps more: under 1 mm more for the example's 400 ml, but 31 mm more for one of 100 × 300 mm in the tightest bend.
 - **Should the order hold back pieces that are flagged?** Here it lists a piece that's too narrow for one of the plan's sizes, such as the example's 80 mm bend, or that overlaps another, and neither the list nor its file says so.
 - **Which spreadsheet opens the order?** The CSV has commas and decimal points. Excel that's set up for Brazil expects semicolons.
 
@@ -38,7 +37,11 @@ The claims are in site/src/rules. They cover the calls that return, and it isn't
 
 **Capacity is counted in whole bottles, leaving out those already traveling** (room.stet). It's proved that a route holds just the whole bottles that fit its lane and each of its tables' rows, that the traveling ones are rounded up, to at most a full lane, and that each table's reserve is its share of those rows, rounded down. The spare room is what's left. It's never negative, and a lane's spare bottles fit in the gaps between the traveling ones. The bottles that still arrive downstream are the reserve and the traveling ones, there rounded down.
 
-**A bottle too wide for any piece is flagged for that route** (room.stet). It's proved that a route is flagged as too narrow exactly when the bottle is wider than the lane of one of its conveyors or its two machines, that the flag names all of those pieces and no others, and that a flagged route gets no count. The floor's red outlines and its notice compare the widths for themselves, and are only tested.
+**A bottle too wide for any piece is flagged for that route** (passage.stet, room.stet). A straight piece or a machine passes a bottle that's no wider than its lane. A bend's rails are half its lane to either side of its radius, and it passes a bottle exactly when
+
+    (inner rail's radius + width)² + (length / 2)² ≤ (outer rail's radius)²
+
+That takes each bottle as a rectangle, so a round or oval bottle may need a little less lane. It's proved that a piece is called too narrow exactly by this rule, that all of a bottle that passes a bend is between its rails, and that the lane that's asked for is the least that would do, in whole millimeters. A route is flagged as too narrow exactly when the bottle can't pass one of its conveyors or its two machines, the flag names all of those pieces and no others, and a flagged route gets no count. That the red outlines, the notice and the tables all show this one answer is only tested.
 
 These are proved too:
 
@@ -57,7 +60,8 @@ These are proved too:
 
 - A line doesn't fork or merge, and bends are quarter turns. A plan has up to 200 pieces and 12 bottle sizes.
 - Machines hold no bottles. Lanes are single file, and tables pack in square rows on both sides of their lane, which is fewer than nested bottles would be.
-- A bottle that's exactly as wide as a lane passes. Belts that are too slow to carry the rate are flagged as well.
+- A bottle that's exactly as wide as a straight lane passes, and so does one whose corners just touch a bend's rail. The floor's notice names up to three pieces, with the lane that each bend needs. For the largest bottles that can be over the 300 mm that a lane may have.
+- Belts that are too slow to carry the rate are flagged as well.
 - Overlapping pieces get a warning, and are still counted, since one may run above the other.
 - Conveyors on no route aren't ordered. One that's marked as on site is ordered again if its size changes.
 - A suggested table is sized for the chosen bottle and stop, and may not cover that stop for the other sizes. Its width goes up in steps of 100 mm, unless only one in between would fit.

@@ -1,7 +1,7 @@
 // Counting the room on a route, in whole bottles. A part of a bottle is never counted as room, or
 // as a supply, so the page doesn't promise a bottle that the line doesn't have.
 import ./bottle { Bottle }
-import ./passage { jams_in }
+import ./passage { is_too_narrow, jams_in }
 import ./piece { Piece }
 import ./route { Route }
 
@@ -52,7 +52,7 @@ pub fn capacity(route: Route, bottle: Bottle) -> Capacity {
   // A ring can have the same machine at both ends.
   var pieces = [route.from] + route.conveyors
   if route.to != route.from { pieces.push(route.to) }
-  narrow_pieces = pieces.filter(piece => piece.lane_width < bottle.width)
+  narrow_pieces = pieces.filter(piece => is_too_narrow(piece, bottle))
   if not narrow_pieces.is_empty() { return :too_wide(narrow_pieces) }
   if bottle.belt_speed < bottle.slowest_belt_speed() { return :belts_too_slow }
   :counted(count_room(route, bottle))

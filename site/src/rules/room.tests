@@ -35,11 +35,13 @@ test "bottles that already touch leave no room, and any faster is flagged" {
   expect capacity_of([belt(1000)], Bottle { ..touching, per_minute: 121 }) == :belts_too_slow
 }
 
-test "a bottle passes a lane of its own width, and not one that's a millimeter less" {
+// In the bend, its corners need 0.6 mm more.
+test "a bottle passes a straight lane of its own width, and a bend that clears its corners, and no less" {
   floor = between_machines([belt(1000), bend(:right), holding(1000, 800)])
   id = each(1..=5)
-  snug = changed(floor, id, it => it.lane_width = 50)
-  tight = changed(floor, id, it => it.lane_width = 49)
+  needed = if id == 3 { 51 } else { 50 }
+  snug = changed(floor, id, it => it.lane_width = needed)
+  tight = changed(floor, id, it => it.lane_width = needed - 1)
   expect capacity(routes_on(snug)[0], oval) is :counted(_)
   expect capacity(routes_on(tight)[0], oval) == :too_wide([tight.pieces[id - 1]])
 }

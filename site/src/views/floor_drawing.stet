@@ -1,6 +1,7 @@
 // All that's on the floor, from above. One unit is a millimeter.
 import ../rules/arranging { open_inlets, open_outlets }
 import ../rules/floor { reach }
+import ../rules/passage { is_too_narrow }
 import ../rules/piece { Piece }
 import ../rules/pose { Pose }
 import ../state/line
@@ -49,7 +50,7 @@ view PlacedPiece(piece: Piece, ...g) {
   <g
     class="piece {@status.name}"
     class.loose={not piece.is_machine() and not line.counted_ids.has(piece.id)}
-    class.too-narrow={piece.lane_width < line.bottle.width}
+    class.too-narrow={is_too_narrow(piece, line.bottle)}
     class.colliding={line.colliding.any(other => other.id == piece.id)}
     role="button"
     tabindex="0"

@@ -83,7 +83,7 @@ test "the floor says what's wrong with the layout" {
   grab_at(tab, 10_400, 0)
   drop_at(tab, 6300, 2300)
   expect tab.texts(css(".notices p")) == [
-    "Too narrow for this 88 mm bottle: Bend 16",
+    "Too narrow for this 88 mm bottle: Bend 16 (needs a 90 mm lane)",
     "Overlapping: Belt 6, Labeler",
     "Not counted: 6 conveyors on no route between machines",
   ]

@@ -17,6 +17,10 @@ pub view Help(on.close) {
           " is the whole bottles that fit in the lane and in the tables' rows, less those that are traveling or kept in reserve. The number traveling is the lane's length times the rate, divided by the belt speed."
         </p>
         <p>
+          <b>"In a bend"</b>
+          ", a bottle needs more lane than its width, so that its corners clear the outer rail. Each is taken as a rectangle, so a round or oval bottle may need a little less lane."
+        </p>
+        <p>
           <b>"Upstream"</b>" of a stop, a machine runs until the spare room ahead of it is full."
         </p>
         <p>

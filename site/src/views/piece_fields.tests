@@ -27,9 +27,9 @@ test "widening the narrow bend clears the flag" {
   tab = open_tab("/")
   tab.click("1 L salon")
   select(tab, "Bend 16")
-  enter(tab, "Lane (mm)", "87")
+  enter(tab, "Lane (mm)", "89")
   expect route_labels(tab)[2] == "Bottle too wide"
-  enter(tab, "Lane (mm)", "88")
+  enter(tab, "Lane (mm)", "90")
   expect route_labels(tab)[2] == "101 spare · 2 min 1 s"
 }
 

@@ -49,6 +49,7 @@ test "the help opens and closes" {
   tab = open_tab("/")
   tab.click("How it works")
   expect tab.is_visible("Join it to the nearest open end")
+  expect tab.has_text(css("dialog"), "a round or oval bottle may need a little less lane")
   tab.click("Close")
   expect not tab.is_visible("Join it to the nearest open end")
 }
