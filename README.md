@@ -13,12 +13,11 @@ It's written in Stet, whose pages are experimental, and has only been tried in C
 - **Lay out the line.** Drag machines, belts, bends and holding tables onto the floor, where outlets snap to inlets. Or select a piece, and press a kind to add one after it. When a piece is inserted or resized, everything downstream moves along and stays joined.
 - **Choose a bottle size.** Each route between two machines shows its spare room, and how long that takes to fill.
 - **Stop a machine.** The timeline shows when the stop reaches the others, and Play shows the bottles queueing and running out. Where a neighbor has to stop, one press puts in a holding table that keeps it running, if one fits. The page says first if that would leave another size worse off.
-- **Read the tables** for the typical stops, the count for every size, and the pieces to order, which download as CSV.
+- **Read the tables** for the typical stops, the count for every size, and the pieces to order, which download as CSV. Its cells are separated by semicolons, for Excel in Brazil, and its sizes have decimal points, as on the page.
 
 ## Open questions about the brief
 
 - **Should the order hold back pieces that are flagged?** Here it lists a piece that's too narrow for one of the plan's sizes, such as the example's 80 mm bend, or that overlaps another, and neither the list nor its file says so.
-- **Which spreadsheet opens the order?** The CSV has commas and decimal points. Excel that's set up for Brazil expects semicolons.
 
 ## Rules and limits that the owner has settled
 

@@ -119,8 +119,9 @@ pub fn Part.sort_key(self) -> (Int, Int) {
   }
 }
 
+// Excel that's set up for Brazil splits cells at semicolons.
 pub fn as_csv(lines: [OrderLine]) -> Text {
-  var writer = csv.Writer.for_people(',')
+  var writer = csv.Writer.for_people(';')
   writer.write_row(["Piece", "Size", "Lane (mm)", "Quantity"])
   for line in lines {
     writer.write_row([

@@ -1,3 +1,4 @@
+import csv
 import test_tabs { BrowserTab, css, open_tab }
 import ../rules/plan { Plan }
 import ../rules/samples { belt, line, machine, oval }
@@ -9,6 +10,11 @@ fn open_order() -> BrowserTab {
   tab = open_tab("/")
   tab.click("Pieces to order")
   tab
+}
+
+fn downloaded(tab: BrowserTab) -> Text {
+  tab.click("Download CSV")
+  (tab.downloads().last() else panic("there's a file")).text()
 }
 
 test "like pieces are listed together, and the file has the same lines" {
@@ -23,14 +29,18 @@ test "like pieces are listed together, and the file has the same lines" {
     "90° bend, left 0.8 m radius 100 mm 1",
     "90° bend, left 0.8 m radius 80 mm 1",
   ]
-  tab.click("Download CSV")
-  lines = tab.downloads()[0]
-    .text()
-    .replace("\"", "")
-    .replace(",", " ")
-    .lines()[1..]
-    .map(it => "{it.trim()}")
-  expect lines == rows(tab).map(row => row.replace(" mm", "").replace(",", " "))
+  file = downloaded(tab)
+  expect file.lines()[0] == "Piece;Size;Lane (mm);Quantity"
+  expect csv.rows(file, ';')[1..].map(cells => cells.join("|")) == [
+    "Holding table|1.5 m × 0.6 m|100|1",
+    "Straight belt|3.0 m|100|5",
+    "Straight belt|1.5 m|100|4",
+    "Straight belt|1.2 m|100|2",
+    "90° bend, right|0.8 m radius|100|2",
+    "90° bend, left|0.8 m radius|100|1",
+    "90° bend, left|0.8 m radius|80|1",
+  ]
+  expect tab.downloads()[0].body.starts_with("\u{feff}")
 }
 
 test "pieces that are on no route aren't ordered" {
