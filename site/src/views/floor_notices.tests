@@ -34,6 +34,9 @@ test "a long bottle is flagged in a bend that its corners would jam in, and not 
   expect route_labels(tab) == ["Bottle too wide"]
   expect tab.attribute(css(".too-narrow"), "aria-label") == "Bend 3"
   expect notices(tab) == ["Too narrow for this 60 mm bottle: Bend 3 (needs a 66 mm lane)"]
+  tab.click("Pieces to order")
+  expect rows(tab)
+    == ["Straight belt 3.0 m 100 mm 2", "90° bend, right 0.3 m radius 65 mm 1 Too narrow for Long"]
 
   for (piece, lane_width) in [("Bend 3", 66), ("Belt 2", 60), ("Belt 4", 60)] {
     set_lane(tab, piece, lane_width)
@@ -62,6 +65,9 @@ test "the example's narrow bend needs the lane that the notice gives" {
 
   set_lane(tab, "Bend 16", 90)
   expect route_labels(tab)[2] == "101 spare · 2 min 1 s" and notices(tab).is_empty()
+  tab.click("Pieces to order")
+  expect tab.is_visible("16 pieces to order, and 0 already on site.")
+  expect rows(tab)[6] == "90° bend, left 0.8 m radius 90 mm 1"
 }
 
 fn as_noticed(piece: Piece, bottle: Bottle) -> Text {

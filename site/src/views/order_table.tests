@@ -1,8 +1,12 @@
 import csv
 import test_tabs { BrowserTab, css, open_tab }
+import ../rules/arranging { with_pieces }
+import ../rules/example { shampoo_line }
+import ../rules/piece { Piece }
 import ../rules/plan { Plan }
+import ../rules/pose { Pose }
 import ../rules/samples { belt, line, machine, oval }
-import ./steps { enter, open_plan, rows, select }
+import ./steps { enter, open_plan, route_labels, rows, select }
 
 with test_tabs
 
@@ -17,9 +21,12 @@ fn downloaded(tab: BrowserTab) -> Text {
   (tab.downloads().last() else panic("there's a file")).text()
 }
 
-test "like pieces are listed together, and the file has the same lines" {
+fn checks(tab: BrowserTab) -> List<Text> { tab.texts(css("tbody tr > :nth-child(5)")) }
+
+test "like pieces are listed together and checked, whichever size is chosen, and so is the file" {
   tab = open_order()
-  expect tab.is_visible("16 pieces to order, and 0 already on site.")
+  tab.click(each("200 ml", "400 ml", "1 L salon"))
+  expect tab.is_visible("16 pieces to order, and 0 already on site. 1 piece needs checking.")
   expect rows(tab) == [
     "Holding table 1.5 m × 0.6 m 100 mm 1",
     "Straight belt 3.0 m 100 mm 5",
@@ -27,18 +34,18 @@ test "like pieces are listed together, and the file has the same lines" {
     "Straight belt 1.2 m 100 mm 2",
     "90° bend, right 0.8 m radius 100 mm 2",
     "90° bend, left 0.8 m radius 100 mm 1",
-    "90° bend, left 0.8 m radius 80 mm 1",
+    "90° bend, left 0.8 m radius 80 mm 1 Too narrow for 1 L salon",
   ]
   file = downloaded(tab)
-  expect file.lines()[0] == "Piece;Size;Lane (mm);Quantity"
+  expect file.lines()[0] == "Piece;Size;Lane (mm);Quantity;Check"
   expect csv.rows(file, ';')[1..].map(cells => cells.join("|")) == [
-    "Holding table|1.5 m × 0.6 m|100|1",
-    "Straight belt|3.0 m|100|5",
-    "Straight belt|1.5 m|100|4",
-    "Straight belt|1.2 m|100|2",
-    "90° bend, right|0.8 m radius|100|2",
-    "90° bend, left|0.8 m radius|100|1",
-    "90° bend, left|0.8 m radius|80|1",
+    "Holding table|1.5 m × 0.6 m|100|1|",
+    "Straight belt|3.0 m|100|5|",
+    "Straight belt|1.5 m|100|4|",
+    "Straight belt|1.2 m|100|2|",
+    "90° bend, right|0.8 m radius|100|2|",
+    "90° bend, left|0.8 m radius|100|1|",
+    "90° bend, left|0.8 m radius|80|1|Too narrow for 1 L salon",
   ]
   expect tab.downloads()[0].body.starts_with("\u{feff}")
 }
@@ -47,7 +54,9 @@ test "pieces that are on no route aren't ordered" {
   tab = open_order()
   select(tab, "Belt 6")
   tab.click("Remove")
-  expect tab.is_visible("10 pieces to order, and 0 already on site. That leaves out 5 on no route.")
+  expect tab.is_visible(
+    "10 pieces to order, and 0 already on site. That leaves out 5 on no route. 1 piece needs checking."
+  )
 }
 
 test "a piece that's on site is ordered only if its size changes" {
@@ -68,4 +77,42 @@ test "the order sorts by size as a length, and not as its words" {
   tab.click("Pieces to order")
   tab.click("Size")
   expect tab.texts(css("tbody tr > :nth-child(2)")) == ["1.05 m", "1.25 m", "1.5 m"]
+}
+
+test "a row names every size that it's too narrow for, until its piece is on site" {
+  tab = open_order()
+  select(tab, "Bend 16")
+  enter(tab, "Lane (mm)", "45")
+  expect checks(tab) == ["", "", "", "", "", "", "Too narrow for 400 ml, 1 L salon"]
+
+  awkward = `1 L; "salon"`
+  tab.click("Bottle sizes")
+  tab.click("Change 1 L salon")
+  tab.type("Name of the size", awkward)
+  tab.click("Save")
+  tab.click("Pieces to order")
+  file = csv.rows(downloaded(tab), ';')
+  expect file.size == 8 and file.all(cells => cells.size == 5)
+  expect file[7][4] == "Too narrow for 400 ml, {awkward}"
+
+  tab.click("On site")
+  expect checks(tab) == ["", "", "", "", "", ""]
+  expect tab.is_visible("15 pieces to order, and 1 already on site.")
+  for size in ["400 ml", awkward] {
+    tab.click(size)
+    expect route_labels(tab)[2] == "Bottle too wide"
+  }
+}
+
+test "a row names its piece that a loose belt lies across" {
+  plan = shampoo_line()
+  inlet = Pose { x: 3700, y: 4600, heading: :south }
+  floor = with_pieces(plan.floor, [Piece { id: 21, inlet, shape: belt(2000), lane_width: 100 }])
+  tab = open_plan(Plan { ..plan, floor })
+  tab.click("Pieces to order")
+  expect rows(tab)[1] == "Straight belt 3.0 m 100 mm 5 Overlapping: Belt 17"
+  expect checks(tab) == ["", "Overlapping: Belt 17", "", "", "", "", "Too narrow for 1 L salon"]
+  expect tab.is_visible(
+    "16 pieces to order, and 0 already on site. That leaves out 1 on no route. 2 pieces need checking."
+  )
 }
