@@ -80,6 +80,19 @@ pub fn point_on(piece: Piece, along: F64, right: F64 = 0.0) -> Point {
 pub fn middle_of(piece: Piece) -> Point { point_on(piece, F64(piece.lane_length()) / 2.0) }
 
 pub fn colliding(pieces: [Piece]) -> List<Piece> {
+  // A piece is listed exactly when it collides with another.
+  claim every piece in result {
+    any other in pieces {
+      if collide(piece, other) returns is_hit { is_hit }
+    }
+  }
+
+  claim every piece in pieces {
+    every other in pieces {
+      if collide(piece, other) returns is_hit and is_hit { result.has(piece) }
+    }
+  }
+
   areas = pieces.map(bounds)
   var found = List<Piece>()
   for i, piece in pieces {
@@ -98,6 +111,7 @@ pub fn colliding(pieces: [Piece]) -> List<Piece> {
 // Whether two different pieces need the same floor.
 pub fn collide(a: Piece, b: Piece) -> Bool {
   claim if a.shape is not :bend(_) { result == is_in_the_way(b, a) }
+  claim if result { bounds(a).overlaps(bounds(b)) }
 
   // The harm would be to miss an overlap, however small.
   claim every x: Int {
@@ -154,6 +168,7 @@ fn squared_reach(center: Int, low: Int, high: Int) -> (Int, Int) {
 // Whether two bends both stand on some square millimeter of an area.
 fn meet_in(area: Area, a: Piece, b: Piece) -> Bool {
   proved require area.left < area.right and area.top < area.bottom
+  claim if result { bounds(b).overlaps(area) }
   claim every x in area.left..area.right {
     every y in area.top..area.bottom {
       if covers(a, x, y) and covers(b, x, y) { result }

@@ -1,11 +1,17 @@
 import csv
+import json
+import random { Rng }
 import test_tabs { BrowserTab, css, open_tab }
 import ../rules/arranging { with_pieces }
+import ../rules/bottle { Bottle }
 import ../rules/example { shampoo_line }
-import ../rules/piece { Piece }
+import ../rules/floor { Floor }
+import ../rules/footprint { collide }
+import ../rules/piece { Piece, Shape }
 import ../rules/plan { Plan }
 import ../rules/pose { Pose }
-import ../rules/samples { belt, line, machine, oval }
+import ../rules/route { conveyors_on, routes_on }
+import ../rules/samples { belt, bend, gets_through, holding, line, machine, oval }
 import ./steps { enter, open_plan, route_labels, rows, select }
 
 with test_tabs
@@ -115,4 +121,80 @@ test "a row names its piece that a loose belt lies across" {
   expect tab.is_visible(
     "16 pieces to order, and 0 already on site. That leaves out 1 on no route. 2 pieces need checking."
   )
+}
+
+// There are few shapes and lanes, so that pieces share rows. Some are on site, and a loose belt
+// lies on some. It fails if the line comes back to one of its own joints.
+fn drawn_plan(edit rng: Rng) -> Plan {
+  choices: List<Shape> = [belt(1000), holding(1000, 600), bend(:left), bend(:right)]
+  var shapes: List<Shape> = [machine("A")]
+  for _ in 0..14 { shapes.push(choices[rng.below(4)]) }
+  var pieces = List<Piece>()
+  for piece in line(shapes + [machine("B")]).pieces {
+    pieces.push(Piece { ..piece, lane_width: [60, 100][rng.below(2)], is_on_site: rng.chance(0.2) })
+    if rng.chance(0.3) {
+      inlet = piece.inlet.stepped(piece.id)
+      pieces.push(Piece { id: 100 + piece.id, inlet, shape: belt(100), lane_width: 20 })
+    }
+  }
+
+  var bottles = List<Bottle>()
+  for name in ["C", "A", "B"] {
+    bottles.push(Bottle { ..oval, name, width: rng.between(58, 61) })
+  }
+
+  Plan { floor: Floor.from_pieces(pieces), bottles }
+}
+
+// A plain model, which judges each piece by itself. It gives the quantity and the check of each
+// row, and how many pieces need checking.
+fn checked_by_hand(plan: Plan) -> (List<Text>, Int) {
+  var groups = Map<(Shape, Int), List<Piece>>()
+  for piece in conveyors_on(routes_on(plan.floor)) {
+    if piece.is_on_site { continue }
+    groups.get_or_insert((piece.shape, piece.lane_width), []).push(piece)
+  }
+
+  var endings = List<Text>(), flagged = 0
+  for _, pieces in groups {
+    var sizes = List<Text>(), crossed = List<Text>()
+    for piece in pieces {
+      sizes = plan.bottles.filter(it => not gets_through(it, piece)).map(it => Text(it.name))
+      overlaps = plan.floor.pieces.any(other => collide(piece, other))
+      if overlaps { crossed.push(piece.name()) }
+      if overlaps or not sizes.is_empty() { flagged += 1 }
+    }
+
+    endings.push(
+      "{pieces.size}|" + match (sizes.join(", "), crossed.join(", ")) {
+        ("", "") => ""
+        (narrow, "") => "Too narrow for {narrow}"
+        ("", overlapping) => "Overlapping: {overlapping}"
+        (narrow, overlapping) => "Too narrow for {narrow}. Overlapping: {overlapping}"
+      }
+    )
+  }
+
+  (endings, flagged)
+}
+
+test "on drawn plans, the list and the file mark every bad piece and no sound row" {
+  set_time_limit(120s)
+  var rng = random.new(1), seen = Set<(Bool, Bool)>()
+  tab = open_order()
+  for _ in 0..12 {
+    plan = drawn_plan(edit rng) catch _ { continue }
+    tab.store(:local, "plan", json.encode(plan))
+    (endings, flagged) = checked_by_hand(plan)
+    file = csv.rows(downloaded(tab), ';')
+    expect file[1..].map(cells => cells[3..].join("|")).sorted() == endings.sorted()
+    expect rows(tab) == file[1..].map(it => "{"{it[0]} {it[1]} {it[2]} mm {it[3]} {it[4]}".trim()}")
+    expect tab.texts(css(".lead p"))[0].ends_with(" {flagged} pieces need checking.")
+      == (flagged > 1)
+    for ending in endings {
+      seen.add((ending.contains("narrow"), ending.contains("Overlapping")))
+    }
+  }
+
+  expect seen.size == 4
 }
