@@ -10,15 +10,19 @@ import ../state/document
 import ../state/line
 import ./results { Results }
 
-data OrderRow { piece: Text, size: Text, size_rank: Int, lane: Int, quantity: Int }
+data OrderRow { piece: Text, size: Text, size_rank: Int, lane: Int, quantity: Int, faults: Text }
 
 OrderRow is fields.Fields
 
 pub view OrderTable() {
-  live order = order_for(line.counted).sorted_by(it => it.part.sort_key())
+  live order = order_for(line.counted, document.plan.bottles, line.colliding)
+    .sorted_by(it => it.part.sort_key())
   live columns = [
-    column("piece", "Piece"), column("size_rank", "Size"), column("lane", "Lane"),
+    column("piece", "Piece"),
+    column("size_rank", "Size"),
+    column("lane", "Lane"),
     column("quantity", "Quantity"),
+    column("faults", "Check", cell_class: "wrap"),
   ]
   live table =
     data_table.table(@order.map(row_for), row => "{row.piece} {row.size} {row.lane}", @columns)
@@ -45,6 +49,7 @@ pub view OrderTable() {
         "size_rank" => "{row.size}"
         "lane" => "{row.lane} mm"
         "quantity" => <b>"{row.quantity}"</b>
+        "faults" => if row.faults != "" { <span class="badge danger">{row.faults}</span> }
         else => "{@table.cell_text(row, field)}"
       }
     }
@@ -59,6 +64,7 @@ fn row_for(ordered: OrderLine) -> OrderRow {
     size_rank: part.size_rank(),
     lane: part.lane_width,
     quantity: ordered.quantity,
+    faults: ordered.faults(),
   }
 }
 
@@ -68,6 +74,11 @@ fn summary(order: [OrderLine]) -> Text {
   var words = "{wanted} to order, and {on_site} already on site."
   if line.loose_count > 0 {
     words.add(" That leaves out {line.loose_count} on no route.")
+  }
+
+  to_check = order.sum(it => it.pieces_to_check())
+  if to_check > 0 {
+    words.add(" {to_check.with_noun("piece needs", "pieces need")} checking.")
   }
 
   words

@@ -1,5 +1,4 @@
 import csv
-import json
 import random { Rng }
 import test_tabs { BrowserTab, css, open_tab }
 import ../rules/arranging { with_pieces }
@@ -23,8 +22,9 @@ fn open_order() -> BrowserTab {
 }
 
 fn downloaded(tab: BrowserTab) -> Text {
+  earlier = tab.downloads().size
   tab.click("Download CSV")
-  (tab.downloads().last() else panic("there's a file")).text()
+  tab.downloads()[earlier].text()
 }
 
 fn checks(tab: BrowserTab) -> List<Text> { tab.texts(css("tbody tr > :nth-child(5)")) }
@@ -181,16 +181,19 @@ fn checked_by_hand(plan: Plan) -> (List<Text>, Int) {
 test "on drawn plans, the list and the file mark every bad piece and no sound row" {
   set_time_limit(120s)
   var rng = random.new(1), seen = Set<(Bool, Bool)>()
-  tab = open_order()
   for _ in 0..12 {
     plan = drawn_plan(edit rng) catch _ { continue }
-    tab.store(:local, "plan", json.encode(plan))
+
+    // Chromium drops a tab's eleventh download in quick succession.
+    tab = open_plan(plan)
+    tab.click("Pieces to order")
     (endings, flagged) = checked_by_hand(plan)
     file = csv.rows(downloaded(tab), ';')
     expect file[1..].map(cells => cells[3..].join("|")).sorted() == endings.sorted()
     expect rows(tab) == file[1..].map(it => "{"{it[0]} {it[1]} {it[2]} mm {it[3]} {it[4]}".trim()}")
     expect tab.texts(css(".lead p"))[0].ends_with(" {flagged} pieces need checking.")
       == (flagged > 1)
+    tab.close()
     for ending in endings {
       seen.add((ending.contains("narrow"), ending.contains("Overlapping")))
     }
