@@ -1,0 +1,1 @@
+// A field, with the limits of what it takes.
