@@ -34,3 +34,35 @@ test "a size or a stop that's refused isn't saved, and the limits can be read" {
   tab.click("Save")
   expect tab.has_text(css("dialog"), allowed) and tab.stored(:local, "plan") is none
 }
+
+// It finds the fields on the page, so it covers any that are added to these places.
+test "every field that's typed in shows its limits, and takes just what they say" {
+  set_time_limit(120s)
+  tab = open_tab("/")
+  (piece, presses, place) = each<(Str, List<Text>, Str)>(
+    ("Filler", [], "main"),
+    ("Belt 6", [], ".inspector"),
+    ("Bend 7", [], ".inspector"),
+    ("Table 3", [], ".inspector"),
+    ("Filler", ["Change Cap jam"], "dialog"),
+    ("Filler", ["Bottle sizes", "Change 200 ml"], "dialog"),
+  )
+  select(tab, piece)
+  for button in presses { tab.click(button) }
+
+  typed_in = "{place} label:has(input:not([type]))"
+  (labels, hints) = (tab.texts(css(typed_in)), tab.texts(css("{typed_in} + small")))
+  expect labels.size >= 2 and hints.size == labels.size
+  for index, label in labels {
+    hint = hints[index]
+    [least, most] = hint.replace("%", "").split(' ').list().filter_map(word => word.to_int())
+      else panic("limits have two ends")
+    original = tab.value(label)
+    for (figure, refusals) in [(least - 1, 1), (least, 0), (most + 1, 1), (most, 0)] {
+      tab.type(label, if hint.contains("characters") { "x".repeat(figure) } else { "{figure}" })
+      expect tab.count(css("input:invalid")) == refusals
+    }
+
+    tab.type(label, original)
+  }
+}
