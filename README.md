@@ -54,6 +54,7 @@ These are proved too:
 
 ## Other things that you'd notice
 
+- Every field that's typed in shows its limits, and a refusal gives them again. Numbers are whole.
 - A line doesn't fork or merge, and bends are quarter turns. A plan has up to 200 pieces and 12 bottle sizes.
 - Machines hold no bottles. Lanes are single file, and tables pack in square rows on both sides of their lane, which is fewer than nested bottles would be.
 - A bottle that's exactly as wide as a straight lane passes, and so does one whose corners just touch a bend's rail. The floor's notice names up to three pieces, with the lane that each bend needs. For the largest bottles that can be over the 300 mm that a lane may have.

@@ -23,6 +23,13 @@ html { scrollbar-gutter: stable }
 .tools { display: flex; align-items: center; gap: 0.15rem }
 .app > .alert { margin-bottom: 0.75rem }
 
+.field { display: grid; align-content: start; gap: 0.1rem }
+.field > small { margin: 0; color: var(--muted-foreground); font-size: 0.7rem; white-space: nowrap }
+
+/* The browser's message covers what's under a form's field, so there the limits go above it. */
+form .field > label { display: contents }
+form .field input { order: 1 }
+
 dialog.help { width: 52rem }
 .help h2 { outline: none }
 .help p { margin-block: 0.6rem }

@@ -27,7 +27,7 @@
   flex-wrap: wrap;
   align-items: center;
   gap: 0.4rem 0.7rem;
-  min-height: 4.6rem;
+  min-height: 5.6rem;
   margin: 0;
   padding: 0.45rem 0.9rem;
   border-top: 1px solid var(--border);
@@ -37,9 +37,10 @@
 .inspector .about { margin-inline-end: auto }
 .inspector .tools { margin-inline-start: -0.5rem }
 .inspector h2 { margin: 0; font-size: 1rem }
-.inspector > button { align-self: end; margin-bottom: 0.2rem }
-.inspector > label { width: 5.2rem; gap: 0.1rem; color: var(--muted-foreground); font-size: 0.78rem }
-.inspector > label.roomy { width: 11rem }
-.inspector > label input:not([type="checkbox"]) { width: 100%; color: var(--foreground) }
+.inspector > button { margin-top: 0.15rem }
+.inspector label { gap: 0.1rem; color: var(--muted-foreground); font-size: 0.78rem }
+.inspector > .field { width: 5.8rem }
+.inspector > .field.roomy { width: 11rem }
+.inspector .field input { width: 100%; color: var(--foreground) }
 .inspector input:invalid { border-color: var(--destructive) }
-.inspector > .on-site { display: grid; grid-template: auto 2rem / auto; place-items: center; width: auto }
+.inspector > .on-site { display: grid; grid-template: auto 2rem / auto; place-items: center; margin-bottom: 1.1rem }

@@ -5,6 +5,7 @@ import ../rules/piece { Name }
 import ../rules/plan { BottleRefusal, max_bottles }
 import ../state/document
 import ../state/line
+import ./field { Field, limits_of }
 
 // `original` is none for a new size.
 pub view BottleDialog(original: Bottle?, on.close) {
@@ -42,20 +43,22 @@ pub view BottleDialog(original: Bottle?, on.close) {
       <h2>
         if original is none { "Add a bottle size" } else { "Change this size" }
       </h2>
-      <label>"Name of the size" <input required value={edit @name}/></label>
+      <Field label="Name of the size" limits={limits_of<Name>()}>
+        <input required value={edit @name}/>
+      </Field>
       <div class="pair">
-        <label>
-          "Across the lane (mm)" <input required inputmode="numeric" value={edit @width}/>
-        </label>
-        <label>
-          "Along the lane (mm)" <input required inputmode="numeric" value={edit @length}/>
-        </label>
-        <label>
-          "Bottles a minute" <input required inputmode="numeric" value={edit @per_minute}/>
-        </label>
-        <label>
-          "Belt speed (m/min)" <input required inputmode="numeric" value={edit @belt_speed}/>
-        </label>
+        <Field label="Across the lane (mm)" limits={limits_of<BottleSize>()}>
+          <input required inputmode="numeric" value={edit @width}/>
+        </Field>
+        <Field label="Along the lane (mm)" limits={limits_of<BottleSize>()}>
+          <input required inputmode="numeric" value={edit @length}/>
+        </Field>
+        <Field label="Bottles a minute" limits={limits_of<Rate>()}>
+          <input required inputmode="numeric" value={edit @per_minute}/>
+        </Field>
+        <Field label="Belt speed (m/min)" limits={limits_of<BeltSpeed>()}>
+          <input required inputmode="numeric" value={edit @belt_speed}/>
+        </Field>
       </div>
       if @problem is some(problem) { <p class="alert danger" role="alert">{problem}</p> }
       <footer>

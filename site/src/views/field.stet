@@ -1,1 +1,31 @@
 // A field, with the limits of what it takes.
+import browser
+import fields
+import widgets/toasts
+
+// A type's own message, such as "Use 100 to 30000 mm.", has its limits.
+pub fn limits_of<T: fields.Fields>() -> Text {
+  :checked(_, some(rule)) = fields.shape<T>() else panic("a field's type has a message")
+  rule.message.strip_prefix("Use ")?.strip_suffix(".") else panic("it's worded like the others")
+}
+
+// `children` is the input, whose type is what turns an entry down.
+pub view Field(label: Str, limits: Str, children: view(), ...div) {
+  // Leaving a piece's field can take it away, limits and all, so a refusal has to give them too.
+  fn explain_refusal(handle: EventHandle) {
+    input = browser.event_of(handle)?.target?.as<HTMLInputElement>() else return
+    if input.validity.valid { return }
+
+    // Outside a form, Stet takes back a blank entry without showing its message.
+    if input.form is none and input.value.is_blank() {
+      toasts.show("{label}: Use {limits}.", kind: :warning)
+    } else {
+      input.set_custom_validity("{input.validation_message} Use {limits}.")
+    }
+  }
+
+  <div class="field" on.change={explain_refusal(event.handle)} ...>
+    <label>{label} children()</label>
+    <small>{limits}</small>
+  </div>
+}

@@ -12,6 +12,19 @@ test "a belt's length that's refused changes nothing, and its limits can be read
   expect tab.is_disabled("Undo") and shows(tab, "100 to 30000 mm")
 }
 
+test "a second refusal gives the limits once, and a good entry is then taken" {
+  tab = open_tab("/")
+  for entry in ["0", "3601"] {
+    tab.type("For (seconds)", entry)
+    tab.press("enter")
+    expect tab.texts(css("#notices"))
+      == ["For (seconds): This isn't valid. Use 1 to 3600 seconds. Dismiss"]
+  }
+
+  enter(tab, "For (seconds)", "40")
+  expect tab.is_visible("Filler keeps running")
+}
+
 test "the limits can be read even if leaving the field takes it away" {
   tab = open_tab("/")
   select(tab, "Belt 10")
@@ -50,6 +63,8 @@ test "every field that's typed in shows its limits, and takes just what they say
   select(tab, piece)
   for button in presses { tab.click(button) }
 
+  // Enter would send a form, and outside one, Tab would take a refused entry back.
+  finish = if place == "dialog" { "tab" } else { "enter" }
   typed_in = "{place} label:has(input:not([type]))"
   (labels, hints) = (tab.texts(css(typed_in)), tab.texts(css("{typed_in} + small")))
   expect labels.size >= 2 and hints.size == labels.size
@@ -57,12 +72,10 @@ test "every field that's typed in shows its limits, and takes just what they say
     hint = hints[index]
     [least, most] = hint.replace("%", "").split(' ').list().filter_map(word => word.to_int())
       else panic("limits have two ends")
-    original = tab.value(label)
     for (figure, refusals) in [(least - 1, 1), (least, 0), (most + 1, 1), (most, 0)] {
       tab.type(label, if hint.contains("characters") { "x".repeat(figure) } else { "{figure}" })
+      tab.press(finish)
       expect tab.count(css("input:invalid")) == refusals
     }
-
-    tab.type(label, original)
   }
 }

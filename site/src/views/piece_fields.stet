@@ -1,6 +1,9 @@
 // The fields for a piece's sizes. Each field's type turns down a value that's out of range.
-import ../rules/piece { Belt, Bend, HoldingTable, Machine, Piece }
+import ../rules/piece {
+  Belt, Bend, HoldingTable, LaneWidth, Length, Machine, Name, Percent, Piece, Radius, TableWidth,
+}
 import ../state/selection { reshape }
+import ./field { Field, limits_of }
 
 pub view PieceFields(piece: Piece) {
   match piece.shape {
@@ -9,15 +12,14 @@ pub view PieceFields(piece: Piece) {
     :bend(bend) => <BendFields bend={bend}/>
     :holding(holding) => <TableFields holding={holding}/>
   }
-  <label>
-    "Lane (mm)"
+  <Field label="Lane (mm)" limits={limits_of<LaneWidth>()}>
     <input
       data-tip="The clear width between the guide rails"
       inputmode="numeric"
       value={piece.lane_width}
       on.change={selection.set_lane_width(value)}
     />
-  </label>
+  </Field>
   if not piece.is_machine() {
     <label class="on-site">
       "On site"
@@ -32,73 +34,66 @@ pub view PieceFields(piece: Piece) {
 }
 
 view MachineFields(machine: Machine) {
-  <label class="roomy">
-    "Name"
+  <Field class="roomy" label="Name" limits={limits_of<Name>()}>
     <input value={machine.name} on.change={reshape(:machine(Machine { ..machine, name: value }))}/>
-  </label>
-  <label>
-    "Length (mm)"
+  </Field>
+  <Field label="Length (mm)" limits={limits_of<Length>()}>
     <input
       inputmode="numeric"
       value={machine.length}
       on.change={reshape(:machine(Machine { ..machine, length: value }))}
     />
-  </label>
+  </Field>
 }
 
 view BeltFields(belt: Belt) {
   <button on.click={reshape(:holding(HoldingTable { length: belt.length, width: 1000 }))}>
     "Swap for a table"
   </button>
-  <label>
-    "Length (mm)"
+  <Field label="Length (mm)" limits={limits_of<Length>()}>
     <input
       inputmode="numeric"
       value={belt.length}
       on.change={reshape(:belt(Belt { length: value }))}
     />
-  </label>
+  </Field>
 }
 
 view BendFields(bend: Bend) {
   <button on.click={reshape(:bend(Bend { ..bend, side: bend.side.opposite() }))}>
     "Bend {bend.side.opposite().name} instead"
   </button>
-  <label>
-    "Radius (mm)"
+  <Field label="Radius (mm)" limits={limits_of<Radius>()}>
     <input
       inputmode="numeric"
       value={bend.radius}
       on.change={reshape(:bend(Bend { ..bend, radius: value }))}
     />
-  </label>
+  </Field>
 }
 
 view TableFields(holding: HoldingTable) {
   <button on.click={reshape(:belt(Belt { length: holding.length }))}>"Swap for a belt"</button>
-  <label>
-    "Length (mm)"
+  <Field label="Length (mm)" limits={limits_of<Length>()}>
     <input
       inputmode="numeric"
       value={holding.length}
       on.change={reshape(:holding(HoldingTable { ..holding, length: value }))}
     />
-  </label>
-  <label>
-    "Width (mm)"
+  </Field>
+  <Field label="Width (mm)" limits={limits_of<TableWidth>()}>
     <input
       inputmode="numeric"
       value={holding.width}
       on.change={reshape(:holding(HoldingTable { ..holding, width: value }))}
     />
-  </label>
-  <label>
-    "Kept full (%)"
+  </Field>
+  <Field label="Kept full (%)" limits={limits_of<Percent>()}>
     <input
       data-tip="A reserve feeds the next machine during a stop, but takes up spare room"
       inputmode="numeric"
       value={holding.reserve}
       on.change={reshape(:holding(HoldingTable { ..holding, reserve: value }))}
     />
-  </label>
+  </Field>
 }

@@ -3,6 +3,7 @@ import widgets/dialog
 import ../rules/piece { Name, Stop, StopSeconds, TimesAShift }
 import ../state/line
 import ../state/stops
+import ./field { Field, limits_of }
 
 // `original` is none for a new stop.
 pub view StopDialog(first_machine_id: Int, original: Stop?, on.close) {
@@ -39,14 +40,16 @@ pub view StopDialog(first_machine_id: Int, original: Stop?, on.close) {
           }
         </select>
       </label>
-      <label>"What happens" <input required value={edit @cause}/></label>
+      <Field label="What happens" limits={limits_of<Name>()}>
+        <input required value={edit @cause}/>
+      </Field>
       <div class="pair">
-        <label>
-          "How long (seconds)" <input required inputmode="numeric" value={edit @seconds}/>
-        </label>
-        <label>
-          "How often (times a shift)" <input required inputmode="numeric" value={edit @times}/>
-        </label>
+        <Field label="How long (seconds)" limits={limits_of<StopSeconds>()}>
+          <input required inputmode="numeric" value={edit @seconds}/>
+        </Field>
+        <Field label="How often (times a shift)" limits={limits_of<TimesAShift>()}>
+          <input required inputmode="numeric" value={edit @times}/>
+        </Field>
       </div>
       if @was_refused {
         <p class="alert danger" role="alert">

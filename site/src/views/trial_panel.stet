@@ -1,10 +1,12 @@
 // The panel in which an engineer stops one machine, and sees what happens to the others.
 import icons { Icon }
+import ../rules/piece { StopSeconds }
 import ../rules/spread { Direction, Outcome }
 import ../rules/stoppage { Stoppage }
 import ../rules/wording { duration }
 import ../state/line
 import ../state/trial
+import ./field { Field, limits_of }
 import ./remedy_button { RemedyButton }
 import ./timeline { Timeline }
 
@@ -32,14 +34,13 @@ view StopPicker(machine_id: Int) {
         }
       </select>
     </label>
-    <label>
-      "For (seconds)"
+    <Field label="For (seconds)" limits={limits_of<StopSeconds>()}>
       <input
         inputmode="numeric"
         value={trial.seconds}
         on.change={trial.choose(machine_id, :custom(value))}
       />
-    </label>
+    </Field>
   </div>
   <div class="typical-stops">
     for index, stop in trial.typical_stops key index {
