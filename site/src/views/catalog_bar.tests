@@ -1,7 +1,7 @@
 import test_tabs { BrowserTab, css, open_tab }
-import ../rules/floor { max_pieces }
+import ../rules/floor { Refusal, max_pieces, reach }
 import ../rules/plan { Plan }
-import ../rules/samples { belt, line, oval }
+import ../rules/samples { belt, changed, line, oval }
 import ./steps { drop_at, open_plan, point_at, route_labels, select }
 
 with test_tabs
@@ -54,4 +54,31 @@ test "a belt that's dragged onto a full floor is refused once, at the drop, unle
   tab.pointer_up()
   expect toasts(tab) == (if ending == "drop" { ["A floor can have up to 200 pieces."] } else { [] })
   expect tab.stored(:local, "plan") == saved and tab.is_disabled("Undo")
+}
+
+// The match has to cover any refusal that's added.
+test "a new piece that's dropped on the floor is either added, or refused with the reason" {
+  set_time_limit(120s)
+  refusal = each<Refusal?>(none, :too_many_pieces, :out_of_reach, :joint_taken)
+  short_line = line([belt(2000), belt(1000)])
+  (floor, x, y, reason) = match refusal {
+    none => (short_line, 0, 2000, "")
+    some(:too_many_pieces) =>
+      (line(List.filled(max_pieces, belt(100))), 0, 2000, "A floor can have up to 200 pieces.")
+    some(:out_of_reach) => (
+      changed(line([belt(2000)]), 1, it => it.inlet.x = reach),
+      reach + 1000,
+      2000,
+      "That would go past the edge of the floor.",
+    )
+    some(:joint_taken) =>
+      (short_line, 2000, 0, "Another piece already uses that joint. A line can't fork or merge.")
+  }
+
+  tab = open_plan(Plan { floor, bottles: [oval] })
+  tab.hover("Add left bend")
+  tab.pointer_down()
+  drop_at(tab, x, y)
+  expect toasts(tab) == (if refusal is none { [] } else { [Text(reason)] })
+  expect tab.count(css(".piece")) == floor.pieces.size + (if refusal is none { 1 } else { 0 })
 }
