@@ -64,6 +64,7 @@ These are proved too:
 - Conveyors on no route aren't ordered. One that's marked as on site is ordered again if its size changes.
 - A suggested table is sized for the chosen bottle and stop, and may not cover that stop for the other sizes. Its width goes up in steps of 100 mm, unless only one in between would fit.
 - On a line that's laid out as a ring, a stop goes round once each way, and the two ways are timed separately. A machine that's halted from both sides, or from neither, has two rows in the timeline. Resizing or inserting a piece opens the ring.
+- A drag that finds no place that the floor allows, as on a full floor, says why at the drop. One that's given up says nothing.
 - A new straight piece is cut to fit a gap, unless that's under 100 mm. Join closes those.
 - The floor's keys act on the selected piece, and do nothing while another piece has the focus. With nothing selected, they pan and zoom.
 - Undo goes back 200 steps, and lasts until a reload, or until another tab changes the plan. So the page asks before the example, an empty floor or a file replaces a plan that's been worked on.

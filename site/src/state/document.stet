@@ -25,13 +25,15 @@ pub fn commit(changed: Plan) {
 // Returns false, and says why, if the floor refuses the change.
 pub fn rearrange(change: fn(Floor) -> Floor fails Refusal) -> ignorable Bool {
   floor = change(@plan.floor) catch refusal {
-    toasts.show(explain(refusal), kind: :warning)
+    report(refusal)
     return false
   }
 
   commit(Plan { ..@plan, floor })
   true
 }
+
+pub fn report(refusal: Refusal) { toasts.show(explain(refusal), kind: :warning) }
 
 fn explain(refusal: Refusal) -> Text {
   match refusal {

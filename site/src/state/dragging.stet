@@ -1,6 +1,6 @@
 // Pieces that are being dragged. The plan doesn't change until they're dropped.
 import ../rules/arranging { followers, snapped, with_pieces }
-import ../rules/floor { Floor }
+import ../rules/floor { Floor, Refusal }
 import ../rules/piece { Piece }
 import ./camera
 import ./document
@@ -10,8 +10,15 @@ pub const grid_step = 100
 
 const snap_pixels = 26.0
 
-// `dx` and `dy` are how far the pointer has gone, in millimeters.
-data Drag { before: Floor, chain: List<Piece>, dx: F64 = 0.0, dy: F64 = 0.0, after: Floor? = none }
+// `dx` and `dy` are how far the pointer has gone, in millimeters. `refusal` is the floor's latest.
+data Drag {
+  before: Floor,
+  chain: List<Piece>,
+  dx: F64 = 0.0,
+  dy: F64 = 0.0,
+  after: Floor? = none,
+  refusal: Refusal? = none,
+}
 
 var drag: Drag? = none
 
@@ -38,7 +45,10 @@ pub fn move_by(dx_pixels: F64, dy_pixels: F64) {
     drag.dy += dy_pixels / scale
 
     // Over a place that the floor refuses, the pieces wait at the last one that it allowed.
-    drag.after = drag.landing(snap_radius: on_grid(snap_pixels / scale)) catch _ { return }
+    drag.after = drag.landing(snap_radius: on_grid(snap_pixels / scale)) catch refusal {
+      drag.refusal = refusal
+      return
+    }
   }
 }
 
@@ -51,8 +61,14 @@ pub fn on_grid(millimeters: F64) -> Int {
   (millimeters / F64(grid_step)).round().to_int_clamped(-1_000_000, 1_000_000) * grid_step
 }
 
+// A drag that found no place at all says why, unless it's void.
 pub fn drop() {
-  if @preview is some(floor) { document.rearrange(_ => floor) }
+  if @preview is some(floor) {
+    document.rearrange(_ => floor)
+  } else if @drag?.before == document.plan.floor and @drag?.refusal is some(refusal) {
+    document.report(refusal)
+  }
+
   cancel()
 }
 
