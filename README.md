@@ -43,12 +43,12 @@ These are proved too:
 - **A stop reaches every joined machine,** once in each direction, until a flagged route or the end of the line (spread.stet, stoppage.stet). Each gets the sum of the routes on the way, and a row of the timeline. It's said to keep running exactly when the spare room covers the stop, or downstream the reserve, and on a ring only when both do. Otherwise the start and the length of its halt err on the safe side of the count, by under a second. The end is their sum, so it can be out by that much either way.
 - **A verdict is about the next machine, and comes from the route between the two,** unless the stop comes round a ring and halts it from the other side. Its seconds to spare are rounded down. With no reserve, the next machine downstream stands for the whole stop, however long the belts are. The totals for a shift are only tested.
 - **The order lists just the routes' conveyors that aren't on site,** with each part once, at its own sizes and in the right quantity (order.stet, route.stet). Sorting and wording the list, and the CSV file, are only tested.
-- **A row of the order has a "Check" exactly when one of its pieces is too narrow for a size of the plan, or overlaps a piece on the floor** (order.stet, footprint.stet). It has just the sizes that can't pass, in the plan's order, and just its own ordered pieces that overlap. A piece with both faults counts once among those that need checking. The words, that the page passes in every size and every overlap, and that the list and the file print them, are only tested.
+- **A row of the order has a "Check" exactly when one of its pieces is too narrow for a size of the plan, or is among those found to overlap** (order.stet). How overlaps are found is below. It has just the sizes that can't pass, in the plan's order, and just its own ordered pieces that overlap. A piece with both faults counts once among those that need checking. The words, that the page passes in every size and every overlap, and that the list and the file print them, are only tested.
 - **A suggested table covers the stop** (remedy.stet). Once it's put in, the route is still joined, and has lost no spare room or reserve for the chosen size. It overlaps no other piece. Wherever another size would ride out a shorter stop than before, that's listed, with both times. Which of several tables is offered, and that the floor accepts it, are only tested.
 - **If a table is needed and none is offered, none would do.** That covers every width and every reserve, in place of any one belt or table of the route, at that piece's length and lane, and giving up no spare room or reserve.
 - **Comparing two pieces never misses an overlap** (footprint.stet). That's to the millimeter, with a bend as a quarter of a ring, and every pair on the floor is compared. The widths of machines and frames are the page's own assumptions. That pieces which are apart aren't flagged is only tested, and two bends whose curved frames come within 2 mm may be.
 
-**All else is only tested:** snapping and splicing, saving, undo, files, the animation, and all that the page shows. The page tests compare its figures with ones worked out by hand. A belt's spare room is also compared with a model that moves each bottle, the suggested tables with a search of every size on generated layouts, the overlaps with outlines that are slid together, and the edits with a line that's laid afresh.
+**All else is only tested:** snapping and splicing, saving, undo, files, the animation, and all that the page shows. The page tests compare its figures with ones worked out by hand. A belt's spare room is also compared with a model that moves each bottle, the suggested tables with a search of every size on generated layouts, the overlaps with outlines that are slid together, the flags and the order's marks with a model that judges each piece by itself, and the edits with a line that's laid afresh.
 
 **Checked as the page runs:** a plan that's saved or opened has to keep the limits on its sizes and counts, and have no fork or merge, or it isn't read.
 
@@ -60,7 +60,7 @@ These are proved too:
 - A bottle that's exactly as wide as a straight lane passes, and so does one whose corners just touch a bend's rail. The floor's notice names up to three pieces, with the lane that each bend needs. For the largest bottles that can be over the 300 mm that a lane may have.
 - Belts that are too slow to carry the rate are flagged as well.
 - Overlapping pieces get a warning, and are still counted, since one may run above the other.
-- A piece that needs checking is still ordered, and its row is marked whichever size is chosen.
+- A piece that needs checking is still ordered, and its row is marked whichever size is chosen. A row with both faults reads "Too narrow for 1 L salon. Overlapping: Bend 16".
 - Conveyors on no route aren't ordered. One that's marked as on site is ordered again if its size changes.
 - A suggested table is sized for the chosen bottle and stop, and may not cover that stop for the other sizes. Its width goes up in steps of 100 mm, unless only one in between would fit.
 - On a line that's laid out as a ring, a stop goes round once each way, and the two ways are timed separately. A machine that's halted from both sides, or from neither, has two rows in the timeline. Resizing or inserting a piece opens the ring.
