@@ -22,7 +22,28 @@ It's written in Stet, whose pages are experimental, and has only been tried in C
 - **Bottles are counted along a bend's center line,** though oblong ones would touch on its inner side.
 - **A suggested table gives up nothing for the chosen size,** and is offered with a warning of what the other sizes lose. So it may widen a table where a higher reserve would do, and it's never longer than the piece that it replaces.
 - **The plan is saved in the browser, and the downloaded plan is the backup.** A browser that's killed can lose the last minute of changes, and one that clears its storage loses the plan. A saved plan that can't be read is moved to the key "plan.unread" at the next change, and the page has no way to get it back.
-- **For now, each stop starts from a line that has caught up.** So the totals for a shift are too hopeful if stops come close together. If no machine can run faster than the line, it never catches up, and the example's filler loses 14 minutes a shift to roll changes, where the page says 7.
+- **A shift's stops are taken as evenly spread and never overlapping,** so bunched stops may cost more. The verdicts and the timeline are for one stop, on a line that has caught up.
+
+## What a shift loses
+
+Each machine has a top speed, 100 to 200% of a size's rate, and the plan has a shift length, 60 to 720 minutes. New machines get 100%, and older plans open with 100% and 480 minutes. Clearing the floor keeps the shift length.
+
+A line is a chain of machines joined by routes. Each line is figured separately for each size, and each step is rounded down to whole seconds or bottles, except for catching up.
+
+- A machine's *top rate* is its percentage of the rate, but no more than the belts carry with bottles touching. Its *surplus* is that less the rate.
+- The *time between stops* is the shift, less the time that the line's typical stops take, divided by how many times they happen. With none, it's the whole shift. A trial doesn't change it.
+- A machine can make up (time between stops × surplus ÷ rate) seconds.
+- A stop's *cost* is the most seconds that any machine stands, as in the timeline, beyond what it can make up, and is never negative. If it's above 0, that machine *holds the line back*. In a tie, it's the one furthest upstream.
+- *Catching up* takes the longest that any machine needs for the seconds that it stood beyond the cost: those seconds × rate ÷ surplus, rounded up. If none stood longer than the cost, it's 0.
+- A shift loses each typical stop's cost every time it happens, and makes bottles at the rate for the rest. Their share of a shift without stops is rounded down to a tenth of a percent.
+
+A line has none of these figures for a size if it has a flagged route, is a ring, or its typical stops take the whole shift or more. The page gives the first reason that applies. A machine on no route has none either.
+
+These must always hold:
+
+- A line is never promised more bottles than any one of its machines could handle, at its top rate, in the part of the shift that it isn't standing.
+- More spare room, reserve or top speed, with all else the same, never lowers the bottles made.
+- A suggested table gains exactly the bottles that it promised.
 
 ## The rules, and what's proved
 
