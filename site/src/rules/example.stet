@@ -16,12 +16,14 @@ const unscrambler = Machine {
   name: "Unscrambler",
   length: 2000,
   stops: [Stop { cause: "Fallen bottle", seconds: 20, times_a_shift: 12 }],
+  top_speed: 120,
 }
 
 const filler = Machine {
   name: "Filler",
   length: 2400,
   stops: [Stop { cause: "Cap jam", seconds: 30, times_a_shift: 4 }],
+  top_speed: 100,
 }
 
 const labeler = Machine {
@@ -31,12 +33,14 @@ const labeler = Machine {
     Stop { cause: "New label roll", seconds: 90, times_a_shift: 10 },
     Stop { cause: "Torn label web", seconds: 150, times_a_shift: 1 },
   ],
+  top_speed: 125,
 }
 
 const packer = Machine {
   name: "Case packer",
   length: 2400,
   stops: [Stop { cause: "Load cartons", seconds: 60, times_a_shift: 8 }],
+  top_speed: 110,
 }
 
 const narrow_bend = 16
@@ -77,5 +81,5 @@ pub fn shampoo_line() -> Plan {
   }
 
   floor = Floor.from_pieces(pieces) catch _ { panic("the example has no forks") }
-  Plan { floor, bottles }
+  Plan { floor, bottles, shift_minutes: 480 }
 }

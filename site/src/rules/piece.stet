@@ -10,11 +10,14 @@ pub type TableWidth = Int where 400 <= it <= 4000, "Use 400 to 4000 mm."
 pub type Percent = Int where 0 <= it <= 100, "Use 0 to 100%."
 pub type StopSeconds = Int where 1 <= it <= 3600, "Use 1 to 3600 seconds."
 pub type TimesAShift = Int where 0 <= it <= 500, "Use 0 to 500 times."
+pub type TopSpeed = Int where 100 <= it <= 200, "Use 100 to 200%."
 
 // Something that typically halts a machine, such as a new roll of labels.
 pub data Stop { cause: Name, seconds: StopSeconds, times_a_shift: TimesAShift }
 
-pub data Machine { name: Name, length: Length, stops: List<Stop> = [] }
+// `top_speed` is a percentage of the rate of whichever size is being filled.
+pub data Machine { name: Name, length: Length, stops: List<Stop> = [], top_speed: TopSpeed = 100 }
+
 pub data Belt { length: Length }
 
 // A quarter turn. The radius is that of the lane's center line.

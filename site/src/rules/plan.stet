@@ -5,7 +5,9 @@ import ./floor { Floor }
 
 pub const max_bottles = 12
 
-pub data Plan { floor: Floor, bottles: List<Bottle> }
+pub type ShiftMinutes = Int where 60 <= it <= 720, "Use 60 to 720 minutes."
+
+pub data Plan { floor: Floor, bottles: List<Bottle>, shift_minutes: ShiftMinutes = 480 }
   where 1 <= bottles.size <= max_bottles and have_own_names(bottles)
 
 pub Plan is Json

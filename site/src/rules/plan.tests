@@ -1,4 +1,5 @@
 import ./example { shampoo_line }
+import ./samples { older_plan }
 
 test "a plan reads back as it was saved" {
   expect json.try_decode<Plan>(json.encode(shampoo_line())) == shampoo_line()
@@ -11,6 +12,23 @@ test "a file that breaks a rule isn't read" {
     (`"x":0`, `"x":9223372036854775807`),
     (`"400 ml"`, `"200 ml"`),
     (`"per_minute":50`, `"per_minute":0`),
+    (`"top_speed":125`, `"top_speed":99`),
+    (`"top_speed":125`, `"top_speed":201`),
+    (`"shift_minutes":480`, `"shift_minutes":59`),
+    (`"shift_minutes":480`, `"shift_minutes":721`),
   )
   expect json.try_decode<Plan>(json.encode(shampoo_line()).replace(good, bad)) is none
+}
+
+test "an older plan opens with every machine at 100% and a shift of 480 minutes" {
+  var pieces = shampoo_line().floor.pieces
+  for edit piece in pieces {
+    if edit piece.shape is :machine(machine) { machine.top_speed = 100 }
+  }
+
+  expect json.try_decode<Plan>(older_plan) == Plan {
+    floor: Floor.from_pieces(pieces),
+    bottles: shampoo_line().bottles,
+    shift_minutes: 480,
+  }
 }

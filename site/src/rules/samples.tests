@@ -89,3 +89,6 @@ pub fn with_snug_lanes(edit rng: Rng, floor: Floor, bottle: Bottle) -> Floor {
 
   Floor.from_pieces(pieces)
 }
+
+// The example, as the page saved it before machines had top speeds and the plan had a shift.
+pub const older_plan: Str = embed "older_plan.json"

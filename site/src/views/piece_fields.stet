@@ -1,6 +1,7 @@
 // The fields for a piece's sizes. Each field's type turns down a value that's out of range.
 import ../rules/piece {
   Belt, Bend, HoldingTable, LaneWidth, Length, Machine, Name, Percent, Piece, Radius, TableWidth,
+  TopSpeed,
 }
 import ../state/selection { reshape }
 import ./field { Field, limits_of }
@@ -42,6 +43,14 @@ view MachineFields(machine: Machine) {
       inputmode="numeric"
       value={machine.length}
       on.change={reshape(:machine(Machine { ..machine, length: value }))}
+    />
+  </Field>
+  <Field label="Top speed (%)" limits={limits_of<TopSpeed>()}>
+    <input
+      data-tip="How fast it can run to catch up, as a share of a size's rate"
+      inputmode="numeric"
+      value={machine.top_speed}
+      on.change={reshape(:machine(Machine { ..machine, top_speed: value }))}
     />
   </Field>
 }

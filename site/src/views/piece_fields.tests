@@ -70,3 +70,31 @@ test "a field's tip shows when the keyboard comes to it" {
   wait(1s)
   expect tab.is_visible("A reserve feeds the next machine during a stop, but takes up spare room")
 }
+
+test "each machine has its own top speed, which is saved and undone, and a new one gets 100%" {
+  tab = open_tab("/")
+  for (name, percent) in [
+    ("Unscrambler", 120), ("Filler", 100), ("Labeler", 125), ("Case packer", 110),
+  ] {
+    select(tab, name)
+    expect tab.value("Top speed (%)") == "{percent}"
+  }
+
+  enter(tab, "Top speed (%)", "150")
+  tab.click("Undo")
+  expect tab.value("Top speed (%)") == "110"
+  tab.click("Redo")
+  tab.reload()
+  select(tab, "Case packer")
+  expect tab.value("Top speed (%)") == "150" and route_labels(tab) == example_labels
+  tab.click("Add machine")
+  expect tab.value("Top speed (%)") == "100"
+}
+
+test "a top speed that's out of range is refused with the limits" {
+  tab = open_tab("/")
+  select(tab, "Labeler")
+  tab.type("Top speed (%)", each("99", "201"))
+  tab.press("enter")
+  expect tab.has_text(css("#notices"), "Use 100 to 200%.") and tab.is_disabled("Undo")
+}

@@ -1,8 +1,9 @@
 import json
 import test_tabs { BrowserTab, css, open_tab }
+import ../rules/example { shampoo_line }
 import ../rules/plan { Plan }
 import ../rules/samples { line, machine, oval }
-import ./steps { enter, example_labels, route_labels, select }
+import ./steps { enter, example_labels, open_plan, route_labels, select }
 
 with test_tabs
 
@@ -96,6 +97,16 @@ test "each way to replace a plan asks first, just when that would lose something
     :empty_floor => 0
     :file => 1
   }
+}
+
+test "an empty floor keeps the shift length, and another plan asks before it brings its own" {
+  tab = open_plan(Plan { ..shampoo_line(), shift_minutes: 240 })
+  way = each(Way.example, Way.empty_floor, Way.file)
+  replace_plan(tab, way)
+  if way != :empty_floor { tab.click("Replace it") }
+  saved = json.decode<Plan>(tab.stored(:local, "plan") else panic("a change is saved"))
+  expect saved.shift_minutes == (if way == :empty_floor { 240 } else { 480 })
+  expect saved.floor.pieces.is_empty() == (way == :empty_floor)
 }
 
 fn replace_plan(tab: BrowserTab, way: Way) {
