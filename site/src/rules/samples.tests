@@ -1,10 +1,12 @@
 // Short ways for tests to build a floor.
 import random { Rng }
 import ./bottle { Bottle }
+import ./example { shampoo_line }
 import ./floor { Floor }
 import ./piece {
   Belt, Bend, HoldingTable, LaneWidth, Length, Machine, Name, Percent, Piece, Shape, TableWidth,
 }
+import ./plan { Plan }
 import ./pose { Pose, Side }
 
 pub fn machine(name: Name) -> Shape { :machine(Machine { name, length: 2000 }) }
@@ -32,6 +34,12 @@ pub fn changed(floor: Floor, id: Int, change: fn(edit Piece)) -> Floor {
   var pieces = floor.pieces
   change(edit pieces[id - 1])
   Floor.from_pieces(pieces)
+}
+
+// The gap is left open.
+pub fn example_without(id: Int) -> Plan {
+  plan = shampoo_line()
+  Plan { ..plan, floor: Floor.from_pieces(plan.floor.pieces.filter(piece => piece.id != id)) }
 }
 
 // Two of these pass each second, 150 mm apart.
