@@ -1,6 +1,6 @@
 // A size of bottle, and how fast the line runs while it's filling that size.
 import fields
-import ./piece { Name }
+import ./piece { Name, TopSpeed }
 
 pub type BottleSize = Int where 10 <= it <= 300, "Use 10 to 300 mm."
 pub type Rate = Int where 1 <= it <= 1500, "Use 1 to 1500 bottles a minute."
@@ -24,6 +24,12 @@ pub fn Bottle.slowest_belt_speed(self) -> Int {
   claim (result - 1) * 1000 < @per_minute * @length <= result * 1000
 
   (@per_minute * @length).ceil_div(1000)
+}
+
+// The most bottles a minute that a machine can handle. The belts limit it, even with the bottles
+// touching.
+pub fn Bottle.top_rate(self, top_speed: TopSpeed) -> Int {
+  min(@per_minute * top_speed / 100, @belt_mm_per_minute() / @length)
 }
 
 // How many whole seconds a machine can run on this many bottles, or on room for this many.

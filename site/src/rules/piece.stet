@@ -48,6 +48,11 @@ pub fn Piece.stops(self) -> List<Stop> {
   if @shape is :machine(machine) { machine.stops } else { [] }
 }
 
+pub fn Piece.top_speed(self) -> TopSpeed {
+  :machine(machine) = @shape else panic("only a machine has a top speed")
+  machine.top_speed
+}
+
 pub fn Piece.name(self) -> Text {
   match @shape {
     :machine(machine) => machine.name

@@ -1,10 +1,10 @@
 // Short ways for tests to build a floor.
 import random { Rng }
-import ./bottle { Bottle }
+import ./bottle { BeltSpeed, Bottle }
 import ./example { shampoo_line }
 import ./floor { Floor }
 import ./piece {
-  Belt, Bend, HoldingTable, LaneWidth, Length, Machine, Name, Percent, Piece, Shape, TableWidth,
+  Belt, Bend, HoldingTable, LaneWidth, Length, Machine, Name, Percent, Piece, Shape, Stop, TableWidth, TimesAShift,
 }
 import ./plan { Plan }
 import ./pose { Pose, Side }
@@ -100,3 +100,31 @@ pub fn with_snug_lanes(edit rng: Rng, floor: Floor, bottle: Bottle) -> Floor {
 
 // The example, as the page saved it before machines had top speeds and the plan had a shift.
 pub const older_plan: Str = embed "older_plan.json"
+
+// Machine A, a 6 m belt and machine B, both at 200%, in a shift of an hour. B stops for 100 s.
+pub fn two_fast_machines(belt_speed: BeltSpeed, times_a_shift: TimesAShift) -> Plan {
+  stops: List<Stop> = [Stop { cause: "Jam", seconds: 100, times_a_shift }]
+  floor = line([
+    :machine(Machine { name: "A", length: 2000, top_speed: 200 }),
+    belt(6000),
+    :machine(Machine { name: "B", length: 2000, stops, top_speed: 200 }),
+  ])
+  bottle = Bottle { name: "Long", width: 50, length: 100, per_minute: 65, belt_speed }
+  Plan { floor, bottles: [bottle], shift_minutes: 60 }
+}
+
+// Gives each machine a top speed, which is often just 100%, and up to three typical stops.
+pub fn with_drawn_stops(edit rng: Rng, floor: Floor) -> Floor {
+  var pieces = floor.pieces
+  for edit piece in pieces {
+    if edit piece.shape is :machine(it) {
+      it.top_speed = if rng.chance(0.3) { 100 } else { rng.between(100, [110, 200][rng.below(2)]) }
+      for number in 0..rng.below(4) {
+        (seconds, times_a_shift) = (rng.between(1, 300), rng.below(12))
+        it.stops.push(Stop { cause: "Jam {number}", seconds, times_a_shift })
+      }
+    }
+  }
+
+  Floor.from_pieces(pieces)
+}
