@@ -36,7 +36,7 @@ test "the page fits a phone" {
   tab = open_tab("/")
   tab.resize(390, 800)
   tab.click("1 L salon")
-  for report in ["Typical stops", "Spare room", "Bottle sizes", "Pieces to order"] {
+  for report in ["Typical stops", "Shift", "Spare room", "Bottle sizes", "Pieces to order"] {
     tab.click(report)
     expect not tab.overflows_horizontally(css("html"))
   }

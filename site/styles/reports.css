@@ -5,6 +5,8 @@
 
 .lead { display: flex; flex-wrap: wrap; align-items: center; gap: 0.5rem; min-height: 2rem; margin: 0.75rem 0 0.5rem; color: var(--muted-foreground) }
 .lead p { flex: 1 1 18rem; margin: 0 }
+.lead .field { width: 9.5rem; font-size: 0.85rem }
+.lead .field input { width: 100%; color: var(--foreground) }
 
 .comparison { display: grid; padding-inline-start: 0.6rem; border-inline-start: 3px solid var(--tone); text-align: start }
 .comparison small, .comparison.alone { color: var(--muted-foreground) }

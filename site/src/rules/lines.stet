@@ -12,12 +12,8 @@ spec fn are_joined(routes: [Route]) -> Bool {
 
 pub fn Line.is_ring(self) -> Bool { @routes[@routes.size - 1].to.id == @routes[0].from.id }
 
-// They're in the direction of flow, so the route at each position leaves the machine at that one.
-pub fn Line.machines(self) -> List<Piece> {
-  var machines = @routes.map(route => route.from)
-  if not @is_ring() { machines.push(@routes[@routes.size - 1].to) }
-  machines
-}
+// The first and last machines. A ring ends at the one that it starts from.
+pub fn Line.ends(self) -> (Piece, Piece) { (@routes[0].from, @routes[@routes.size - 1].to) }
 
 pub fn Line.has(self, machine_id: Int) -> Bool {
   @routes.any(route => route.from.id == machine_id or route.to.id == machine_id)

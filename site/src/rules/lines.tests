@@ -4,7 +4,9 @@ import ./route { routes_on }
 import ./samples { belt, bend, example_without, line, machine }
 
 fn names_on(floor: Floor) -> List<Text> {
-  lines_of(routes_on(floor)).map(it => it.machines().map(piece => piece.name()).join(", "))
+  lines_of(routes_on(floor)).map(
+    it => ([it.ends().0] + it.routes.map(route => route.to)).map(piece => piece.name()).join(", ")
+  )
 }
 
 test "a gap makes two lines, and a machine on no route is on none" {
@@ -22,9 +24,9 @@ test "a line follows the flow, whichever order its pieces were added in" (seed: 
   expect not lines_of(routes_on(Floor.from_pieces(pieces)))[0].is_ring()
 }
 
-test "a ring has each machine once, even if it has only one" {
+test "a ring is one line that ends where it starts, even if it has only one machine" {
   turn = bend(:left)
-  (opposite, names) = each((machine("B"), "A, B"), (belt(2000), "A"))
+  (opposite, names) = each((machine("B"), "A, B, A"), (belt(2000), "A, A"))
   ring = line([machine("A"), turn, turn, opposite, turn, turn])
   expect names_on(ring) == [names] and lines_of(routes_on(ring))[0].is_ring()
 }

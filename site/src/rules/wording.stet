@@ -9,6 +9,11 @@ expect duration(119) == "119 s"
 expect duration(120) == "2 min"
 expect duration(150) == "2 min 30 s"
 
+pub fn percentage(per_thousand: Int) -> Text { "{per_thousand / 10}.{per_thousand % 10}%" }
+
+expect percentage(977) == "97.7%"
+expect percentage(1000) == "100.0%"
+
 // Nothing is rounded, since these are the sizes that get ordered.
 pub fn meters(millimeters: Int) -> Text {
   var fraction = (millimeters % 1000).zero_pad(3)

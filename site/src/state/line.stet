@@ -1,5 +1,6 @@
 // The line as it's shown, and the size of bottle that it's counted for.
 import ../rules/footprint
+import ../rules/lines { lines_of }
 import ../rules/room { capacity }
 import ../rules/route { conveyors_on, routes_on }
 import ./document
@@ -16,6 +17,7 @@ pub live bottle =
 // The figures follow a drag, before it's dropped.
 pub live floor = dragging.preview else document.plan.floor
 pub live routes = routes_on(@floor)
+pub live lines = lines_of(@routes)
 
 // The conveyors that are on a route. The others add no capacity.
 pub live counted = conveyors_on(@routes)

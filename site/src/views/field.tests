@@ -54,6 +54,7 @@ test "every field that's typed in shows its limits, and takes just what they say
   tab = open_tab("/")
   (piece, presses, place) = each<(Str, List<Text>, Str)>(
     ("Filler", [], "main"),
+    ("Filler", ["Shift"], "main"),
     ("Belt 6", [], ".inspector"),
     ("Bend 7", [], ".inspector"),
     ("Table 3", [], ".inspector"),

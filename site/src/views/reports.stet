@@ -3,10 +3,12 @@ import widgets/tabs
 import ./bottles_table { BottlesTable }
 import ./order_table { OrderTable }
 import ./room_table { RoomTable }
+import ./shift_table { ShiftTable }
 import ./stops_table { StopsTable }
 
 table Report | label: Str {
   stops      | "Typical stops"
+  shift      | "Shift"
   room       | "Spare room"
   bottles    | "Bottle sizes"
   order      | "Pieces to order"
@@ -28,6 +30,7 @@ pub view Reports() {
     <tabs.Panel id="reports">
       match @shown {
         :stops => <StopsTable/>
+        :shift => <ShiftTable/>
         :room => <RoomTable/>
         :bottles => <BottlesTable/>
         :order => <OrderTable/>

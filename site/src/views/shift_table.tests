@@ -1,0 +1,137 @@
+import json
+import test_tabs { BrowserTab, css, open_blank_tab, open_tab }
+import ../rules/example { shampoo_line }
+import ../rules/floor { Floor }
+import ../rules/plan { Plan }
+import ../rules/samples {
+  bend, example_without, line, machine, older_plan, oval, two_fast_machines,
+}
+import ./steps { enter, open_plan, rows, select }
+
+with test_tabs
+
+const length_field = "Shift length (minutes)"
+
+fn shift_rows(tab: BrowserTab) -> List<Text> {
+  tab.click("Shift")
+  rows(tab)
+}
+
+// Its 35 stops take 1890 s, which leaves 768 s between them. They cost 642 s in all.
+test "the example has a row for each size, and a flagged one has no figures" {
+  expect shift_rows(open_tab("/")) == [
+    "Unscrambler → Case packer 200 ml 12 min 48 s 10 min 42 s 56316 97.7%",
+    "Unscrambler → Case packer 400 ml 12 min 48 s 10 min 42 s 46930 97.7%",
+    "Unscrambler → Case packer 1 L salon A route is flagged",
+  ]
+}
+
+test "a slower labeler makes fewer bottles, until that's undone" {
+  tab = open_tab("/")
+  select(tab, "Labeler")
+  enter(tab, "Top speed (%)", "102")
+  expect shift_rows(tab)[0].ends_with("55524 96.3%")
+  tab.click("Undo")
+  expect tab.value("Top speed (%)") == "125" and rows(tab)[0].ends_with("56316 97.7%")
+}
+
+test "a plan that was saved or downloaded before there were top speeds loses every stop in full" {
+  tab = open_blank_tab()
+  is_file = each(false, true)
+  if not is_file { tab.store(:local, "plan", older_plan) }
+  tab.visit("/")
+  if is_file {
+    tab.add_file("older.json", "application/json", older_plan.bytes)
+    tab.drop_files(css("#floor"), ["older.json"])
+  }
+
+  expect shift_rows(tab)[0]
+    == "Unscrambler → Case packer 200 ml 12 min 48 s 31 min 30 s 53820 93.4%"
+  expect tab.value(length_field) == "480"
+}
+
+test "two fast machines are limited by their belts, and by the time between stops" {
+  (belt_speed, times, figures) = each(
+    (12, 20, "80 s 11 min 3185 81.6%"),
+    (7, 20, "80 s 31 min 20 s 1863 47.7%"),
+    (6, 20, "A route is flagged"),
+    (12, 35, "2 s 57 min 45 s 146 3.7%"),
+    (12, 36, "The stops take the whole shift"),
+    (12, 0, "60 min 0 s 3900 100.0%"),
+  )
+  expect shift_rows(open_plan(two_fast_machines(belt_speed, times))) == ["A → B Long {figures}"]
+}
+
+test "a ring has no figures" {
+  turn = bend(:left)
+  floor = line([machine("A"), turn, turn, machine("B"), turn, turn])
+  expect shift_rows(open_plan(Plan { floor, bottles: [oval] })) == ["A → A Oval The line is a ring"]
+}
+
+test "a floor with no line says so" {
+  tab = open_plan(Plan { floor: each(Floor {}, line([machine("A")])), bottles: [oval] })
+  expect shift_rows(tab).is_empty() and tab.is_visible("No machine is joined to another yet.")
+}
+
+// The times between stops are 1777 s and 1435 s.
+test "a gap makes two lines, which are figured separately" {
+  shown = shift_rows(open_plan(example_without(10)))
+  expect shown.size == 6
+  expect shown[0] == "Unscrambler → Filler 200 ml 29 min 37 s 2 min 57360 99.5%"
+  expect shown[2] == "Unscrambler → Filler 1 L salon 29 min 37 s 2 min 23900 99.5%"
+  expect shown[3] == "Labeler → Case packer 200 ml 23 min 55 s 7 s 57586 99.9%"
+  expect shown[5] == "Labeler → Case packer 1 L salon A route is flagged"
+}
+
+// That's 1014 s.
+test "the stops of a machine that's on no route don't count" {
+  shown = shift_rows(open_plan(example_without(17)))
+  expect shown.size == 3 and shown[0].starts_with("Unscrambler → Labeler 200 ml 16 min 54 s ")
+}
+
+// That's 357 s between stops, and 985 s lost.
+test "a shorter shift is undone, saved and downloaded like everything else" {
+  set_time_limit(120s)
+  shorter = "Unscrambler → Case packer 200 ml 5 min 57 s 16 min 25 s 26830 93.1%"
+  tab = open_tab("/")
+  tab.click("Shift")
+  enter(tab, length_field, "240")
+  expect rows(tab)[0] == shorter
+  tab.click("Undo")
+  expect tab.value(length_field) == "480" and rows(tab)[0].ends_with("56316 97.7%")
+  tab.click("Redo")
+  tab.reload()
+  expect shift_rows(tab)[0] == shorter
+
+  tab.click("Plan")
+  tab.click("Download this plan")
+  other = open_tab("/", browser: "laptop")
+  other.add_file("plan.json", "application/json", tab.downloads()[0].text().bytes)
+  other.drop_files(css("#floor"), ["plan.json"])
+  expect shift_rows(other)[0] == shorter and other.value(length_field) == "240"
+}
+
+test "a shift length that's out of range is refused with the limits" {
+  tab = open_tab("/")
+  tab.click("Shift")
+  tab.type(length_field, each("59", "721"))
+  tab.press("enter")
+  expect tab.has_text(css("#notices"), "Use 60 to 720 minutes.") and tab.is_disabled("Undo")
+}
+
+test "a file with a top speed or a shift length that's out of range isn't opened" {
+  tab = open_tab("/")
+  for (field, good, bad) in [
+    ("top_speed", 125, 99),
+    ("top_speed", 125, 201),
+    ("shift_minutes", 480, 59),
+    ("shift_minutes", 480, 721),
+  ] {
+    text = json.encode(shampoo_line()).replace("\"{field}\":{good}", "\"{field}\":{bad}")
+    tab.add_file("{bad}.json", "application/json", text.bytes)
+    tab.drop_files(css("#floor"), ["{bad}.json"])
+    expect tab.is_visible("{bad}.json isn't a plan that this page can open.")
+  }
+
+  expect tab.is_disabled("Undo")
+}
