@@ -3,6 +3,7 @@ import ../rules/footprint
 import ../rules/lines { lines_of }
 import ../rules/room { capacity }
 import ../rules/route { conveyors_on, routes_on }
+import ../rules/shift { Forecast, forecast_at }
 import ./document
 import ./dragging
 
@@ -30,5 +31,10 @@ pub live can_draw_bottles = @places <= max_drawn_bottles
 
 live places =
   @routes.sum(route => if capacity(route, @bottle) is :counted(room) { room.holds } else { 0 })
+
+// The shift of the line that this machine is on, with the chosen size.
+pub fn forecast_for(machine_id: Int) -> Forecast {
+  forecast_at(machine_id, @lines, @bottle, document.plan.shift_minutes)
+}
 
 pub fn choose_bottle(name: Str) { @bottle_name = name }

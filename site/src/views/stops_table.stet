@@ -1,4 +1,4 @@
-// Each typical stop, compared with the room on both sides of its machine.
+// Each typical stop, compared with the room on both sides of its machine, and what it costs.
 import fields
 import icons { Icon }
 import extra/data_table { column }
@@ -28,13 +28,14 @@ pub view StopsTable() {
     column("stop.times_a_shift", "A shift"),
     column("upstream", "Upstream", cell_class: "wrap", has_data: false),
     column("downstream", "Downstream", cell_class: "wrap", has_data: false),
+    column("cost", "Cost", cell_class: "wrap", has_data: false),
     data_table.actions_column("Actions", width: 120),
   ]
   live table = data_table.table(@rows, row => "{row.machine_id} {row.index}", @columns)
 
   <div class="lead">
     <p>
-      "What each stop does to the machine's neighbors with the {line.bottle.name} bottle, if the line has caught up since the last one."
+      "What each stop does to the machine's neighbors with the {line.bottle.name} bottle, if the line has caught up since the last one. Its cost is the time that the line can't make up before the next."
     </p>
     <button
       disabled={trial.machine is none}
@@ -50,6 +51,7 @@ pub view StopsTable() {
         "stop.times_a_shift" => "{row.stop.times_a_shift}×"
         "upstream" => <Comparison row={row} direction={:upstream}/>
         "downstream" => <Comparison row={row} direction={:downstream}/>
+        "cost" => <StopCost row={row}/>
         "actions" => <Actions row={row} on.edit={@editing = (row.machine_id, row.stop)}/>
         else => "{@table.cell_text(row, field)}"
       }
@@ -73,22 +75,36 @@ fn rows_for(machine: Piece) -> List<StopRow> {
 view Comparison(row: StopRow, direction: Direction) {
   machine = line.floor.piece(row.machine_id) else return
   outcome = Stoppage(machine, row.stop.seconds, line.routes, line.bottle).outcome(direction)
-  (headline, detail) = describe(outcome, row.stop)
+  (headline, detail) = describe(outcome)
 
   <div class="comparison {tone(outcome, direction)}">{headline}<small>{detail}</small></div>
 }
 
-fn describe(outcome: Outcome, stop: Stop) -> (Text, Text) {
+fn describe(outcome: Outcome) -> (Text, Text) {
   match outcome {
     :no_neighbor => ("No machine", "")
     :flagged(neighbor) => ("No figure for {neighbor}", "The route is flagged")
     :keeps_running(neighbor, margin) => ("{neighbor} keeps running", "{duration(margin)} to spare")
-    :stops(neighbor, halt) => (
-      "{neighbor} stands for {duration(halt.length)}",
-      "{duration(halt.length * stop.times_a_shift)} a shift",
-    )
+    :stops(neighbor, halt) => ("{neighbor} stands for {duration(halt.length)}", "")
     :stops_the_other_way(neighbor, halt) =>
       ("{neighbor} stands for {duration(halt.length)}", "Reached the other way round the ring")
+  }
+}
+
+view StopCost(row: StopRow) {
+  match line.forecast_for(row.machine_id) {
+    :no_figures(why) => <div class="comparison alone">"No figure"<small>{why.reason}</small></div>
+    :figured(shift) => {
+      cost = shift.cost(row.machine_id, row.stop.seconds)
+      if cost.held_back_by is some(holder) {
+        <div class="comparison stopped">
+          "{duration(cost.seconds)}, or {duration(cost.seconds * row.stop.times_a_shift)} a shift"
+          <small>"{holder} holds the line back"</small>
+        </div>
+      } else {
+        <div class="comparison running">"Nothing"</div>
+      }
+    }
   }
 }
 

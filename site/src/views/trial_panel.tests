@@ -73,7 +73,7 @@ test "on a ring, a machine that runs dry isn't said to keep running" {
   expect tab.texts(css(".timeline ol li"))
     == ["A Stopped from 0 to 10 s", "B No bottles from 10 to 20 s"]
   expect rows(tab) == [
-    "Jam A 10 s 3× B stands for 10 s Reached the other way round the ring B stands for 10 s 30 s a shift",
+    "Jam A 10 s 3× B stands for 10 s Reached the other way round the ring B stands for 10 s No figure The line is a ring",
   ]
 }
 
