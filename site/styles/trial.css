@@ -12,7 +12,9 @@
 .typical-stops button { border-radius: 1rem }
 .typical-stops [aria-pressed="true"] { background: var(--selected); color: var(--primary-text); box-shadow: inset 0 0 0 1px }
 
-.verdict {
+.cost { --tone: var(--muted-foreground) }
+
+.verdict, .cost {
   display: grid;
   grid-template-columns: auto minmax(0, 1fr);
   gap: 0.5rem;
@@ -22,9 +24,9 @@
   overflow-wrap: anywhere;
 }
 
-.verdict > svg { width: 1.3rem; height: 1.3rem; color: var(--tone) }
-.verdict h2 { margin: 0; font-size: 1rem; line-height: 1.3rem }
-.verdict p { margin: 0.1rem 0 0; font-size: 0.82rem }
+:is(.verdict, .cost) > svg { width: 1.3rem; height: 1.3rem; color: var(--tone) }
+:is(.verdict, .cost) h2 { margin: 0; font-size: 1rem; line-height: 1.3rem }
+:is(.verdict, .cost) p { margin: 0.1rem 0 0; font-size: 0.82rem }
 
 .remedy {
   height: auto;

@@ -1,6 +1,7 @@
 // The panel in which an engineer stops one machine, and sees what happens to the others.
 import icons { Icon }
 import ../rules/piece { StopSeconds }
+import ../rules/shift { Cost }
 import ../rules/spread { Direction, Outcome }
 import ../rules/stoppage { Stoppage }
 import ../rules/wording { duration }
@@ -15,6 +16,7 @@ pub view TrialPanel() {
     if trial.stoppage is some(stoppage) {
       <StopPicker machine_id={stoppage.machine.id}/>
       for direction in Direction.all { <Verdict stoppage={stoppage} direction={direction}/> }
+      <TrialCost machine_id={stoppage.machine.id}/>
       <Timeline stoppage={stoppage}/>
     } else {
       <p class="empty">
@@ -69,6 +71,32 @@ view Verdict(stoppage: Stoppage, direction: Direction) {
       }
     </div>
   </div>
+}
+
+view TrialCost(machine_id: Int) {
+  (headline, detail) = match line.forecast_for(machine_id) {
+    :no_figures(why) => ("No figure for its cost", "{why.reason}.")
+    :figured(shift) => describe_cost(shift.cost(machine_id, trial.seconds))
+  }
+
+  <div class="cost">
+    <Icon name={icons.timer}/>
+    <div>
+      <h2>{headline}</h2>
+      <p>{detail}</p>
+    </div>
+  </div>
+}
+
+fn describe_cost(cost: Cost) -> (Text, Text) {
+  recovery = if cost.catching_up == 0 {
+    "There's nothing to catch up."
+  } else {
+    "Catching up takes {duration(cost.catching_up)}."
+  }
+
+  holder = cost.held_back_by else return ("This stop costs nothing", recovery)
+  ("This stop costs {duration(cost.seconds)}", "{holder} holds the line back. {recovery}")
 }
 
 pub fn tone(outcome: Outcome, direction: Direction) -> Literal {

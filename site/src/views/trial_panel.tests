@@ -1,8 +1,8 @@
 import test_tabs { BrowserTab, css, open_tab, wait }
 import ../rules/piece { Machine, Stop }
 import ../rules/plan { Plan }
-import ../rules/samples { bend, line, machine, oval }
-import ./steps { open_plan, rows }
+import ../rules/samples { bend, example_without, line, machine, oval, two_fast_machines }
+import ./steps { enter, open_plan, rows, select }
 
 with test_tabs
 
@@ -75,6 +75,56 @@ test "on a ring, a machine that runs dry isn't said to keep running" {
   expect rows(tab) == [
     "Jam A 10 s 3× B stands for 10 s Reached the other way round the ring B stands for 10 s No figure The line is a ring",
   ]
+}
+
+fn cost_shown(tab: BrowserTab) -> Text { tab.texts(css(".cost")).join(" | ") }
+
+test "the trial gives its stop's cost, who holds the line back, and the time to catch up" {
+  tab = open_tab("/")
+  expect cost_shown(tab)
+    == "This stop costs 42 s Filler holds the line back. Catching up takes 8 min."
+  enter(tab, "For (seconds)", "40")
+  expect cost_shown(tab) == "This stop costs nothing Catching up takes 6 min 40 s."
+  tab.type("What if this stops", "Filler")
+  expect cost_shown(tab)
+    == "This stop costs 30 s Filler holds the line back. There's nothing to catch up."
+
+  // However long it is, a trial leaves the shift as it was.
+  enter(tab, "For (seconds)", "3600")
+  tab.click("Shift")
+  expect rows(tab)[0].ends_with("200 ml 12 min 48 s 10 min 42 s 56316 97.7%")
+}
+
+// At 122 a minute, it makes up 12 s of the 768 between stops.
+test "a slower labeler holds the line back itself, and the timeline is as before" {
+  tab = open_tab("/")
+  timeline = tab.texts(css(".timeline ol li"))
+  select(tab, "Labeler")
+  enter(tab, "Top speed (%)", "102")
+  expect cost_shown(tab)
+    == "This stop costs 78 s Labeler holds the line back. Catching up takes 12 min."
+  expect tab.texts(css(".timeline ol li")) == timeline
+}
+
+test "the trial's cost follows the belts' speed, or says why there's none" {
+  (plan, shown) = each(
+    (
+      two_fast_machines(12, 20),
+      "This stop costs 33 s B holds the line back. Catching up takes 80 s.",
+    ),
+    (
+      two_fast_machines(7, 20),
+      "This stop costs 94 s B holds the line back. Catching up takes 78 s.",
+    ),
+    (two_fast_machines(6, 20), "No figure for its cost A route is flagged."),
+    (two_fast_machines(12, 36), "No figure for its cost The stops take the whole shift."),
+    (example_without(11), "This stop costs nothing Catching up takes 15 min."),
+    (
+      Plan { floor: line([machine("A")]), bottles: [oval] },
+      "No figure for its cost The machine is on no route.",
+    ),
+  )
+  expect cost_shown(open_plan(plan)) == shown
 }
 
 fn queued_before_labeler(tab: BrowserTab) -> Int {
