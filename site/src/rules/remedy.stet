@@ -4,10 +4,13 @@ import ./arranging { with_pieces }
 import ./bottle { Bottle }
 import ./floor { Floor }
 import ./footprint { collide, is_in_the_way, overall_width }
+import ./lines { lines_of }
 import ./order { in_place_of }
 import ./piece { HoldingTable, Percent, Piece, TableWidth }
+import ./plan { ShiftMinutes }
 import ./room { Room, capacity, places_beside_lane, reserve_on, rows_on_each_side }
-import ./route { Route, no_conveyor_is_shared }
+import ./route { Route, no_conveyor_is_shared, routes_on }
+import ./shift { forecast_at }
 import ./spread { Direction }
 
 const narrowest_table = 400
@@ -292,6 +295,30 @@ fn table_of_width(
 
 fn spare_on(piece: Piece, bottle: Bottle) -> Int {
   places_beside_lane(piece, bottle) - reserve_on(piece, bottle)
+}
+
+// The floor once the table is in. The button and its promise both come from this.
+pub fn Remedy.put_on(self, floor: Floor) -> Floor { with_pieces(floor, [@piece()]) }
+
+// How many more bottles a shift would make with the table, on the line that this machine is on.
+// Returns none if that line has no figures.
+pub fn Remedy.gain(
+  self,
+  machine_id: Int,
+  floor: Floor,
+  bottle: Bottle,
+  minutes: ShiftMinutes,
+) -> Int? {
+  before = try bottles_made(machine_id, floor, bottle, minutes)
+  mended = @put_on(floor) catch _ { panic("a table has the ends of the piece that it replaces") }
+  after = bottles_made(machine_id, mended, bottle, minutes) else panic("a table flags no route")
+  after - before
+}
+
+fn bottles_made(machine_id: Int, floor: Floor, bottle: Bottle, minutes: ShiftMinutes) -> Int? {
+  :figured(shift) =
+    forecast_at(machine_id, lines_of(routes_on(floor)), bottle, minutes) else return none
+  shift.output().bottles
 }
 
 // How long a neighbor rides out a stop with this size, before a table is put in and after.

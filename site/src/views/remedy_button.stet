@@ -1,6 +1,5 @@
 // The offer of a holding table that would keep a neighbor running.
 import icons { Icon }
-import ../rules/arranging { with_pieces }
 import ../rules/remedy { Remedy, Setback, remedy_for }
 import ../rules/spread { Direction }
 import ../rules/stoppage { Stoppage }
@@ -17,6 +16,10 @@ pub view RemedyButton(stoppage: Stoppage, direction: Direction) {
     <button class="small remedy" on.click={apply(remedy)}>
       <Icon name={icons.wrench}/>{describe(remedy)}
     </button>
+    if remedy.gain(stoppage.machine.id, line.floor, stoppage.bottle, document.plan.shift_minutes)
+        is some(gain) {
+      <p class="gain">{promise(gain, stoppage.bottle.name)}</p>
+    }
     for index, setback in remedy.setbacks(nearest.route, document.plan.bottles) key index {
       <p class="muted">{warn_of(setback)}</p>
     }
@@ -38,6 +41,11 @@ fn describe(remedy: Remedy) -> Text {
   "Swap {name} for a table {meters(holding.width)} wide{kept}"
 }
 
+fn promise(gain: Int, size: Str) -> Text {
+  if gain == 0 { return "With it, a shift gains no bottles of {size}." }
+  "With it, a shift makes {gain} more {if gain == 1 { "bottle" } else { "bottles" }} of {size}."
+}
+
 fn warn_of(setback: Setback) -> Text {
   what = if setback.direction == :upstream { "spare room" } else { "reserve" }
   (before, after) = (duration(setback.before), duration(setback.after))
@@ -45,6 +53,6 @@ fn warn_of(setback: Setback) -> Text {
 }
 
 fn apply(remedy: Remedy) {
-  document.rearrange(floor => with_pieces(floor, [remedy.piece()]))
+  document.rearrange(floor => remedy.put_on(floor))
   selection.select(remedy.original.id)
 }

@@ -1,6 +1,7 @@
+import json
 import test_tabs { BrowserTab, css, open_tab }
 import ../rules/plan { Plan }
-import ../rules/samples { holding, line, machine, oval }
+import ../rules/samples { holding, line, machine, older_plan, oval }
 import ./steps { enter, open_plan, rows, select }
 
 with test_tabs
@@ -23,6 +24,64 @@ test "two presses keep the line running through a new roll, and the two tables g
   tab.click("Torn label web, 150 s")
   tab.click("Make Table 8 0.6 m wide")
   expect tab.texts(css(".verdict h2"))[0] == "Filler keeps running"
+}
+
+// The packer makes up 76 s. So a roll then costs 14 s, not 42, and a torn web 74 s, not 102.
+test "a suggested table says what a shift gains, and the shift then makes that many more" {
+  tab = open_tab("/")
+  expect tab.texts(css(".remedy, .gain")) == [
+    "Swap Belt 8 for a table 0.4 m wide",
+    "With it, a shift makes 616 more bottles of 200 ml.",
+    "Swap Belt 15 for a table 0.5 m wide, 90% full",
+    "With it, a shift gains no bottles of 200 ml.",
+  ]
+  tab.click("Swap Belt 8 for a table 0.4 m wide")
+  expect rows(tab)[2].ends_with("14 s, or 2 min 20 s a shift Case packer holds the line back")
+  tab.click("Shift")
+  expect rows(tab)[0].ends_with("56932 98.8%")
+}
+
+test "no table gains a bottle if no machine can catch up" {
+  tab = open_plan(json.decode<Plan>(older_plan))
+  expect tab.texts(css(".gain")) == List.filled(2, "With it, a shift gains no bottles of 200 ml.")
+}
+
+test "a table is still offered on a line that has no figures, and promises nothing" {
+  tab = open_tab("/")
+  tab.click("1 L salon")
+  tab.click("Torn label web, 150 s")
+  expect tab.count(css(".remedy")) == 1 and tab.count(css(".gain")) == 0
+}
+
+fn first_number(text: Str) -> Int? {
+  text.split(' ').list().filter_map(word => word.to_int()).first()
+}
+
+test "whichever table is offered, the Shift tab then gains just what was promised" {
+  set_time_limit(120s)
+  tab = open_tab("/")
+  (size, row) = each(("200 ml", 0), ("400 ml", 1))
+  tab.click(size)
+  tab.click("Shift")
+  enter(tab, "Shift length (minutes)", "300")
+  tab.click("Torn label web, 150 s")
+  var gains = List<Int>()
+  for side in ["downstream", "upstream"] {
+    promised = tab.texts(css(".verdict.{side} .gain"))[0]
+    before = first_number(tab.texts(css("tbody b"))[row]) else panic("it has figures")
+    tab.click(css(".verdict.{side} .remedy"))
+    gain = (first_number(tab.texts(css("tbody b"))[row]) else panic("it has figures")) - before
+    expect promised
+      == (if gain == 0 {
+        "With it, a shift gains no bottles of {size}."
+      } else {
+        "With it, a shift makes {gain} more bottles of {size}."
+      })
+
+    gains.push(gain)
+  }
+
+  expect gains.sum() > 0
 }
 
 test "the page says so when no table would do" {

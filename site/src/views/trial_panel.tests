@@ -11,8 +11,8 @@ with test_tabs
 test "a new label roll stops the filler" {
   tab = open_tab("/")
   expect tab.texts(css(".verdict")) == [
-    "Filler backs up after 48 s The spare room fills, and it stands for 42 s. Swap Belt 8 for a table 0.4 m wide",
-    "Case packer runs dry after 60 s The gap reaches it, and it stands for 90 s. Swap Belt 15 for a table 0.5 m wide, 90% full",
+    "Filler backs up after 48 s The spare room fills, and it stands for 42 s. Swap Belt 8 for a table 0.4 m wide With it, a shift makes 616 more bottles of 200 ml.",
+    "Case packer runs dry after 60 s The gap reaches it, and it stands for 90 s. Swap Belt 15 for a table 0.5 m wide, 90% full With it, a shift gains no bottles of 200 ml.",
   ]
   expect tab.texts(css(".timeline ol li")) == [
     "Unscrambler Keeps running",
