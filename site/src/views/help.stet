@@ -27,6 +27,14 @@ pub view Help(on.close) {
           <b>"Downstream"</b>
           ", even a short stop leaves a gap in the flow. Traveling bottles only delay it. To fill it, keep a holding table partly full."
         </p>
+        <p>
+          <b>"Between stops"</b>
+          ", a machine makes up the time that it stood by running at its top speed, or as fast as the belts allow. A stop costs the most time that any machine can't make up, and that machine holds the line back."
+        </p>
+        <p>
+          <b>"A shift"</b>
+          " loses each typical stop's cost every time it happens. This takes stops as evenly spread and never overlapping, so bunched stops may cost more."
+        </p>
       </section>
       <section>
         <h2>"Keys"</h2>

@@ -51,6 +51,10 @@ test "the help opens and closes" {
   tab.click("How it works")
   expect tab.is_visible("Join it to the nearest open end")
   expect tab.has_text(css("dialog"), "a round or oval bottle may need a little less lane")
+  expect tab.has_text(
+    css("dialog"),
+    "evenly spread and never overlapping, so bunched stops may cost more",
+  )
   tab.click("Close")
   expect not tab.is_visible("Join it to the nearest open end")
 }
