@@ -36,7 +36,7 @@ test "a suggested table says what a shift gains, and the shift then makes that m
     "With it, a shift gains no bottles of 200 ml.",
   ]
   tab.click("Swap Belt 8 for a table 0.4 m wide")
-  expect rows(tab)[2].ends_with("14 s, or 2 min 20 s a shift Case packer holds the line back")
+  expect rows(tab)[2].ends_with("14 s each, 2 min 20 s a shift Case packer holds the line back")
   tab.click("Shift")
   expect rows(tab)[0].ends_with("56932 98.8%")
 }

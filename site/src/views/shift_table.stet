@@ -60,7 +60,7 @@ pub view ShiftTable() {
         }
         "between_stops" => "{row.between_stops.map(duration) else ""}"
         "lost" => "{row.lost.map(duration) else ""}"
-        "made" => <b>"{row.made.map(made => "{made}") else ""}"</b>
+        "made" => if row.made is some(made) { <b>"{made}"</b> }
         "per_thousand" => "{row.per_thousand.map(percentage) else ""}"
         else => "{@table.cell_text(row, field)}"
       }

@@ -98,7 +98,7 @@ view StopCost(row: StopRow) {
       cost = shift.cost(row.machine_id, row.stop.seconds)
       if cost.held_back_by is some(holder) {
         <div class="comparison stopped">
-          "{duration(cost.seconds)}, or {duration(cost.seconds * row.stop.times_a_shift)} a shift"
+          "{duration(cost.seconds)} each, {duration(cost.seconds * row.stop.times_a_shift)} a shift"
           <small>"{holder} holds the line back"</small>
         </div>
       } else {

@@ -11,9 +11,9 @@ test "each typical stop is compared with the room on both sides" {
   tab = open_tab("/")
   expect rows(tab) == [
     "Fallen bottle Unscrambler 20 s 12× No machine Filler keeps running 55 s to spare Nothing",
-    "Cap jam Filler 30 s 4× Unscrambler keeps running 64 s to spare Labeler stands for 30 s 30 s, or 2 min a shift Filler holds the line back",
-    "New label roll Labeler 90 s 10× Filler stands for 42 s Case packer stands for 90 s 42 s, or 7 min a shift Filler holds the line back",
-    "Torn label web Labeler 2 min 30 s 1× Filler stands for 102 s Case packer stands for 2 min 30 s 102 s, or 102 s a shift Filler holds the line back",
+    "Cap jam Filler 30 s 4× Unscrambler keeps running 64 s to spare Labeler stands for 30 s 30 s each, 2 min a shift Filler holds the line back",
+    "New label roll Labeler 90 s 10× Filler stands for 42 s Case packer stands for 90 s 42 s each, 7 min a shift Filler holds the line back",
+    "Torn label web Labeler 2 min 30 s 1× Filler stands for 102 s Case packer stands for 2 min 30 s 102 s each, 102 s a shift Filler holds the line back",
     "Load cartons Case packer 60 s 8× Labeler keeps running 1 s to spare No machine Nothing",
   ]
   tab.click("1 L salon")
@@ -26,11 +26,11 @@ fn costs(tab: BrowserTab) -> List<Text> { tab.texts(css("tbody tr > :nth-child(7
 // The case packer stands as long as the labeler.
 test "with no top speeds, each stop costs its whole length, and a tie goes upstream" {
   expect costs(open_plan(json.decode<Plan>(older_plan))) == [
-    "20 s, or 4 min a shift Unscrambler holds the line back",
-    "30 s, or 2 min a shift Filler holds the line back",
-    "90 s, or 15 min a shift Labeler holds the line back",
-    "2 min 30 s, or 2 min 30 s a shift Labeler holds the line back",
-    "60 s, or 8 min a shift Case packer holds the line back",
+    "20 s each, 4 min a shift Unscrambler holds the line back",
+    "30 s each, 2 min a shift Filler holds the line back",
+    "90 s each, 15 min a shift Labeler holds the line back",
+    "2 min 30 s each, 2 min 30 s a shift Labeler holds the line back",
+    "60 s each, 8 min a shift Case packer holds the line back",
   ]
 }
 
@@ -43,14 +43,14 @@ test "each stop's cost comes from its own line" {
   tab = open_plan(example_without(10))
   expect costs(tab) == [
     "Nothing",
-    "30 s, or 2 min a shift Filler holds the line back",
+    "30 s each, 2 min a shift Filler holds the line back",
     "Nothing",
-    "7 s, or 7 s a shift Case packer holds the line back",
+    "7 s each, 7 s a shift Case packer holds the line back",
     "Nothing",
   ]
   tab.click("1 L salon")
   expect costs(tab)[1..3]
-    == ["30 s, or 2 min a shift Filler holds the line back", "No figure A route is flagged"]
+    == ["30 s each, 2 min a shift Filler holds the line back", "No figure A route is flagged"]
 }
 
 test "a stop is added only once its form is complete, and can then be played and removed" {
