@@ -4,7 +4,8 @@ import ./bottle { BeltSpeed, Bottle }
 import ./example { shampoo_line }
 import ./floor { Floor }
 import ./piece {
-  Belt, Bend, HoldingTable, LaneWidth, Length, Machine, Name, Percent, Piece, Shape, Stop, TableWidth, TimesAShift,
+  Belt, Bend, HoldingTable, LaneWidth, Length, Machine, Name, Percent, Piece, Shape, Stop,
+  TableWidth, TimesAShift,
 }
 import ./plan { Plan }
 import ./pose { Pose, Side }
