@@ -29,6 +29,9 @@ pub fn Bottle.slowest_belt_speed(self) -> Int {
 // The most bottles a minute that a machine can handle. The belts limit it, even with the bottles
 // touching.
 pub fn Bottle.top_rate(self, top_speed: TopSpeed) -> Int {
+  claim result * 100 <= @per_minute * top_speed and result * @length <= @belt_speed * 1000
+  claim (result + 1) * 100 > @per_minute * top_speed or (result + 1) * @length > @belt_speed * 1000
+
   min(@per_minute * top_speed / 100, @belt_mm_per_minute() / @length)
 }
 

@@ -35,6 +35,11 @@ spec fn are_apart(some_routes: [Route], others: [Route]) -> Bool {
 // The first and last machines. A ring ends at the one that it starts from.
 pub fn Line.ends(self) -> (Piece, Piece) { (@routes[0].from, @routes[@routes.size - 1].to) }
 
+// Positions count from 0 in the direction of flow, and there's one more than there are routes.
+pub fn Line.machine_at(self, position: Size) -> read Piece {
+  if position == 0 { @routes[0].from } else { @routes[position - 1].to }
+}
+
 pub fn Line.has(self, machine_id: Int) -> Bool {
   @routes.any(route => route.from.id == machine_id or route.to.id == machine_id)
 }

@@ -49,6 +49,8 @@ pub fn Piece.stops(self) -> List<Stop> {
 }
 
 pub fn Piece.top_speed(self) -> TopSpeed {
+  claim @shape is :machine(machine) and result == machine.top_speed
+
   :machine(machine) = @shape else panic("only a machine has a top speed")
   machine.top_speed
 }
