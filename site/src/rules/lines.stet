@@ -37,6 +37,8 @@ pub fn Line.ends(self) -> (Piece, Piece) { (@routes[0].from, @routes[@routes.siz
 
 // Positions count from 0 in the direction of flow, and there's one more than there are routes.
 pub fn Line.machine_at(self, position: Size) -> read Piece {
+  require position <= @routes.size
+
   if position == 0 { @routes[0].from } else { @routes[position - 1].to }
 }
 

@@ -48,11 +48,9 @@ pub fn Piece.stops(self) -> List<Stop> {
   if @shape is :machine(machine) { machine.stops } else { [] }
 }
 
-pub fn Piece.top_speed(self) -> TopSpeed {
-  claim @shape is :machine(machine) and result == machine.top_speed
-
-  :machine(machine) = @shape else panic("only a machine has a top speed")
-  machine.top_speed
+// Only a machine has one.
+pub fn Piece.top_speed(self) -> TopSpeed? {
+  if @shape is :machine(machine) { machine.top_speed } else { none }
 }
 
 pub fn Piece.name(self) -> Text {

@@ -6,10 +6,12 @@ import ./lines { Line }
 import ./piece { Piece, Stop, StopSeconds }
 import ./plan { ShiftMinutes }
 import ./room { capacity }
+import ./route { Route, never_fork }
+import ./spread { Arrival, Spread, spread_of }
 
 // A machine of the line. `spare` and `reserve` are the totals of all the routes upstream of it, so
 // the room between any two machines is one subtraction.
-data Station { machine: Piece, top_rate: Int, spare: Int, reserve: Int }
+data Station { machine: Piece, top_rate: Int, spare: Size, reserve: Size }
 
 // A typical stop of the machine at this position in the line.
 data LineStop { position: Size, stop: Stop }
@@ -24,7 +26,9 @@ pub type Shift {
 }
   claim are_in_order(@stations, @bottle)
   claim every it in @stops { it.position < @stations.size }
-  claim time_stopped(@stops) < @length and @length > 0
+  claim time_stopped(@stops) < @length
+    and 0 < @length <= 720 * 60
+    and 0 <= @between_stops <= @length
 
   // It's the time that's left, shared among the stops and rounded down.
   claim if times_stopped(@stops) == 0 {
@@ -36,7 +40,7 @@ pub type Shift {
 // Each machine keeps up with the line, and the totals only grow along it.
 spec fn are_in_order(stations: [Station], bottle: Bottle) -> Bool {
   every later, it in stations {
-    it.top_rate >= bottle.per_minute and every earlier in 0..later {
+    bottle.per_minute <= it.top_rate <= 2 * bottle.per_minute and every earlier in 0..later {
       stations[earlier].spare <= it.spare and stations[earlier].reserve <= it.reserve
     }
   }
@@ -94,7 +98,8 @@ spec fn Shift.is_of(self, line: Line, bottle: Bottle, minutes: ShiftMinutes) -> 
 spec fn stand_along(stations: [Station], line: Line, bottle: Bottle) -> Bool {
   stations.size <= line.routes.size + 1 and every at, it in stations {
     it.machine == line.machine_at(at)
-      and it.top_rate == bottle.top_rate(it.machine.top_speed())
+      and it.machine.shape is :machine(machine)
+      and it.top_rate == bottle.top_rate(machine.top_speed)
       and if at > 0 {
         capacity(line.routes[at - 1], bottle) is :counted(room)
           and it.spare == stations[at - 1].spare + room.spare
@@ -105,10 +110,11 @@ spec fn stand_along(stations: [Station], line: Line, bottle: Bottle) -> Bool {
 
 // The typical stops of the line's first `count` machines.
 spec fn stops_before(line: Line, count: Int) -> [LineStop] {
+  decreases max(0, count)
   claim every it in result { it.position < count }
 
-  if not (0 < count <= line.routes.size + 1) { return [] }
-  position = count - 1
+  position = Size.of(count - 1) else return []
+  if position > line.routes.size { return [] }
   stops_before(line, position)
     + line.machine_at(position).stops().map(stop => LineStop { position, stop })
 }
@@ -151,8 +157,9 @@ fn stations_on(line: Line, bottle: Bottle) -> List<Station>? {
   stations
 }
 
-fn station(machine: Piece, bottle: Bottle, spare: Int, reserve: Int) -> Station {
-  Station { machine, top_rate: bottle.top_rate(machine.top_speed()), spare, reserve }
+fn station(machine: Piece, bottle: Bottle, spare: Size, reserve: Size) -> Station {
+  top_speed = machine.top_speed() else panic("a route starts and ends at a machine")
+  Station { machine, top_rate: bottle.top_rate(top_speed), spare, reserve }
 }
 
 fn stops_on(line: Line) -> List<LineStop> {
@@ -170,6 +177,8 @@ fn stops_on(line: Line) -> List<LineStop> {
 
 // How long the machine at `position` stands, when the one at `stopped` stops for this long.
 fn Shift.standing(self, position: Size, stopped: Size, seconds: StopSeconds) -> Int {
+  require position < @stations.size and stopped < @stations.size
+  claim never panics
   claim 0 <= result <= seconds
   claim if position == stopped { result == seconds }
 
@@ -182,10 +191,16 @@ fn Shift.standing(self, position: Size, stopped: Size, seconds: StopSeconds) -> 
   max(0, seconds - @bottle.seconds_for(cushion))
 }
 
-fn Shift.surplus(self, position: Size) -> Int { @stations[position].top_rate - @bottle.per_minute }
+fn Shift.surplus(self, position: Size) -> Int {
+  require position < @stations.size
+
+  @stations[position].top_rate - @bottle.per_minute
+}
 
 // How much of its standing a machine can make up before the next stop.
 fn Shift.made_up(self, position: Size) -> Int {
+  require position < @stations.size
+  claim never panics
   spec ahead = @between_stops * (@stations[position].top_rate - @bottle.per_minute)
   claim result >= 0 and result * @bottle.per_minute <= ahead < (result + 1) * @bottle.per_minute
 
@@ -215,6 +230,8 @@ spec fn Shift.is_worst(
 
 // The seconds that a stop costs, and the position of the machine that holds the line back.
 fn Shift.loss(self, stopped: Size, seconds: StopSeconds) -> (Int, Size?) {
+  require stopped < @stations.size
+  claim never panics
   claim @is_worst(result.0, result.1, @stations.size, stopped, seconds)
 
   // The harm would be to lose more time than the stop took.
@@ -247,9 +264,8 @@ spec fn Shift.catches_up_in(
 
 // A machine that has no surplus makes up nothing, so it never stands for longer than the cost.
 fn Shift.catching_up(self, stopped: Size, seconds: StopSeconds, cost: Int) -> Int {
-  proved require every at in 0..@stations.size {
-    @standing(at, stopped, seconds) - @made_up(at) <= cost
-  }
+  proved require stopped < @stations.size
+    and every at in 0..@stations.size { @standing(at, stopped, seconds) - @made_up(at) <= cost }
 
   claim result >= 0 and @catches_up_in(result, cost, @stations.size, stopped, seconds)
   claim result == 0 or not @catches_up_in(result - 1, cost, @stations.size, stopped, seconds)
@@ -317,4 +333,261 @@ pub fn Shift.output(self) -> Output {
   lost = @stops.sum(it => it.stop.times_a_shift * @loss(it.position, it.stop.seconds).0)
   bottles = (@length - lost) * @bottle.per_minute / 60
   Output { lost, bottles, per_thousand: bottles * 60_000 / (@length * @bottle.per_minute) }
+}
+
+// The count takes a shortcut to how long each machine stands. It gets just what the timeline does,
+// for just the same machines.
+pub proof fn machines_stand_as_in_the_timeline(
+  routes: [Route],
+  line: Line,
+  shift: Shift,
+  minutes: ShiftMinutes,
+  stopped: Size,
+  spread: Spread,
+  seconds: StopSeconds,
+) {
+  require never_fork(routes) and line.is_whole(routes) and stopped <= line.routes.size
+  require forecast(line, shift.bottle, minutes) == :figured(shift)
+  require spread == spread_of(line.machine_at(stopped).id, spread.direction, routes, shift.bottle)
+
+  spec is_upstream = spread.direction == :upstream
+  spec count = if is_upstream { stopped } else { line.routes.size - stopped }
+  claim spread.arrivals.size == count
+  claim every i, arrival in spread.arrivals {
+    shift.agrees_with(
+      arrival,
+      if is_upstream { stopped - 1 - i } else { stopped + 1 + i },
+      stopped,
+      seconds,
+    )
+  }
+
+  reached = spread.arrivals.size
+  if is_upstream {
+    reached_upstream(spread, routes, line, shift, minutes, stopped, min(count, reached))
+    if reached > count {
+      prove spread.arrivals[count].route.to.id == line.routes[0].from.id
+    }
+
+    if reached < count {
+      next = line.routes[stopped - 1 - reached]
+      prove next.to.id == (spread.arrivals.last()?.machine.id else line.machine_at(stopped).id)
+      prove next.from.id != line.machine_at(stopped).id
+      prove capacity(next, shift.bottle) is :counted(_)
+    }
+  } else {
+    reached_downstream(spread, routes, line, shift, minutes, stopped, min(count, reached))
+    if reached > count {
+      prove spread.arrivals[count].route.from.id == line.routes[line.routes.size - 1].to.id
+    }
+
+    if reached < count {
+      next = line.routes[stopped + reached]
+      prove next.from.id == (spread.arrivals.last()?.machine.id else line.machine_at(stopped).id)
+      prove next.to.id != line.machine_at(stopped).id
+      prove capacity(next, shift.bottle) is :counted(_)
+    }
+  }
+}
+
+spec fn Shift.agrees_with(
+  self,
+  arrival: Arrival,
+  position: Int,
+  stopped: Size,
+  seconds: StopSeconds,
+) -> Bool {
+  0 <= position < @stations.size
+    and arrival.machine.id == @stations[position].machine.id
+    and (arrival.halt(seconds, @bottle)?.length else 0) == @standing(position, stopped, seconds)
+}
+
+proof fn reached_upstream(
+  spread: Spread,
+  routes: [Route],
+  line: Line,
+  shift: Shift,
+  minutes: ShiftMinutes,
+  stopped: Size,
+  count: Size,
+) {
+  require never_fork(routes) and line.is_whole(routes) and stopped <= line.routes.size
+  require shift.is_of(line, shift.bottle, minutes)
+  require spread == spread_of(line.machine_at(stopped).id, spread.direction, routes, shift.bottle)
+  require spread.direction == :upstream and count <= stopped and count <= spread.arrivals.size
+  claim every i in 0..count {
+    spread.arrivals[i].route == line.routes[stopped - 1 - i]
+      and spread.arrivals[i].cushion
+        == shift.stations[stopped].spare - shift.stations[stopped - 1 - i].spare
+  }
+
+  if count > 0 {
+    reached_upstream(spread, routes, line, shift, minutes, stopped, count - 1)
+  }
+}
+
+proof fn reached_downstream(
+  spread: Spread,
+  routes: [Route],
+  line: Line,
+  shift: Shift,
+  minutes: ShiftMinutes,
+  stopped: Size,
+  count: Size,
+) {
+  require never_fork(routes) and line.is_whole(routes) and stopped <= line.routes.size
+  require shift.is_of(line, shift.bottle, minutes)
+  require spread == spread_of(line.machine_at(stopped).id, spread.direction, routes, shift.bottle)
+  require spread.direction == :downstream
+    and stopped + count <= line.routes.size
+    and count <= spread.arrivals.size
+  claim every i in 0..count {
+    spread.arrivals[i].route == line.routes[stopped + i]
+      and spread.arrivals[i].cushion
+        == shift.stations[stopped + 1 + i].reserve - shift.stations[stopped].reserve
+  }
+
+  if count > 0 {
+    reached_downstream(spread, routes, line, shift, minutes, stopped, count - 1)
+  }
+}
+
+// How long the machine at `position` stands in all, through these stops.
+spec fn Shift.time_standing(self, position: Size, stops: [LineStop]) -> Int {
+  stops.sum(it => it.stop.times_a_shift * @standing(position, it.position, it.stop.seconds))
+}
+
+// The harm would be to promise more bottles than one of the machines could handle, at its top rate,
+// in the part of the shift that it isn't standing.
+pub proof fn no_machine_is_asked_for_too_much(shift: Shift, position: Size) {
+  require position < shift.stations.size
+
+  spec working = shift.length - shift.time_standing(position, shift.stops)
+  claim shift.output().bottles * 60 <= shift.stations[position].top_rate * working
+
+  standing_is_lost_or_made_up(shift, position, shift.stops)
+  times = times_stopped(shift.stops)
+  prove times * shift.between_stops <= working
+  (made_up, surplus) = (shift.made_up(position), shift.surplus(position))
+  prove times * (made_up * shift.bottle.per_minute) <= times * (shift.between_stops * surplus)
+  prove times * shift.between_stops * surplus <= working * surplus
+}
+
+proof fn standing_is_lost_or_made_up(shift: Shift, position: Size, stops: [LineStop]) {
+  require position < shift.stations.size and every it in stops { it.position < shift.stations.size }
+
+  spec stood = shift.time_standing(position, stops)
+  claim stood <= time_stopped(stops)
+  claim stood <= shift.time_lost(stops) + times_stopped(stops) * shift.made_up(position)
+
+  if stops.last() is some(last) {
+    standing_is_lost_or_made_up(shift, position, stops[..stops.size - 1])
+    (times, seconds) = (last.stop.times_a_shift, last.stop.seconds)
+    prove times * shift.standing(position, last.position, seconds)
+      <= times * shift.loss(last.position, seconds).0 + times * shift.made_up(position)
+    prove times_stopped(stops) == times_stopped(stops[..stops.size - 1]) + times
+  }
+}
+
+// It has the same stops, and nowhere less top speed, spare room or reserve.
+pub spec fn is_no_worse(better: Line, line: Line, bottle: Bottle) -> Bool {
+  better.routes.size == line.routes.size
+    and better.is_ring() == line.is_ring()
+    and (every at in 0..=line.routes.size {
+      better.machine_at(at).stops() == line.machine_at(at).stops()
+        and better.machine_at(at).top_speed() is some(faster)
+        and line.machine_at(at).top_speed() is some(speed)
+        and faster >= speed
+    })
+    and every at, route in line.routes {
+      if capacity(route, bottle) is :counted(room) {
+        capacity(better.routes[at], bottle) is :counted(more)
+          and more.spare >= room.spare
+          and more.reserve >= room.reserve
+      }
+    }
+}
+
+// The harm would be to talk someone out of a table, or a faster machine, that can only help.
+pub proof fn more_room_or_speed_never_makes_fewer(
+  line: Line,
+  better: Line,
+  bottle: Bottle,
+  minutes: ShiftMinutes,
+) {
+  require is_no_worse(better, line, bottle)
+  claim if forecast(line, bottle, minutes) returns :figured(before)
+      and forecast(better, bottle, minutes) returns refigured {
+    refigured is :figured(after) and after.output().bottles >= before.output().bottles
+  }
+
+  have_the_same_stops(line, better, bottle, line.routes.size + 1)
+  if forecast(line, bottle, minutes) returns :figured(before)
+      and forecast(better, bottle, minutes) returns :figured(after) {
+    prove every later in 0..before.stations.size {
+      every earlier in 0..=later { has_no_less_room(after, before, earlier, later) }
+    } by {
+      room_adds_up(line, better, before, after, minutes, earlier, later)
+    }
+
+    prove every one in before.stops {
+      after.loss(one.position, one.stop.seconds).0 <= before.loss(one.position, one.stop.seconds).0
+    } by {
+      a_stop_costs_no_more(before, after, one.position, one.stop.seconds)
+    }
+
+    sum_le(
+      before.stops,
+      it => it.stop.times_a_shift * after.loss(it.position, it.stop.seconds).0,
+      it => it.stop.times_a_shift * before.loss(it.position, it.stop.seconds).0,
+    )
+  }
+}
+
+proof fn have_the_same_stops(line: Line, better: Line, bottle: Bottle, count: Size) {
+  require is_no_worse(better, line, bottle)
+  claim stops_before(better, count) == stops_before(line, count)
+
+  if count > 0 { have_the_same_stops(line, better, bottle, count - 1) }
+}
+
+spec fn has_no_less_room(after: Shift, before: Shift, earlier: Int, later: Int) -> Bool {
+  (a, b) = (after.stations, before.stations)
+  0 <= earlier <= later < min(a.size, b.size)
+    and a[later].spare - a[earlier].spare >= b[later].spare - b[earlier].spare
+    and a[later].reserve - a[earlier].reserve >= b[later].reserve - b[earlier].reserve
+}
+
+proof fn room_adds_up(
+  line: Line,
+  better: Line,
+  before: Shift,
+  after: Shift,
+  minutes: ShiftMinutes,
+  earlier: Size,
+  later: Size,
+) {
+  require is_no_worse(better, line, before.bottle) and earlier <= later <= line.routes.size
+  require before.is_of(line, before.bottle, minutes) and after.is_of(better, before.bottle, minutes)
+  claim has_no_less_room(after, before, earlier, later)
+
+  if earlier < later {
+    room_adds_up(line, better, before, after, minutes, earlier, later - 1)
+  }
+}
+
+proof fn a_stop_costs_no_more(before: Shift, after: Shift, stopped: Size, seconds: StopSeconds) {
+  require after.bottle == before.bottle and after.between_stops == before.between_stops
+  require stopped < before.stations.size and after.stations.size == before.stations.size
+  require every later, it in before.stations {
+    after.stations[later].top_rate >= it.top_rate
+      and every earlier in 0..=later { has_no_less_room(after, before, earlier, later) }
+  }
+
+  claim after.loss(stopped, seconds).0 <= before.loss(stopped, seconds).0
+
+  if after.loss(stopped, seconds).1 is some(holder) {
+    prove after.made_up(holder) >= before.made_up(holder)
+    prove after.standing(holder, stopped, seconds) <= before.standing(holder, stopped, seconds)
+  }
 }
