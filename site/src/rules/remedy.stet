@@ -309,6 +309,16 @@ pub fn Remedy.gain(
   bottle: Bottle,
   minutes: ShiftMinutes,
 ) -> Int? {
+  spec today = forecast_at(machine_id, lines_of(routes_on(floor)), bottle, minutes)
+  claim (result is none) == (today is :no_figures(_))
+
+  // The harm would be a table that's bought for a figure that the page then doesn't show.
+  claim if result is some(gain) and @put_on(floor) returns mended {
+    today is :figured(before)
+      and forecast_at(machine_id, lines_of(routes_on(mended)), bottle, minutes) is :figured(after)
+      and after.output().bottles == before.output().bottles + gain
+  }
+
   before = try bottles_made(machine_id, floor, bottle, minutes)
   mended = @put_on(floor) catch _ { panic("a table has the ends of the piece that it replaces") }
   after = bottles_made(machine_id, mended, bottle, minutes) else panic("a table flags no route")

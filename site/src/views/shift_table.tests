@@ -1,10 +1,12 @@
 import json
 import test_tabs { BrowserTab, css, open_blank_tab, open_tab }
+import ../rules/bottle { Bottle }
 import ../rules/example { shampoo_line }
 import ../rules/floor { Floor }
+import ../rules/piece { Machine, Stop }
 import ../rules/plan { Plan }
 import ../rules/samples {
-  bend, example_without, line, machine, older_plan, oval, two_fast_machines,
+  belt, bend, example_without, line, machine, older_plan, oval, two_fast_machines,
 }
 import ./steps { enter, open_plan, rows, select }
 
@@ -134,4 +136,20 @@ test "a file with a top speed or a shift length that's out of range isn't opened
   }
 
   expect tab.is_disabled("Undo")
+}
+
+// There are 200 stops, 186 s apart, so each machine makes up 18 s of a stop of 30.
+test "a full floor is figured for the most sizes and the longest shift" {
+  set_time_limit(120s)
+  stops: List<Stop> = [Stop { cause: "Jam", seconds: 30, times_a_shift: 1 }]
+  floor = line(List.filled_by(200, i => :machine(Machine {
+    name: "M{i}",
+    length: 1000,
+    stops,
+    top_speed: 110,
+  })))
+
+  bottles = List.filled_by(12, i => Bottle { ..oval, name: "Size {i}" })
+  expect shift_rows(open_plan(Plan { floor, bottles, shift_minutes: 720 }))
+    == List.filled_by(12, i => "M0 → M199 Size {i} 3 min 6 s 40 min 81600 94.4%")
 }
