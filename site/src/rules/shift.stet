@@ -167,8 +167,6 @@ fn stops_on(line: Line) -> List<LineStop> {
 
   var stops = List<LineStop>()
   for position in 0..=line.routes.size {
-    invariant stops == stops_before(line, position)
-
     stops += line.machine_at(position).stops().map(stop => LineStop { position, stop })
   }
 
@@ -239,8 +237,6 @@ fn Shift.loss(self, stopped: Size, seconds: StopSeconds) -> (Int, Size?) {
 
   var most = 0, holder: Size? = none
   for position in 0..@stations.size {
-    invariant 0 <= most <= seconds and @is_worst(most, holder, position, stopped, seconds)
-
     beyond = @standing(position, stopped, seconds) - @made_up(position)
     if beyond > most { (most, holder) = (beyond, position) }
   }
@@ -277,7 +273,6 @@ fn Shift.catching_up(self, stopped: Size, seconds: StopSeconds, cost: Int) -> In
   for position in 0..@stations.size {
     invariant 0 <= longest <= @between_stops
     invariant @catches_up_in(longest, cost, position, stopped, seconds)
-    invariant longest == 0 or not @catches_up_in(longest - 1, cost, position, stopped, seconds)
 
     behind = @standing(position, stopped, seconds) - cost
     if behind > 0 {
@@ -362,6 +357,8 @@ pub proof fn machines_stand_as_in_the_timeline(
     )
   }
 
+  // To go further, the spread would need a route beyond the line's end. To stop short, it would
+  // need a flagged route or a ring.
   reached = spread.arrivals.size
   if is_upstream {
     reached_upstream(spread, routes, line, shift, minutes, stopped, min(count, reached))
@@ -373,7 +370,6 @@ pub proof fn machines_stand_as_in_the_timeline(
       next = line.routes[stopped - 1 - reached]
       prove next.to.id == (spread.arrivals.last()?.machine.id else line.machine_at(stopped).id)
       prove next.from.id != line.machine_at(stopped).id
-      prove capacity(next, shift.bottle) is :counted(_)
     }
   } else {
     reached_downstream(spread, routes, line, shift, minutes, stopped, min(count, reached))
@@ -384,8 +380,6 @@ pub proof fn machines_stand_as_in_the_timeline(
     if reached < count {
       next = line.routes[stopped + reached]
       prove next.from.id == (spread.arrivals.last()?.machine.id else line.machine_at(stopped).id)
-      prove next.to.id != line.machine_at(stopped).id
-      prove capacity(next, shift.bottle) is :counted(_)
     }
   }
 }
@@ -466,6 +460,8 @@ pub proof fn no_machine_is_asked_for_too_much(shift: Shift, position: Size) {
   claim shift.output().bottles * 60 <= shift.stations[position].top_rate * working
 
   standing_is_lost_or_made_up(shift, position, shift.stops)
+
+  // It only makes up time between stops, and it's working for all of that.
   times = times_stopped(shift.stops)
   prove times * shift.between_stops <= working
   (made_up, surplus) = (shift.made_up(position), shift.surplus(position))
@@ -485,7 +481,6 @@ proof fn standing_is_lost_or_made_up(shift: Shift, position: Size, stops: [LineS
     (times, seconds) = (last.stop.times_a_shift, last.stop.seconds)
     prove times * shift.standing(position, last.position, seconds)
       <= times * shift.loss(last.position, seconds).0 + times * shift.made_up(position)
-    prove times_stopped(stops) == times_stopped(stops[..stops.size - 1]) + times
   }
 }
 
@@ -586,6 +581,7 @@ proof fn a_stop_costs_no_more(before: Shift, after: Shift, stopped: Size, second
 
   claim after.loss(stopped, seconds).0 <= before.loss(stopped, seconds).0
 
+  // Whichever machine holds the line back now made up no more before, and stood no less.
   if after.loss(stopped, seconds).1 is some(holder) {
     prove after.made_up(holder) >= before.made_up(holder)
     prove after.standing(holder, stopped, seconds) <= before.standing(holder, stopped, seconds)
