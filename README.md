@@ -1,6 +1,6 @@
 # Conveyor Room for Bottles
 
-A web page that turns a filling line's layout into the seconds that each machine can stop before its neighbors must stop too. It opens on a shampoo line whose filler backs up 48 seconds into a 90-second change of label roll.
+A web page that turns a filling line's layout into the seconds that each machine can stop before its neighbors must stop too, and into the bottles that a shift makes. It opens on a shampoo line whose filler backs up 48 seconds into a 90-second change of label roll.
 
 It's written in Stet, whose pages are experimental, and has only been tried in Chromium. There's no server. The plan is saved in the browser, and can be downloaded and opened as a file.
 
@@ -12,8 +12,8 @@ It's written in Stet, whose pages are experimental, and has only been tried in C
 
 - **Lay out the line.** Drag machines, belts, bends and holding tables onto the floor, where outlets snap to inlets. Or select a piece, and press a kind to add one after it. When a piece is inserted or resized, everything downstream moves along and stays joined.
 - **Choose a bottle size.** Each route between two machines shows its spare room, and how long that takes to fill.
-- **Stop a machine.** The timeline shows when the stop reaches the others, and Play shows the bottles queueing and running out. Where a neighbor has to stop, one press puts in a holding table that keeps it running, if one fits. The page says first if that would leave another size worse off.
-- **Read the tables** for the typical stops, the count for every size, and the pieces to order, which download as CSV. Its cells are separated by semicolons, for Excel in Brazil, and its sizes have decimal points, as on the page.
+- **Stop a machine.** The timeline shows when the stop reaches the others, and Play shows the bottles queueing and running out. Where a neighbor has to stop, one press puts in a holding table that keeps it running, if one fits. The page says first how many bottles a shift would gain by it, and if it would leave another size worse off. The trial also gives the stop's cost, who holds the line back, and the time to catch up.
+- **Read the tables** for the typical stops and their costs, what a shift makes, the count for every size, and the pieces to order, which download as CSV. Its cells are separated by semicolons, for Excel in Brazil, and its sizes have decimal points, as on the page.
 
 ## Rules and limits that the owner has settled
 
@@ -62,14 +62,19 @@ That takes each bottle as a rectangle, so a round or oval bottle may need a litt
 These are proved too:
 
 - **A stop reaches every joined machine,** once in each direction, until a flagged route or the end of the line (spread.stet, stoppage.stet). Each gets the sum of the routes on the way, and a row of the timeline. It's said to keep running exactly when the spare room covers the stop, or downstream the reserve, and on a ring only when both do. Otherwise the start and the length of its halt err on the safe side of the count, by under a second. The end is their sum, so it can be out by that much either way.
-- **A verdict is about the next machine, and comes from the route between the two,** unless the stop comes round a ring and halts it from the other side. Its seconds to spare are rounded down. With no reserve, the next machine downstream stands for the whole stop, however long the belts are. The totals for a shift are only tested.
+- **A verdict is about the next machine, and comes from the route between the two,** unless the stop comes round a ring and halts it from the other side. Its seconds to spare are rounded down. With no reserve, the next machine downstream stands for the whole stop, however long the belts are.
 - **The order lists just the routes' conveyors that aren't on site,** with each part once, at its own sizes and in the right quantity (order.stet, route.stet). Sorting and wording the list, and the CSV file, are only tested.
 - **A row of the order has a "Check" exactly when one of its pieces is too narrow for a size of the plan, or is among those found to overlap** (order.stet). How overlaps are found is below. It has just the sizes that can't pass, in the plan's order, and just its own ordered pieces that overlap. A piece with both faults counts once among those that need checking. The words, that the page passes in every size and every overlap, and that the list and the file print them, are only tested.
 - **A suggested table covers the stop** (remedy.stet). Once it's put in, the route is still joined, and has lost no spare room or reserve for the chosen size. It overlaps no other piece. Wherever another size would ride out a shorter stop than before, that's listed, with both times. Which of several tables is offered, and that the floor accepts it, are only tested.
 - **If a table is needed and none is offered, none would do.** That covers every width and every reserve, in place of any one belt or table of the route, at that piece's length and lane, and giving up no spare room or reserve.
+- **Each route is on exactly one line, and a line stops only where its routes do** (lines.stet). Finding which line a given machine is on is only tested.
+- **A shift's figures follow the count above** (shift.stet, bottle.stet). That's the top rates, the time between stops, each cost, who holds the line back, catching up, the time lost, the bottles and their share. The machines that are counted, and how long each stands, are the timeline's. A line gets figures exactly when none of the three reasons applies, and otherwise the first that does. No stop costs more than its length, and catching up never takes longer than the time between stops. A stop's total for a shift, in Typical stops, is only tested.
+- **No line is promised more bottles than one of its machines could handle,** at its top rate, in the part of the shift that it isn't standing.
+- **More spare room, reserve or top speed never lowers the bottles made.** That compares two lines that have the same stops, size and shift, where no route or machine of the second has less of any of the three.
+- **A table's promise is the shift's bottles with the table in, less those without** (remedy.stet). It's worked out on the floor that the press makes, and there's none exactly when the line has no figures. That the Shift tab then shows that many more, and that the gain is never negative, are only tested.
 - **Comparing two pieces never misses an overlap** (footprint.stet). That's to the millimeter, with a bend as a quarter of a ring, and every pair on the floor is compared. The widths of machines and frames are the page's own assumptions. That pieces which are apart aren't flagged is only tested, and two bends whose curved frames come within 2 mm may be.
 
-**All else is only tested:** snapping and splicing, saving, undo, files, the animation, and all that the page shows. The page tests compare its figures with ones worked out by hand. A belt's spare room is also compared with a model that moves each bottle, the suggested tables with a search of every size on generated layouts, the overlaps with outlines that are slid together, the flags and the order's marks with a model that judges each piece by itself, and the edits with a line that's laid afresh.
+**All else is only tested:** snapping and splicing, saving, undo, files, the animation, and all that the page shows. The page tests compare its figures with ones worked out by hand. A belt's spare room is also compared with a model that moves each bottle, the suggested tables with a search of every size on generated layouts, the overlaps with outlines that are slid together, the flags and the order's marks with a model that judges each piece by itself, the costs and the shift with a model that reads the timeline, and the edits with a line that's laid afresh.
 
 **Checked as the page runs:** a plan that's saved or opened has to keep the limits on its sizes and counts, and have no fork or merge, or it isn't read.
 
@@ -86,6 +91,10 @@ These are proved too:
 - A suggested table is sized for the chosen bottle and stop, and may not cover that stop for the other sizes. Its width goes up in steps of 100 mm, unless only one in between would fit.
 - On a line that's laid out as a ring, a stop goes round once each way, and the two ways are timed separately. A machine that's halted from both sides, or from neither, has two rows in the timeline. Resizing or inserting a piece opens the ring.
 - A drag that finds no place that the floor allows, as on a full floor, says why at the drop. One that's given up says nothing.
+- The Shift tab gives a ring as "A → A", and has no row for a machine that's on no route.
+- A stop happens as many times a shift as was entered, whatever the shift's length.
+- A table's gain comes from the line's typical stops, even if the table was sized for some other stop in the trial.
+- Keeping a table fuller trades spare room for reserve, so that can lower the bottles made.
 - A new straight piece is cut to fit a gap, unless that's under 100 mm. Join closes those.
 - The floor's keys act on the selected piece, and do nothing while another piece has the focus. With nothing selected, they pan and zoom.
 - Undo goes back 200 steps, and lasts until a reload, or until another tab changes the plan. So the page asks before the example, an empty floor or a file replaces a plan that's been worked on.

@@ -45,6 +45,8 @@ pub fn Piece.is_machine(self) -> Bool {
 }
 
 pub fn Piece.stops(self) -> List<Stop> {
+  claim if @shape is :machine(machine) { result == machine.stops } else { result.is_empty() }
+
   if @shape is :machine(machine) { machine.stops } else { [] }
 }
 
