@@ -8,6 +8,10 @@ It's written in Stet, whose pages are experimental, and has only been tried in C
     stet prove --thorough
     stet test --thorough --scripts   # needs Node 22.15 or later, and Chromium
 
+## Open question for the owner
+
+**What should a shift make when a machine is rated below a size's rate,** such as a labeler rated at 100 on the 200 ml size, which runs at 120? For now the rating is kept, and that line gets no shift figures for that size, with the machine named. Counting on with a surplus below 0 would promise 46300 bottles from a labeler that can handle 46050, and would have a 90-second stop cost 218. To get figures, lower the size's rate to the rating. Slowing the line automatically would change its room counts and timeline too.
+
 ## Using it
 
 - **Lay out the line.** Drag machines, belts, bends and holding tables onto the floor, where outlets snap to inlets. Or select a piece, and press a kind to add one after it. When a piece is inserted or resized, everything downstream moves along and stays joined.
@@ -28,22 +32,26 @@ It's written in Stet, whose pages are experimental, and has only been tried in C
 
 Each machine has a top speed, 100 to 200% of a size's rate, and the plan has a shift length, 60 to 720 minutes. New machines get 100%, and older plans open with 100% and 480 minutes. Clearing the floor keeps the shift length.
 
+A machine may also have a rated speed, from its nameplate. "Rated speed (bottles/min)" takes 1 to 3000, or is left empty for none. New machines, the example's and those in older plans have none. It doesn't change the room counts, the verdicts, the timeline, Play, the order or which table is offered.
+
 A line is a chain of machines joined by routes. Each line is figured separately for each size, and each step is rounded down to whole seconds or bottles, except for catching up.
 
-- A machine's *top rate* is its percentage of the rate, but no more than the belts carry with bottles touching. Its *surplus* is that less the rate.
+- A machine's *top rate* is the least of its percentage of the rate, what the belts carry with bottles touching, and its rated speed if it has one. Its *surplus* is that less the rate.
 - The *time between stops* is the shift, less the time that the line's typical stops take, divided by how many times they happen. With none, it's the whole shift. A trial doesn't change it.
 - A machine can make up (time between stops × surplus ÷ rate) seconds.
 - A stop's *cost* is the most seconds that any machine stands, as in the timeline, beyond what it can make up, and is never negative. If it's above 0, that machine *holds the line back*. In a tie, it's the one furthest upstream.
 - *Catching up* takes the longest that any machine needs for the seconds that it stood beyond the cost: those seconds × rate ÷ surplus, rounded up. If none stood longer than the cost, it's 0.
 - A shift loses each typical stop's cost every time it happens, and makes bottles at the rate for the rest. Their share of a shift without stops is rounded down to a tenth of a percent.
 
-A line has none of these figures for a size if it has a flagged route, is a ring, or its typical stops take the whole shift or more. The page gives the first reason that applies. A machine on no route has none either.
+A line has none of these figures for a size if it has a flagged route, is a ring, its typical stops take the whole shift or more, or one of its machines is rated below the size's rate. The page gives the first reason that applies, and of several such machines names the one furthest upstream. A machine on no route has none either.
 
 These must always hold:
 
 - A line is never promised more bottles than any one of its machines could handle, at its top rate, in the part of the shift that it isn't standing.
 - More spare room, reserve or top speed, with all else the same, never lowers the bottles made.
 - A suggested table gains exactly the bottles that it promised.
+- A rated speed never raises a top rate, and a plan with none is figured from its top speeds and belts alone.
+- Raising a rated speed, or emptying it, never lowers the bottles made.
 
 ## The rules, and what's proved
 
