@@ -40,7 +40,8 @@
 .inspector > button { margin-top: 0.15rem }
 .inspector label { gap: 0.1rem; color: var(--muted-foreground); font-size: 0.78rem }
 .inspector > .field { width: 5.8rem }
-.inspector > .field.roomy { width: 11rem }
+.inspector > .field.roomy { flex: 1 1 7rem; max-width: 11rem }
+.inspector > .field.rated { width: 9.5rem }
 .inspector .field input { width: 100%; color: var(--foreground) }
 .inspector input:invalid { border-color: var(--destructive) }
 .inspector > .on-site { display: grid; grid-template: auto 2rem / auto; place-items: center; margin-bottom: 1.1rem }

@@ -11,12 +11,20 @@ pub type Percent = Int where 0 <= it <= 100, "Use 0 to 100%."
 pub type StopSeconds = Int where 1 <= it <= 3600, "Use 1 to 3600 seconds."
 pub type TimesAShift = Int where 0 <= it <= 500, "Use 0 to 500 times."
 pub type TopSpeed = Int where 100 <= it <= 200, "Use 100 to 200%."
+pub type RatedSpeed = Int where 1 <= it <= 3000, "Use 1 to 3000 bottles a minute."
 
 // Something that typically halts a machine, such as a new roll of labels.
 pub data Stop { cause: Name, seconds: StopSeconds, times_a_shift: TimesAShift }
 
-// `top_speed` is a percentage of the rate of whichever size is being filled.
-pub data Machine { name: Name, length: Length, stops: List<Stop> = [], top_speed: TopSpeed = 100 }
+// `top_speed` is a percentage of the rate of whichever size is being filled. `rated_speed` is the
+// bottles a minute on its nameplate, which is the same for every size.
+pub data Machine {
+  name: Name,
+  length: Length,
+  stops: List<Stop> = [],
+  top_speed: TopSpeed = 100,
+  rated_speed: RatedSpeed? = none,
+}
 
 pub data Belt { length: Length }
 

@@ -1,5 +1,5 @@
 import ./example { shampoo_line }
-import ./samples { older_plan }
+import ./samples { older_plan, rated, unrated_plan }
 
 test "a plan reads back as it was saved" {
   expect json.try_decode<Plan>(json.encode(shampoo_line())) == shampoo_line()
@@ -31,4 +31,13 @@ test "an older plan opens with every machine at 100% and a shift of 480 minutes"
     bottles: shampoo_line().bottles,
     shift_minutes: 480,
   }
+}
+
+test "a rated speed reads back as it was saved" {
+  plan = rated(shampoo_line(), "Labeler", each(1, 122, 3000))
+  expect plan != shampoo_line() and json.try_decode<Plan>(json.encode(plan)) == plan
+}
+
+test "a plan from before there were rated speeds has none, and keeps all else" {
+  expect json.try_decode<Plan>(unrated_plan) == Plan { ..shampoo_line(), shift_minutes: 240 }
 }

@@ -4,7 +4,7 @@ import ./bottle { BeltSpeed, Bottle }
 import ./example { shampoo_line }
 import ./floor { Floor }
 import ./piece {
-  Belt, Bend, HoldingTable, LaneWidth, Length, Machine, Name, Percent, Piece, Shape, Stop,
+  Belt, Bend, HoldingTable, LaneWidth, Length, Machine, Name, Percent, Piece, RatedSpeed, Shape, Stop,
   TableWidth, TimesAShift,
 }
 import ./plan { Plan }
@@ -35,6 +35,15 @@ pub fn changed(floor: Floor, id: Int, change: fn(edit Piece)) -> Floor {
   var pieces = floor.pieces
   change(edit pieces[id - 1])
   Floor.from_pieces(pieces)
+}
+
+pub fn rated(plan: Plan, name: Str, speed: RatedSpeed?) -> Plan {
+  var pieces = plan.floor.pieces
+  for edit piece in pieces {
+    if edit piece.shape is :machine(it) and it.name == name { it.rated_speed = speed }
+  }
+
+  Plan { ..plan, floor: Floor.from_pieces(pieces) }
 }
 
 // The gap is left open.
@@ -101,6 +110,9 @@ pub fn with_snug_lanes(edit rng: Rng, floor: Floor, bottle: Bottle) -> Floor {
 
 // The example, as the page saved it before machines had top speeds and the plan had a shift.
 pub const older_plan: Str = embed "older_plan.json"
+
+// The example with a shift of 240 minutes, as the page saved it before there were rated speeds.
+pub const unrated_plan: Str = embed "unrated_plan.json"
 
 // Machine A, a 6 m belt and machine B, both at 200%, in a shift of an hour. B stops for 100 s.
 pub fn two_fast_machines(belt_speed: BeltSpeed, times_a_shift: TimesAShift) -> Plan {

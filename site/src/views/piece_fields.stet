@@ -1,7 +1,7 @@
 // The fields for a piece's sizes. Each field's type turns down a value that's out of range.
 import ../rules/piece {
-  Belt, Bend, HoldingTable, LaneWidth, Length, Machine, Name, Percent, Piece, Radius, TableWidth,
-  TopSpeed,
+  Belt, Bend, HoldingTable, LaneWidth, Length, Machine, Name, Percent, Piece, Radius, RatedSpeed,
+  TableWidth, TopSpeed,
 }
 import ../state/selection { reshape }
 import ./field { Field, limits_of }
@@ -51,6 +51,14 @@ view MachineFields(machine: Machine) {
       inputmode="numeric"
       value={machine.top_speed}
       on.change={reshape(:machine(Machine { ..machine, top_speed: value }))}
+    />
+  </Field>
+  <Field class="rated" label="Rated speed (bottles/min)" limits={limits_of<RatedSpeed>()}>
+    <input
+      data-tip="The most that its nameplate allows, for every size. Leave it empty for none"
+      inputmode="numeric"
+      value={machine.rated_speed}
+      on.change={reshape(:machine(Machine { ..machine, rated_speed: value }))}
     />
   </Field>
 }

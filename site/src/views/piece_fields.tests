@@ -1,5 +1,10 @@
-import test_tabs { css, open_tab, wait }
-import ./steps { enter, example_labels, grab_at, pixel, route_labels, select }
+import json
+import test_tabs { css, open_blank_tab, open_tab, wait }
+import ../rules/example { shampoo_line }
+import ../rules/samples { rated, unrated_plan }
+import ./steps {
+  enter, example_labels, grab_at, open_plan, pixel, rated_field, route_labels, rows, select,
+}
 
 with test_tabs
 
@@ -97,4 +102,83 @@ test "a top speed that's out of range is refused with the limits" {
   tab.type("Top speed (%)", each("99", "201"))
   tab.press("enter")
   expect tab.has_text(css("#notices"), "Use 100 to 200%.") and tab.is_disabled("Undo")
+}
+
+test "a rated speed is kept through a reload, a new length and a file, by its own machine alone" {
+  set_time_limit(120s)
+  tab = open_tab("/")
+  select(tab, "Labeler")
+  expect tab.value(rated_field) == ""
+  enter(tab, rated_field, "122")
+  tab.reload()
+  select(tab, "Labeler")
+  expect tab.value(rated_field) == "122"
+  enter(tab, "Length (mm)", "2500")
+  expect tab.value(rated_field) == "122"
+
+  tab.click("Plan")
+  tab.click("Download this plan")
+  other = open_tab("/", browser: "laptop")
+  other.add_file("plan.json", "application/json", tab.downloads()[0].text().bytes)
+  other.drop_files(css("#floor"), ["plan.json"])
+  for (name, shown) in [
+    ("Unscrambler", ""), ("Filler", ""), ("Case packer", ""), ("Labeler", "122"),
+  ] {
+    select(other, name)
+    expect other.value(rated_field) == shown
+  }
+
+  other.click("Add machine")
+  expect other.value(rated_field) == ""
+}
+
+test "a rated speed that isn't a whole number in range is refused, and the machine keeps its own" {
+  set_time_limit(120s)
+  (speed, shown) = each((none, ""), (some(122), "122"))
+  tab = open_plan(rated(shampoo_line(), "Labeler", speed))
+  select(tab, "Labeler")
+  for entry in ["0", "3001", "122.5", "fast"] {
+    tab.type(rated_field, entry)
+    tab.press("enter")
+    expect tab.has_text(css("#notices"), "Use 1 to 3000 bottles a minute.")
+    tab.press("tab")
+    expect tab.value(rated_field) == shown and tab.is_disabled("Undo")
+    tab.click("Dismiss")
+    expect not tab.has_text(css("#notices"), "Use 1 to 3000")
+  }
+}
+
+test "a file with a rated speed that's out of range isn't opened" {
+  tab = open_tab("/")
+  good = json.encode(rated(shampoo_line(), "Labeler", 122))
+  for bad in ["0", "3001", "122.5"] {
+    text = good.replace("\"rated_speed\":122", "\"rated_speed\":{bad}")
+    tab.add_file("{bad}.json", "application/json", text.bytes)
+    tab.drop_files(css("#floor"), ["{bad}.json"])
+    expect tab.is_visible("{bad}.json isn't a plan that this page can open.")
+  }
+
+  expect tab.is_disabled("Undo")
+}
+
+test "a plan that was saved or downloaded before there were rated speeds opens as it was" {
+  set_time_limit(120s)
+  tab = open_blank_tab()
+  is_file = each(false, true)
+  if not is_file { tab.store(:local, "plan", unrated_plan) }
+  tab.visit("/")
+  if is_file {
+    tab.add_file("unrated.json", "application/json", unrated_plan.bytes)
+    tab.drop_files(css("#floor"), ["unrated.json"])
+  }
+
+  for (name, percent) in [
+    ("Unscrambler", 120), ("Filler", 100), ("Labeler", 125), ("Case packer", 110),
+  ] {
+    select(tab, name)
+    expect tab.value("Top speed (%)") == "{percent}" and tab.value(rated_field) == ""
+  }
+
+  tab.click("Shift")
+  expect tab.value("Shift length (minutes)") == "240" and rows(tab)[0].ends_with("26830 93.1%")
 }

@@ -40,6 +40,8 @@ pub fn rows(tab: BrowserTab) -> List<Text> { tab.texts(css("tbody tr")) }
 
 pub const example_labels: List<Text> = ["188 spare · 94 s", "96 spare · 48 s", "123 spare · 61 s"]
 
+pub const rated_field = "Rated speed (bottles/min)"
+
 pub fn select(tab: BrowserTab, name: Str) {
   tab.press_in(css(".piece[aria-label='{name}']"), "enter")
 }
