@@ -1,6 +1,6 @@
 // A size of bottle, and how fast the line runs while it's filling that size.
 import fields
-import ./piece { Name, TopSpeed }
+import ./piece { Name, RatedSpeed, TopSpeed }
 
 pub type BottleSize = Int where 10 <= it <= 300, "Use 10 to 300 mm."
 pub type Rate = Int where 1 <= it <= 1500, "Use 1 to 1500 bottles a minute."
@@ -27,12 +27,16 @@ pub fn Bottle.slowest_belt_speed(self) -> Int {
 }
 
 // The most bottles a minute that a machine can handle. The belts limit it, even with the bottles
-// touching.
-pub fn Bottle.top_rate(self, top_speed: TopSpeed) -> Int {
+// touching, and so does its nameplate.
+pub fn Bottle.top_rate(self, top_speed: TopSpeed, rated_speed: RatedSpeed?) -> Int {
   claim result * 100 <= @per_minute * top_speed and result * @length <= @belt_speed * 1000
-  claim (result + 1) * 100 > @per_minute * top_speed or (result + 1) * @length > @belt_speed * 1000
+  claim if rated_speed is some(rated) { result <= rated }
+  claim (result + 1) * 100 > @per_minute * top_speed
+    or (result + 1) * @length > @belt_speed * 1000
+    or rated_speed is some(rated) and result == rated
 
-  min(@per_minute * top_speed / 100, @belt_mm_per_minute() / @length)
+  unrated = min(@per_minute * top_speed / 100, @belt_mm_per_minute() / @length)
+  if rated_speed is some(rated) { min(unrated, rated) } else { unrated }
 }
 
 // How many whole seconds a machine can run on this many bottles, or on room for this many.

@@ -63,6 +63,12 @@ pub fn Piece.top_speed(self) -> TopSpeed? {
   if @shape is :machine(machine) { machine.top_speed } else { none }
 }
 
+pub fn Piece.rated_speed(self) -> RatedSpeed? {
+  claim if @shape is :machine(machine) { result == machine.rated_speed } else { result is none }
+
+  if @shape is :machine(machine) { machine.rated_speed } else { none }
+}
+
 pub fn Piece.name(self) -> Text {
   match @shape {
     :machine(machine) => machine.name

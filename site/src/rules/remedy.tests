@@ -5,7 +5,8 @@ import ./piece { StopSeconds }
 import ./pose { Pose }
 import ./route { routes_on }
 import ./samples {
-  belt, bend, drawn_bottle, drawn_line, holding, line, machine, oval, with_drawn_stops,
+  belt, bend, drawn_bottle, drawn_line, holding, line, machine, oval, with_drawn_ratings,
+  with_drawn_stops,
 }
 import ./spread { spread_of }
 
@@ -169,8 +170,9 @@ test "on drawn lines, a table never costs a bottle, and gains just what it promi
 
   // A run goes on until a table has gained something.
   for _ in 0..1000 {
-    floor = with_drawn_stops(edit rng, drawn_line(edit rng, machines: rng.between(2, 4)))
+    unrated = with_drawn_stops(edit rng, drawn_line(edit rng, machines: rng.between(2, 4)))
     (bottle, minutes) = (drawn_bottle(edit rng), rng.between(60, 720))
+    floor = with_drawn_ratings(edit rng, unrated, bottle)
     routes = routes_on(floor)
     (route, direction) = (routes[rng.below(routes.size)], Direction.all[rng.below(2)])
     remedy = remedy_for(route, direction, rng.between(1, 300), bottle, floor) else continue

@@ -126,6 +126,23 @@ pub fn two_fast_machines(belt_speed: BeltSpeed, times_a_shift: TimesAShift) -> P
   Plan { floor, bottles: [bottle], shift_minutes: 60 }
 }
 
+// Rates about half of the machines, mostly at the size's rate or a little over, and now and then under.
+pub fn with_drawn_ratings(edit rng: Rng, floor: Floor, bottle: Bottle) -> Floor {
+  var pieces = floor.pieces
+  rate = bottle.per_minute
+  for edit piece in pieces {
+    if edit piece.shape is :machine(it) and rng.chance(0.5) {
+      it.rated_speed = match rng.below(8) {
+        0 => rng.between(1, rate)
+        1 => rng.between(1, 3000)
+        else => rate + rng.below(rate / 4 + 2)
+      }
+    }
+  }
+
+  Floor.from_pieces(pieces)
+}
+
 // Gives each machine a top speed, which is often just 100%, and up to three typical stops.
 pub fn with_drawn_stops(edit rng: Rng, floor: Floor) -> Floor {
   var pieces = floor.pieces

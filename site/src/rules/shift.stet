@@ -24,7 +24,10 @@ pub type Shift {
   stops: List<LineStop>,
   pub readonly between_stops: Int,
 }
-  claim are_in_order(@stations, @bottle)
+  claim are_in_order(@stations)
+
+  // Each machine keeps up with the line.
+  claim every it in @stations { @bottle.per_minute <= it.top_rate <= 2 * @bottle.per_minute }
   claim every it in @stops { it.position < @stations.size }
   claim time_stopped(@stops) < @length
     and 0 < @length <= 720 * 60
@@ -37,10 +40,10 @@ pub type Shift {
     @between_stops == (@length - time_stopped(@stops)) / times_stopped(@stops)
   }
 
-// Each machine keeps up with the line, and the totals only grow along it.
-spec fn are_in_order(stations: [Station], bottle: Bottle) -> Bool {
+// The totals only grow along the line.
+spec fn are_in_order(stations: [Station]) -> Bool {
   every later, it in stations {
-    bottle.per_minute <= it.top_rate <= 2 * bottle.per_minute and every earlier in 0..later {
+    every earlier in 0..later {
       stations[earlier].spare <= it.spare and stations[earlier].reserve <= it.reserve
     }
   }
@@ -52,11 +55,25 @@ spec fn time_stopped(stops: [LineStop]) -> Int {
   stops.sum(it => it.stop.times_a_shift * it.stop.seconds)
 }
 
-pub table NoFigures | reason: Str {
-  no_route          | "The machine is on no route"
-  flagged           | "A route is flagged"
-  ring              | "The line is a ring"
-  always_stopped    | "The stops take the whole shift"
+pub type NoFigures = no_route | flagged | ring | always_stopped | too_slow(machine: Text)
+
+pub fn NoFigures.reason(self) -> Text {
+  match self {
+    :no_route => "The machine is on no route"
+    :flagged => "A route is flagged"
+    :ring => "The line is a ring"
+    :always_stopped => "The stops take the whole shift"
+    :too_slow(machine) => "{machine} is rated below this size's rate"
+  }
+}
+
+spec fn is_too_slow(machine: Piece, bottle: Bottle) -> Bool {
+  machine.rated_speed() is some(rated) and rated < bottle.per_minute
+}
+
+// None of the line's first `count` machines is rated below the size's rate.
+spec fn keep_up(line: Line, count: Int, bottle: Bottle) -> Bool {
+  every at in 0..=line.routes.size { at >= count or not is_too_slow(line.machine_at(at), bottle) }
 }
 
 pub type Forecast = figured(Shift) | no_figures(NoFigures)
@@ -72,7 +89,18 @@ pub fn forecast(line: Line, bottle: Bottle, minutes: ShiftMinutes) -> Forecast {
     :no_figures(:ring) => not is_flagged and is_ring
     :no_figures(:always_stopped) =>
       not is_flagged and not is_ring and time_stopped(typical) >= minutes * 60
-    :figured(shift) => not is_flagged and not is_ring and shift.is_of(line, bottle, minutes)
+    :no_figures(:too_slow(name)) => not is_flagged
+      and not is_ring
+      and time_stopped(typical) < minutes * 60
+      and any at in 0..=line.routes.size {
+        line.machine_at(at).name() == name
+          and is_too_slow(line.machine_at(at), bottle)
+          and keep_up(line, at, bottle)
+      }
+    :figured(shift) => not is_flagged
+      and not is_ring
+      and keep_up(line, line.routes.size + 1, bottle)
+      and shift.is_of(line, bottle, minutes)
   }
 
   stations = stations_on(line, bottle) else return :no_figures(:flagged)
@@ -81,6 +109,13 @@ pub fn forecast(line: Line, bottle: Bottle, minutes: ShiftMinutes) -> Forecast {
   (length, stops) = (minutes * 60, stops_on(line))
   running = length - stops.sum(it => it.stop.times_a_shift * it.stop.seconds)
   if running <= 0 { return :no_figures(:always_stopped) }
+
+  // The count has the line at the size's rate whenever no time is being lost, so it would promise
+  // more bottles than a slower machine can handle.
+  if stations.find_where(it => it.top_rate < bottle.per_minute) is some(position) {
+    return :no_figures(:too_slow(stations[position].machine.name()))
+  }
+
   times = stops.sum(it => it.stop.times_a_shift)
   between_stops = if times == 0 { length } else { running / times }
   :figured(Shift { bottle, length, stations, stops, between_stops })
@@ -99,7 +134,7 @@ spec fn stand_along(stations: [Station], line: Line, bottle: Bottle) -> Bool {
   stations.size <= line.routes.size + 1 and every at, it in stations {
     it.machine == line.machine_at(at)
       and it.machine.shape is :machine(machine)
-      and it.top_rate == bottle.top_rate(machine.top_speed)
+      and it.top_rate == bottle.top_rate(machine.top_speed, machine.rated_speed)
       and if at > 0 {
         capacity(line.routes[at - 1], bottle) is :counted(room)
           and it.spare == stations[at - 1].spare + room.spare
@@ -141,13 +176,13 @@ fn stations_on(line: Line, bottle: Bottle) -> List<Station>? {
   claim if result is some(stations) {
     stations.size == line.routes.size + 1
       and stand_along(stations, line, bottle)
-      and are_in_order(stations, bottle)
+      and are_in_order(stations)
   }
 
   var stations: List<Station> = [station(line.routes[0].from, bottle, 0, 0)]
   for at, route in line.routes {
     invariant stations.size == at + 1 and stand_along(stations, line, bottle)
-    invariant if at > 0 { are_in_order(stations, bottle) }
+    invariant are_in_order(stations)
 
     :counted(room) = capacity(route, bottle) else return none
     (spare, reserve) = (stations[at].spare + room.spare, stations[at].reserve + room.reserve)
@@ -159,7 +194,7 @@ fn stations_on(line: Line, bottle: Bottle) -> List<Station>? {
 
 fn station(machine: Piece, bottle: Bottle, spare: Size, reserve: Size) -> Station {
   top_speed = machine.top_speed() else panic("a route starts and ends at a machine")
-  Station { machine, top_rate: bottle.top_rate(top_speed), spare, reserve }
+  Station { machine, top_rate: bottle.top_rate(top_speed, machine.rated_speed()), spare, reserve }
 }
 
 fn stops_on(line: Line) -> List<LineStop> {

@@ -6,7 +6,8 @@ import ./piece { Machine }
 import ./plan { Plan }
 import ./route { routes_on }
 import ./samples {
-  bend, drawn_bottle, drawn_line, line, machine, oval, two_fast_machines, with_drawn_stops,
+  bend, drawn_bottle, drawn_line, line, machine, oval, rated, two_fast_machines, with_drawn_ratings,
+  with_drawn_stops,
 }
 import ./stoppage { Stoppage }
 
@@ -51,6 +52,27 @@ test "the first reason that applies is given" {
     == :no_figures(:no_route)
 }
 
+test "a rated speed lowers a top rate, and never raises one" {
+  (speed, top_rate) =
+    each((none, 150), (some(120), 120), (some(149), 149), (some(151), 150), (some(3000), 150))
+  expect shift_on(rated(shampoo_line(), "Labeler", speed)).stations.map(it => it.top_rate)
+    == [144, 120, top_rate, 132]
+}
+
+// With no stops, no time is lost, so the count would promise all 3900 bottles.
+test "a machine that's rated below the rate leaves its line no figures, if no other reason does" {
+  (name, speed) = (each("A", "B"), each(1, 64))
+  expect forecast_on(rated(two_fast_machines(12, each(0, 20)), name, speed))
+    == :no_figures(:too_slow(name))
+  expect forecast_on(rated(two_fast_machines(6, 20), name, speed)) == :no_figures(:flagged)
+  expect forecast_on(rated(two_fast_machines(12, 36), name, speed)) == :no_figures(:always_stopped)
+}
+
+test "of two machines that are rated too low, the one further upstream is named" {
+  plan = rated(rated(shampoo_line(), "Filler", 119), "Case packer", 60)
+  expect forecast_on(plan) == :no_figures(:too_slow("Filler"))
+}
+
 // A plain model of the owner's rules, for a floor that's one line. It reads who stands off the
 // timeline, and counts up to each answer where the code divides.
 data Model { floor: Floor, bottle: Bottle, between_stops: Int }
@@ -60,7 +82,8 @@ fn Model.top_rate(self, machine_id: Int) -> Int {
     (@floor.piece(machine_id) else panic("it's on the floor")).shape else panic("it's a machine")
   var rate = 0
   while (rate + 1) * 100 <= it.top_speed * @bottle.per_minute
-      and (rate + 1) * @bottle.length <= @bottle.belt_speed * 1000 {
+      and (rate + 1) * @bottle.length <= @bottle.belt_speed * 1000
+      and it.rated_speed != rate {
     rate += 1
   }
 
@@ -110,6 +133,12 @@ fn check_against_model(plan: Plan) -> Bool {
   }
 
   model = Model { floor: plan.floor, bottle, between_stops: running / max(1, happenings.size) }
+  if plan.floor.machines().first_where(it => model.top_rate(it.id) < bottle.per_minute)
+      is some(slow) {
+    expect forecast_on(plan) == :no_figures(:too_slow(slow.name()))
+    return false
+  }
+
   shift = shift_on(plan)
   var lost = 0
   for piece in plan.floor.machines() {
@@ -135,7 +164,9 @@ test "on drawn lines, the figures match a plain model that reads the timeline" (
   for _ in 0..100 {
     floor = with_drawn_stops(edit rng, drawn_line(edit rng, machines: rng.between(2, 5)))
     plan = Plan { floor, bottles: [drawn_bottle(edit rng)], shift_minutes: rng.between(60, 720) }
-    has_figures = check_against_model(plan)
+    ratings = with_drawn_ratings(edit rng, floor, plan.bottles[0])
+    _ = check_against_model(plan)
+    has_figures = check_against_model(Plan { ..plan, floor: ratings })
     if has_figures { break }
   }
 

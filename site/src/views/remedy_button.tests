@@ -2,7 +2,7 @@ import json
 import test_tabs { BrowserTab, css, open_tab }
 import ../rules/plan { Plan }
 import ../rules/samples { holding, line, machine, older_plan, oval }
-import ./steps { enter, open_plan, rows, select }
+import ./steps { enter, open_plan, rated_field, rows, select }
 
 with test_tabs
 
@@ -39,6 +39,27 @@ test "a suggested table says what a shift gains, and the shift then makes that m
   expect rows(tab)[2].ends_with("14 s each, 2 min 20 s a shift Case packer holds the line back")
   tab.click("Shift")
   expect rows(tab)[0].ends_with("56932 98.8%")
+}
+
+test "a rated speed changes what each table gains, and not which tables are offered" {
+  set_time_limit(120s)
+  tab = open_tab("/")
+  tab.click("Shift")
+  select(tab, "Case packer")
+  enter(tab, rated_field, "119")
+  expect tab.texts(css(".remedy, .gain"))
+    == ["Swap Belt 8 for a table 0.4 m wide", "Swap Belt 15 for a table 0.5 m wide, 90% full"]
+
+  enter(tab, rated_field, "124")
+  expect tab.texts(css("tbody b"))[0] == "55250"
+  expect tab.texts(css(".remedy, .gain")) == [
+    "Swap Belt 8 for a table 0.4 m wide",
+    "With it, a shift gains no bottles of 200 ml.",
+    "Swap Belt 15 for a table 0.5 m wide, 90% full",
+    "With it, a shift makes 506 more bottles of 200 ml.",
+  ]
+  tab.click("Swap Belt 15 for a table 0.5 m wide, 90% full")
+  expect tab.texts(css("tbody b"))[0] == "55756"
 }
 
 test "no table gains a bottle if no machine can catch up" {

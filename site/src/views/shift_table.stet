@@ -77,7 +77,7 @@ fn row_for(joined: Line, bottle: Bottle, minutes: ShiftMinutes) -> ShiftRow {
   }
 
   match forecast(joined, bottle, minutes) {
-    :no_figures(why) => ShiftRow { ..row, reason: why.reason }
+    :no_figures(why) => ShiftRow { ..row, reason: why.reason() }
     :figured(shift) => {
       output = shift.output()
       ShiftRow {

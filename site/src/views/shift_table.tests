@@ -6,9 +6,9 @@ import ../rules/floor { Floor }
 import ../rules/piece { Machine, Stop }
 import ../rules/plan { Plan }
 import ../rules/samples {
-  belt, bend, example_without, line, machine, older_plan, oval, two_fast_machines,
+  belt, bend, example_without, line, machine, older_plan, oval, rated, two_fast_machines,
 }
-import ./steps { enter, open_plan, rows, select }
+import ./steps { enter, open_plan, rated_field, rows, select }
 
 with test_tabs
 
@@ -35,6 +35,78 @@ test "a slower labeler makes fewer bottles, until that's undone" {
   expect shift_rows(tab)[0].ends_with("55524 96.3%")
   tab.click("Undo")
   expect tab.value("Top speed (%)") == "125" and rows(tab)[0].ends_with("56316 97.7%")
+}
+
+fn made(tab: BrowserTab) -> List<Text> { tab.texts(css("tbody b")) }
+
+test "one rated speed is right for each size, and can be emptied and brought back" {
+  set_time_limit(120s)
+  tab = open_tab("/")
+  select(tab, "Labeler")
+  enter(tab, rated_field, "122")
+  expect shift_rows(tab) == [
+    "Unscrambler → Case packer 200 ml 12 min 48 s 17 min 18 s 55524 96.3%",
+    "Unscrambler → Case packer 400 ml 12 min 48 s 10 min 42 s 46930 97.7%",
+    "Unscrambler → Case packer 1 L salon A route is flagged",
+  ]
+  enter(tab, rated_field, "")
+  expect made(tab) == ["56316", "46930"] and not tab.screen().contains("Use 1 to 3000")
+  tab.click("Undo")
+  expect tab.value(rated_field) == "122" and made(tab) == ["55524", "46930"]
+  tab.click("Undo")
+  expect tab.value(rated_field) == "" and made(tab) == ["56316", "46930"]
+}
+
+test "a labeler that's rated at the rate makes up nothing, and a high rating changes nothing" {
+  tab = open_tab("/")
+  tab.click("Shift")
+  select(tab, "Labeler")
+  for (speed, figures) in [(120, "55260 95.9%"), (150, "56316 97.7%"), (3000, "56316 97.7%")] {
+    enter(tab, rated_field, "{speed}")
+    expect rows(tab)[0].ends_with(figures)
+  }
+}
+
+test "a filler's rated speed counts only once its top speed is over it" {
+  set_time_limit(120s)
+  tab = open_tab("/")
+  (stops, shifts) = (rows(tab), shift_rows(tab))
+  select(tab, "Filler")
+  enter(tab, rated_field, "122")
+  expect rows(tab) == shifts
+  tab.click("Typical stops")
+  expect rows(tab) == stops
+
+  enter(tab, "Top speed (%)", "200")
+  expect rows(tab)[1].ends_with("18 s each, 72 s a shift Filler holds the line back")
+  tab.click("400 ml")
+  expect rows(tab)[1].starts_with("Cap jam") and rows(tab)[1].ends_with(" Nothing")
+  shown = shift_rows(tab)
+  expect shown[0].ends_with("56676 98.3%") and shown[1].ends_with("47643 99.2%")
+}
+
+test "the belts or a rated speed limit a fast machine, whichever is less" {
+  (speed, figures) = each((150, "80 s 11 min 3185 81.6%"), (100, "80 s 19 min 2665 68.3%"))
+  plan = rated(two_fast_machines(12, 20), "B", speed)
+  expect shift_rows(open_plan(plan)) == ["A → B Long {figures}"]
+}
+
+// At 100 a minute, the labeler just keeps up with the 400 ml, and loses all 1170 s that it stands.
+test "a size that's too fast for a machine's rating has no figures, and the others keep theirs" {
+  tab = open_tab("/")
+  select(tab, "Labeler")
+  enter(tab, rated_field, "100")
+  expect shift_rows(tab) == [
+    "Unscrambler → Case packer 200 ml Labeler is rated below this size's rate",
+    "Unscrambler → Case packer 400 ml 12 min 48 s 19 min 30 s 46050 95.9%",
+    "Unscrambler → Case packer 1 L salon A route is flagged",
+  ]
+}
+
+test "a machine that's rated too low leaves another line's figures alone" {
+  shown = shift_rows(open_plan(rated(example_without(10), "Labeler", 119)))
+  expect shown[0] == "Unscrambler → Filler 200 ml 29 min 37 s 2 min 57360 99.5%"
+  expect shown[3] == "Labeler → Case packer 200 ml Labeler is rated below this size's rate"
 }
 
 test "a plan that was saved or downloaded before there were top speeds loses every stop in full" {

@@ -93,7 +93,7 @@ fn describe(outcome: Outcome) -> (Text, Text) {
 
 view StopCost(row: StopRow) {
   match line.forecast_for(row.machine_id) {
-    :no_figures(why) => <div class="comparison alone">"No figure"<small>{why.reason}</small></div>
+    :no_figures(why) => <div class="comparison alone">"No figure"<small>{why.reason()}</small></div>
     :figured(shift) => {
       cost = shift.cost(row.machine_id, row.stop.seconds)
       if cost.held_back_by is some(holder) {

@@ -1,8 +1,9 @@
 import json
 import test_tabs { BrowserTab, css, open_tab }
+import ../rules/example { shampoo_line }
 import ../rules/piece { Machine, Stop }
 import ../rules/plan { Plan }
-import ../rules/samples { example_without, line, older_plan, oval, two_fast_machines }
+import ../rules/samples { example_without, line, older_plan, oval, rated, two_fast_machines }
 import ./steps { open_plan, rows, select }
 
 with test_tabs
@@ -37,6 +38,14 @@ test "with no top speeds, each stop costs its whole length, and a tie goes upstr
 test "a stop has no cost to show if its machine is on no route, or its line has no figures" {
   expect costs(open_plan(example_without(17)))[4] == "No figure The machine is on no route"
   expect costs(open_plan(two_fast_machines(12, 36))) == ["No figure The stops take the whole shift"]
+}
+
+test "a stop's cost follows a rated speed, and there's none if that's below the rate" {
+  (speed, shown) = each(
+    (122, "78 s each, 13 min a shift Labeler holds the line back"),
+    (119, "No figure Labeler is rated below this size's rate"),
+  )
+  expect costs(open_plan(rated(shampoo_line(), "Labeler", speed)))[2] == shown
 }
 
 test "each stop's cost comes from its own line" {

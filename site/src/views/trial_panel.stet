@@ -75,7 +75,7 @@ view Verdict(stoppage: Stoppage, direction: Direction) {
 
 view TrialCost(machine_id: Int) {
   (headline, detail) = match line.forecast_for(machine_id) {
-    :no_figures(why) => ("No figure for its cost", "{why.reason}.")
+    :no_figures(why) => ("No figure for its cost", "{why.reason()}.")
     :figured(shift) => describe_cost(shift.cost(machine_id, trial.seconds))
   }
 

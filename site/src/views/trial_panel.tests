@@ -1,8 +1,8 @@
 import test_tabs { BrowserTab, css, open_tab, wait }
 import ../rules/piece { Machine, Stop }
 import ../rules/plan { Plan }
-import ../rules/samples { bend, example_without, line, machine, oval, two_fast_machines }
-import ./steps { enter, open_plan, rows, select }
+import ../rules/samples { bend, example_without, line, machine, oval, rated, two_fast_machines }
+import ./steps { enter, open_plan, rated_field, rows, select }
 
 with test_tabs
 
@@ -106,6 +106,25 @@ test "a slower labeler holds the line back itself, and the timeline is as before
   expect tab.texts(css(".timeline ol li")) == timeline
 }
 
+test "a rated speed changes the trial's cost for each size, and nothing else in the trial" {
+  set_time_limit(120s)
+  tab = open_tab("/")
+  unmoved = css(".timeline ol li, .verdict h2, .remedy, .route-label")
+  before = tab.texts(unmoved)
+  select(tab, "Labeler")
+  for (speed, shown) in [
+    (119, "No figure for its cost Labeler is rated below this size's rate."),
+    (120, "This stop costs 90 s Labeler holds the line back. There's nothing to catch up."),
+    (122, "This stop costs 78 s Labeler holds the line back. Catching up takes 12 min."),
+  ] {
+    enter(tab, rated_field, "{speed}")
+    expect cost_shown(tab) == shown and tab.texts(unmoved) == before
+  }
+
+  tab.click("400 ml")
+  expect cost_shown(tab).starts_with("This stop costs 42 s Filler holds the line back.")
+}
+
 test "the trial's cost follows the belts' speed, or says why there's none" {
   (plan, shown) = each(
     (
@@ -115,6 +134,10 @@ test "the trial's cost follows the belts' speed, or says why there's none" {
     (
       two_fast_machines(7, 20),
       "This stop costs 94 s B holds the line back. Catching up takes 78 s.",
+    ),
+    (
+      rated(two_fast_machines(12, 20), "B", 100),
+      "This stop costs 57 s B holds the line back. Catching up takes 80 s.",
     ),
     (two_fast_machines(6, 20), "No figure for its cost A route is flagged."),
     (two_fast_machines(12, 36), "No figure for its cost The stops take the whole shift."),
