@@ -32,6 +32,10 @@ pub view Help(on.close) {
           ", a machine makes up the time that it stood by running at its top speed, or as fast as the belts allow. A stop costs the most time that any machine can't make up, and that machine holds the line back."
         </p>
         <p>
+          <b>"A rated speed"</b>
+          " is the bottles a minute on a machine's nameplate, and can be left empty. The machine never runs faster than that, whatever its top speed. If it's below a size's rate, the line can't keep up, and has no costs or shift figures for that size."
+        </p>
+        <p>
           <b>"A shift"</b>
           " loses each typical stop's cost every time it happens. This takes stops as evenly spread and never overlapping, so bunched stops may cost more."
         </p>

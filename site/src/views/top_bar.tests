@@ -53,6 +53,10 @@ test "the help opens and closes" {
   expect tab.has_text(css("dialog"), "a round or oval bottle may need a little less lane")
   expect tab.has_text(
     css("dialog"),
+    "A rated speed is the bottles a minute on a machine's nameplate",
+  )
+  expect tab.has_text(
+    css("dialog"),
     "evenly spread and never overlapping, so bunched stops may cost more",
   )
   tab.click("Close")
