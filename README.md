@@ -76,9 +76,10 @@ These are proved too:
 - **A suggested table covers the stop** (remedy.stet). Once it's put in, the route is still joined, and has lost no spare room or reserve for the chosen size. It overlaps no other piece. Wherever another size would ride out a shorter stop than before, that's listed, with both times. Which of several tables is offered, and that the floor accepts it, are only tested.
 - **If a table is needed and none is offered, none would do.** That covers every width and every reserve, in place of any one belt or table of the route, at that piece's length and lane, and giving up no spare room or reserve.
 - **Each route is on exactly one line, and a line stops only where its routes do** (lines.stet). Finding which line a given machine is on is only tested.
-- **A shift's figures follow the count above** (shift.stet, bottle.stet). That's the top rates, the time between stops, each cost, who holds the line back, catching up, the time lost, the bottles and their share. The machines that are counted, and how long each stands, are the timeline's. A line gets figures exactly when none of the three reasons applies, and otherwise the first that does. No stop costs more than its length, and catching up never takes longer than the time between stops. A stop's total for a shift, in Typical stops, is only tested.
-- **No line is promised more bottles than one of its machines could handle,** at its top rate, in the part of the shift that it isn't standing.
-- **More spare room, reserve or top speed never lowers the bottles made.** That compares two lines that have the same stops, size and shift, where no route or machine of the second has less of any of the three.
+- **A shift's figures follow the count above** (shift.stet, bottle.stet). That's the top rates, the time between stops, each cost, who holds the line back, catching up, the time lost, the bottles and their share. The machines that are counted, and how long each stands, are the timeline's. A line gets figures exactly when none of the four reasons applies, and otherwise the first that does. A machine that's named as rated too low is so, and none upstream of it is. No stop costs more than its length, and catching up never takes longer than the time between stops. A stop's total for a shift, in Typical stops, is only tested.
+- **No line is promised more bottles than one of its machines could handle,** at its top rate or at its rated speed, in the part of the shift that it isn't standing.
+- **More spare room, reserve, top speed or rated speed never lowers the bottles made,** nor takes a line's figures away. That compares two lines that have the same stops, size and shift, where no route or machine of the second has less of any of the four. An empty rated speed counts as the highest.
+- **On a line with no rated speeds, each top rate is the lesser of the percentage and what the belts carry,** and no machine is called rated too low. That an older plan opens with none is only tested.
 - **A table's promise is the shift's bottles with the table in, less those without** (remedy.stet). It's worked out on the floor that the press makes, and there's none exactly when the line has no figures. That the Shift tab then shows that many more, and that the gain is never negative, are only tested.
 - **Comparing two pieces never misses an overlap** (footprint.stet). That's to the millimeter, with a bend as a quarter of a ring, and every pair on the floor is compared. The widths of machines and frames are the page's own assumptions. That pieces which are apart aren't flagged is only tested, and two bends whose curved frames come within 2 mm may be.
 
@@ -100,6 +101,7 @@ These are proved too:
 - On a line that's laid out as a ring, a stop goes round once each way, and the two ways are timed separately. A machine that's halted from both sides, or from neither, has two rows in the timeline. Resizing or inserting a piece opens the ring.
 - A drag that finds no place that the floor allows, as on a full floor, says why at the drop. One that's given up says nothing.
 - The Shift tab gives a ring as "A → A", and has no row for a machine that's on no route.
+- With a machine rated below a size's rate, the verdicts and the timeline still take the line as running at that rate, and a table is still offered, with no gain given.
 - A stop happens as many times a shift as was entered, whatever the shift's length.
 - A table's gain comes from the line's typical stops, even if the table was sized for some other stop in the trial.
 - Keeping a table fuller trades spare room for reserve, so that can lower the bottles made.

@@ -4,8 +4,8 @@ import ./bottle { BeltSpeed, Bottle }
 import ./example { shampoo_line }
 import ./floor { Floor }
 import ./piece {
-  Belt, Bend, HoldingTable, LaneWidth, Length, Machine, Name, Percent, Piece, RatedSpeed, Shape, Stop,
-  TableWidth, TimesAShift,
+  Belt, Bend, HoldingTable, LaneWidth, Length, Machine, Name, Percent, Piece, RatedSpeed, Shape,
+  Stop, TableWidth, TimesAShift,
 }
 import ./plan { Plan }
 import ./pose { Pose, Side }
@@ -126,7 +126,8 @@ pub fn two_fast_machines(belt_speed: BeltSpeed, times_a_shift: TimesAShift) -> P
   Plan { floor, bottles: [bottle], shift_minutes: 60 }
 }
 
-// Rates about half of the machines, mostly at the size's rate or a little over, and now and then under.
+// Rates about half of the machines, mostly at the size's rate or a little over, and now and then
+// under.
 pub fn with_drawn_ratings(edit rng: Rng, floor: Floor, bottle: Bottle) -> Floor {
   var pieces = floor.pieces
   rate = bottle.per_minute

@@ -113,6 +113,8 @@ pub fn forecast(line: Line, bottle: Bottle, minutes: ShiftMinutes) -> Forecast {
   // The count has the line at the size's rate whenever no time is being lost, so it would promise
   // more bottles than a slower machine can handle.
   if stations.find_where(it => it.top_rate < bottle.per_minute) is some(position) {
+    prove is_too_slow(line.machine_at(position), bottle) and keep_up(line, position, bottle)
+    prove line.machine_at(position).name() == stations[position].machine.name()
     return :no_figures(:too_slow(stations[position].machine.name()))
   }
 
@@ -179,10 +181,18 @@ fn stations_on(line: Line, bottle: Bottle) -> List<Station>? {
       and are_in_order(stations)
   }
 
+  // The belts carry the rate, so only a rated speed can leave a machine short of it.
+  claim if result is some(stations) {
+    every it in stations {
+      (it.top_rate < bottle.per_minute) == is_too_slow(it.machine, bottle)
+    }
+  }
+
   var stations: List<Station> = [station(line.routes[0].from, bottle, 0, 0)]
   for at, route in line.routes {
     invariant stations.size == at + 1 and stand_along(stations, line, bottle)
     invariant are_in_order(stations)
+    invariant if at > 0 { bottle.per_minute * bottle.length <= bottle.belt_mm_per_minute() }
 
     :counted(room) = capacity(route, bottle) else return none
     (spare, reserve) = (stations[at].spare + room.spare, stations[at].reserve + room.reserve)
@@ -504,6 +514,51 @@ pub proof fn no_machine_is_asked_for_too_much(shift: Shift, position: Size) {
   prove times * shift.between_stops * surplus <= working * surplus
 }
 
+// The same harm, measured by the nameplate itself, however low that is.
+pub proof fn no_nameplate_is_exceeded(
+  line: Line,
+  bottle: Bottle,
+  minutes: ShiftMinutes,
+  position: Size,
+) {
+  require position <= line.routes.size
+  claim if forecast(line, bottle, minutes) returns :figured(shift)
+      and line.machine_at(position).rated_speed() is some(rated) {
+    shift.output().bottles * 60
+      <= rated * (minutes * 60 - shift.time_standing(position, shift.stops))
+  }
+
+  if forecast(line, bottle, minutes) returns :figured(shift) {
+    no_machine_is_asked_for_too_much(shift, position)
+    standing_is_lost_or_made_up(shift, position, shift.stops)
+    if line.machine_at(position).rated_speed() is some(rated) {
+      (top_rate, working) = (
+        shift.stations[position].top_rate,
+        shift.length - shift.time_standing(position, shift.stops),
+      )
+      prove top_rate <= rated and working > 0
+      prove top_rate * working <= rated * working
+    }
+  }
+}
+
+// The harm would be to change the figures of someone who has entered no rated speed.
+pub proof fn an_unrated_line_has_only_its_other_limits(
+  line: Line,
+  bottle: Bottle,
+  minutes: ShiftMinutes,
+) {
+  require every at in 0..=line.routes.size { line.machine_at(at).rated_speed() is none }
+  claim forecast(line, bottle, minutes) is not :no_figures(:too_slow(_))
+  claim if forecast(line, bottle, minutes) returns :figured(shift) {
+    every it in shift.stations {
+      it.machine.top_speed() is some(percent)
+        and it.top_rate
+          == min(bottle.per_minute * percent / 100, bottle.belt_speed * 1000 / bottle.length)
+    }
+  }
+}
+
 proof fn standing_is_lost_or_made_up(shift: Shift, position: Size, stops: [LineStop]) {
   require position < shift.stations.size and every it in stops { it.position < shift.stations.size }
 
@@ -519,7 +574,7 @@ proof fn standing_is_lost_or_made_up(shift: Shift, position: Size, stops: [LineS
   }
 }
 
-// It has the same stops, and nowhere less top speed, spare room or reserve.
+// It has the same stops, and nowhere less top speed, rated speed, spare room or reserve.
 pub spec fn is_no_worse(better: Line, line: Line, bottle: Bottle) -> Bool {
   better.routes.size == line.routes.size
     and better.is_ring() == line.is_ring()
@@ -528,6 +583,7 @@ pub spec fn is_no_worse(better: Line, line: Line, bottle: Bottle) -> Bool {
         and better.machine_at(at).top_speed() is some(faster)
         and line.machine_at(at).top_speed() is some(speed)
         and faster >= speed
+        and is_rated_no_lower(better.machine_at(at), line.machine_at(at))
     })
     and every at, route in line.routes {
       if capacity(route, bottle) is :counted(room) {
@@ -536,6 +592,13 @@ pub spec fn is_no_worse(better: Line, line: Line, bottle: Bottle) -> Bool {
           and more.reserve >= room.reserve
       }
     }
+}
+
+// To have no rated speed is to have no limit.
+spec fn is_rated_no_lower(better: Piece, machine: Piece) -> Bool {
+  if better.rated_speed() is some(higher) {
+    machine.rated_speed() is some(rated) and higher >= rated
+  }
 }
 
 // The harm would be to talk someone out of a table, or a faster machine, that can only help.
