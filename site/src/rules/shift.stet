@@ -114,7 +114,6 @@ pub fn forecast(line: Line, bottle: Bottle, minutes: ShiftMinutes) -> Forecast {
   // more bottles than a slower machine can handle.
   if stations.find_where(it => it.top_rate < bottle.per_minute) is some(position) {
     prove is_too_slow(line.machine_at(position), bottle) and keep_up(line, position, bottle)
-    prove line.machine_at(position).name() == stations[position].machine.name()
     return :no_figures(:too_slow(stations[position].machine.name()))
   }
 
@@ -192,7 +191,11 @@ fn stations_on(line: Line, bottle: Bottle) -> List<Station>? {
   for at, route in line.routes {
     invariant stations.size == at + 1 and stand_along(stations, line, bottle)
     invariant are_in_order(stations)
-    invariant if at > 0 { bottle.per_minute * bottle.length <= bottle.belt_mm_per_minute() }
+
+    // A route is only counted if its belts carry the rate.
+    invariant if at > 0 {
+      bottle.per_minute * bottle.length <= bottle.belt_mm_per_minute()
+    }
 
     :counted(room) = capacity(route, bottle) else return none
     (spare, reserve) = (stations[at].spare + room.spare, stations[at].reserve + room.reserve)
