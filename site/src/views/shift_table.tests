@@ -3,7 +3,7 @@ import test_tabs { BrowserTab, css, open_blank_tab, open_tab }
 import ../rules/bottle { Bottle }
 import ../rules/example { shampoo_line }
 import ../rules/floor { Floor }
-import ../rules/piece { Machine, Stop }
+import ../rules/piece { Machine, RatedSpeed, Stop }
 import ../rules/plan { Plan }
 import ../rules/samples {
   belt, bend, example_without, line, machine, older_plan, oval, rated, two_fast_machines,
@@ -210,18 +210,22 @@ test "a file with a top speed or a shift length that's out of range isn't opened
   expect tab.is_disabled("Undo")
 }
 
-// There are 200 stops, 186 s apart, so each machine makes up 18 s of a stop of 30.
+// There are 200 stops, 186 s apart, so each machine makes up 18 s of a stop of 30. Rated at 126,
+// it makes up 9 s.
 test "a full floor is figured for the most sizes and the longest shift" {
   set_time_limit(120s)
+  (rated_speed, figures) =
+    each<(RatedSpeed?, Str)>((none, "40 min 81600 94.4%"), (126, "70 min 78000 90.2%"))
   stops: List<Stop> = [Stop { cause: "Jam", seconds: 30, times_a_shift: 1 }]
   floor = line(List.filled_by(200, i => :machine(Machine {
     name: "M{i}",
     length: 1000,
     stops,
     top_speed: 110,
+    rated_speed,
   })))
 
   bottles = List.filled_by(12, i => Bottle { ..oval, name: "Size {i}" })
   expect shift_rows(open_plan(Plan { floor, bottles, shift_minutes: 720 }))
-    == List.filled_by(12, i => "M0 → M199 Size {i} 3 min 6 s 40 min 81600 94.4%")
+    == List.filled_by(12, i => "M0 → M199 Size {i} 3 min 6 s {figures}")
 }
