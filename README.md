@@ -55,33 +55,68 @@ These must always hold:
 
 ## The rules, and what's proved
 
-The claims are in site/src/rules. They cover the calls that return, and it isn't proved that the page never panics. They stop at the figures: that the page passes in the right floor, bottle and stop, and prints what comes back, is only tested.
+Each rule here is proved, except where it says "only tested". The claims are in site/src/rules, in the files named. Three limits apply to all of them:
 
-**Only pieces that connect end to end in the direction of flow add capacity** (piece.stet, route.stet). It's proved that a straight piece ends its own length ahead, and a bend a quarter turn to its side. Every route is a chain of pieces whose ends meet, from a machine's outlet to a machine's inlet. Every such chain is found once, and no conveyor is on two routes or twice on one. A route's length is the sum of its conveyors', and a bend is never counted as longer than its arc.
+- The proofs are about the figures. That the page asks about the right floor, bottle and stop, and prints the answers, is only tested.
+- The room counts, verdicts, timeline and suggested tables take every machine as running at the size's rate. If one is rated below that, even "keeps running" may be untrue of the real line.
+- It isn't proved that the page always gets an answer, without a panic.
 
-**Capacity is counted in whole bottles, leaving out those already traveling** (room.stet). It's proved that a route holds just the whole bottles that fit its lane and each of its tables' rows, that the traveling ones are rounded up, to at most a full lane, and that each table's reserve is its share of those rows, rounded down. The spare room is what's left. It's never negative, and a lane's spare bottles fit in the gaps between the traveling ones. The bottles that still arrive downstream are the reserve and the traveling ones, there rounded down.
+### Routes (piece.stet, route.stet, lines.stet)
 
-**A bottle too wide for any piece is flagged for that route** (passage.stet, room.stet). A straight piece or a machine passes a bottle that's no wider than its lane. A bend's rails are half its lane to either side of its radius, and it passes a bottle exactly when
+- **Only pieces that connect end to end in the direction of flow add capacity.** A route is a chain of pieces whose ends meet, from a machine's outlet to a machine's inlet. A straight piece ends its own length ahead, and a bend a quarter turn to its side.
+- **Every route is found, and no conveyor is counted twice.** A route's length is the sum of its conveyors' lengths, and a bend never counts as longer than its arc.
+- **Each route is on exactly one line,** and a line ends only where its routes do. Finding which line a given machine is on is only tested.
 
-    (inner rail's radius + width)² + (length / 2)² ≤ (outer rail's radius)²
+### Room (room.stet)
 
-That takes each bottle as a rectangle, so a round or oval bottle may need a little less lane. It's proved that a piece is called too narrow exactly by this rule, that all of a bottle that passes a bend is between its rails, and that the lane that's asked for is the least that would do, in whole millimeters. A route is flagged as too narrow exactly when the bottle can't pass one of its conveyors or its two machines, the flag names all of those pieces and no others, and a flagged route gets no count. That the red outlines, the notice and the tables all show this one answer is only tested.
+- **Capacity is counted in whole bottles, leaving out those already traveling.** A route holds the whole bottles that fit its lane and each row of its tables. The traveling ones are rounded up, to at most a full lane. A table's reserve is its share of its rows, rounded down.
+- **The spare room is what's left.** It's never negative, and a lane's spare bottles fit in the gaps between the traveling ones.
+- **When a machine stops, the next one still gets the reserve and the traveling bottles.** Here the traveling ones are rounded down.
 
-These are proved too:
+### Bottles that don't fit (passage.stet, room.stet)
 
-- **A stop reaches every joined machine,** once in each direction, until a flagged route or the end of the line (spread.stet, stoppage.stet). Each gets the sum of the routes on the way, and a row of the timeline. It's said to keep running exactly when the spare room covers the stop, or downstream the reserve, and on a ring only when both do. Otherwise the start and the length of its halt err on the safe side of the count, by under a second. The end is their sum, so it can be out by that much either way.
-- **A verdict is about the next machine, and comes from the route between the two,** unless the stop comes round a ring and halts it from the other side. Its seconds to spare are rounded down. With no reserve, the next machine downstream stands for the whole stop, however long the belts are.
-- **The order lists just the routes' conveyors that aren't on site,** with each part once, at its own sizes and in the right quantity (order.stet, route.stet). Sorting and wording the list, and the CSV file, are only tested.
-- **A row of the order has a "Check" exactly when one of its pieces is too narrow for a size of the plan, or is among those found to overlap** (order.stet). How overlaps are found is below. It has just the sizes that can't pass, in the plan's order, and just its own ordered pieces that overlap. A piece with both faults counts once among those that need checking. The words, that the page passes in every size and every overlap, and that the list and the file print them, are only tested.
-- **A suggested table covers the stop** (remedy.stet). Once it's put in, the route is still joined, and has lost no spare room or reserve for the chosen size. It overlaps no other piece. Wherever another size would ride out a shorter stop than before, that's listed, with both times. Which of several tables is offered, and that the floor accepts it, are only tested.
-- **If a table is needed and none is offered, none would do.** That covers every width and every reserve, in place of any one belt or table of the route, at that piece's length and lane, and giving up no spare room or reserve.
-- **Each route is on exactly one line, and a line stops only where its routes do** (lines.stet). Finding which line a given machine is on is only tested.
-- **A shift's figures follow the count above** (shift.stet, bottle.stet). That's the top rates, the time between stops, each cost, who holds the line back, catching up, the time lost, the bottles and their share. The machines that are counted, and how long each stands, are the timeline's. A line gets figures exactly when none of the four reasons applies, and otherwise the first that does. A machine that's named as rated too low is so, and none upstream of it is. No stop costs more than its length, and catching up never takes longer than the time between stops. A stop's total for a shift, in Typical stops, is only tested.
-- **No line is promised more bottles than one of its machines could handle,** at its top rate or at its rated speed, in the part of the shift that it isn't standing.
-- **More spare room, reserve, top speed or rated speed never lowers the bottles made,** nor takes a line's figures away. That compares two lines that have the same stops, size and shift, where no route or machine of the second has less of any of the four. An empty rated speed counts as the highest.
-- **On a line with no rated speeds, each top rate is the lesser of the percentage and what the belts carry,** and no machine is called rated too low. That an older plan opens with none is only tested.
-- **A table's promise is the shift's bottles with the table in, less those without** (remedy.stet). It's worked out on the floor that the press makes, and there's none exactly when the line has no figures. That the Shift tab then shows that many more, and that the gain is never negative, are only tested.
-- **Comparing two pieces never misses an overlap** (footprint.stet). That's to the millimeter, with a bend as a quarter of a ring, and every pair on the floor is compared. The widths of machines and frames are the page's own assumptions. That pieces which are apart aren't flagged is only tested, and two bends whose curved frames come within 2 mm may be.
+- **A bottle too wide for any piece is flagged for that route,** and the route gets no count. That includes the machines at its two ends. The flag names every piece that's too narrow, and no others.
+- **A straight piece or a machine passes a bottle that's no wider than its lane.**
+- **A bend passes a bottle only if all of it stays between the rails,** which are half the lane to either side of the radius. The lane that the page asks for is the least that would do, in whole millimeters. Each bottle is taken as a rectangle, so a round or oval one may need a little less. It passes exactly when
+
+      (inner rail's radius + width)² + (length / 2)² ≤ (outer rail's radius)²
+
+### Stops (spread.stet, stoppage.stet)
+
+- **A stop is followed to every joined machine,** both ways, as far as a flagged route or the end of the line. Each of those machines gets a row of the timeline, figured from all the routes on the way to it.
+- **A machine is said to keep running exactly when the stop is covered:** upstream by the spare room, downstream by the reserve, and on a ring by both.
+- **Otherwise its times are on the safe side of the count.** It's shown as stopping early and standing long, each by under a second. So its restart can be out by that much either way.
+- **A verdict is about the next machine,** and comes from the route between the two, unless the stop reaches that machine the other way round a ring. Seconds to spare are rounded down.
+- **With no reserve, the next machine downstream stands for the whole stop,** however long the belts are.
+
+### Shifts (shift.stet, bottle.stet)
+
+- **The figures follow the count under "What a shift loses",** from the top rates to the bottles and their share. Each machine stands for just as long as in the timeline. One stop's total for a shift, in Typical stops, is only tested.
+- **A line has figures unless one of the four reasons given there applies.** Then it gets the first that does. Of the machines that are rated too low, it names the one furthest upstream.
+- **No stop costs more than its length,** and catching up never takes longer than the time between stops.
+- **No line is promised more bottles than any of its machines could handle,** at its top rate or its rated speed, in the time that it isn't standing.
+- **More spare room, reserve, top speed or rated speed never lowers the bottles made,** or takes a line's figures away, if all else is the same. An empty rated speed counts as the highest. This is about room as it's counted, and by rounding, a slightly longer belt can have one spare bottle fewer.
+- **With no rated speeds, only the top speeds and the belts set the top rates,** and no machine is called rated too low. That an older plan opens with none is only tested.
+
+### Suggested tables (remedy.stet)
+
+- **A suggested table covers the stop for the next machine, on that side.** On a ring, the stop may still reach that machine the other way.
+- **It overlaps no other piece, and leaves the route joined.** The chosen size loses no spare room or reserve.
+- **What other sizes lose is listed,** whenever one of the route's two machines would ride out a shorter stop than before. Both times are given.
+- **If a table is needed and none is offered, none would do in place of one belt or table of the route.** That covers every width and reserve, at that piece's length and lane, that gives up no spare room or reserve.
+- **Its promise is the shift's bottles with the table in, less those without.** There's a promise whenever the line has figures.
+
+It's only tested which of several tables is offered, that the press puts it on the floor, that the Shift tab then shows the gain, and that the gain is never negative.
+
+### Overlaps and the order (footprint.stet, order.stet, route.stet)
+
+- **No overlap between two pieces is missed,** to the millimeter. The widths of machines and frames are the page's own assumptions. That pieces which are apart aren't flagged is only tested, and two bends whose frames come within 2 mm may be.
+- **The order lists just the conveyors that are on a route and not on site.** Each part is listed once, at its own sizes and in the right quantity.
+- **A row has a "Check" exactly when one of its pieces overlaps another piece, or is too narrow for one of the plan's sizes.** It names just those pieces and sizes. A piece with both faults counts once. Machines and pieces on site aren't in the order, so an order with no Check doesn't show that every size can run.
+
+The order's sorting, its wording and the CSV file are only tested.
+
+### The rest
 
 **All else is only tested:** snapping and splicing, saving, undo, files, the animation, and all that the page shows. The page tests compare its figures with ones worked out by hand. A belt's spare room is also compared with a model that moves each bottle, the suggested tables with a search of every size on generated layouts, the overlaps with outlines that are slid together, the flags and the order's marks with a model that judges each piece by itself, the costs and the shift with a model that reads the timeline, and the edits with a line that's laid afresh.
 
