@@ -2,7 +2,7 @@ import test_tabs { BrowserTab, css, open_tab }
 import ../rules/floor { Refusal, max_pieces, reach }
 import ../rules/plan { Plan }
 import ../rules/samples { belt, changed, line, oval }
-import ./steps { drop_at, open_plan, point_at, route_labels, select }
+import ./steps { bottles_made, drop_at, open_plan, point_at, route_labels, select }
 
 with test_tabs
 
@@ -28,6 +28,24 @@ test "a piece that's dragged back off the floor, or let go with Escape, isn't ad
   if each(true, false) { tab.point_at("Add belt", 10.0, 10.0) } else { tab.press("escape") }
   tab.pointer_up()
   expect tab.count(css(".piece")) == 20 and tab.is_disabled("Undo")
+}
+
+test "a drag that's given up before it reaches the floor adds nothing, and a click then adds one" {
+  tab = open_tab("/")
+  select(tab, "Belt 6")
+  for (over, is_escaped) in [(css("h1"), false), (css(".catalog > span"), true)] {
+    tab.hover("Add holding table")
+    tab.pointer_down()
+    tab.point_at(over, 10.0, 10.0)
+    if is_escaped { tab.press("escape") }
+    tab.pointer_up()
+    expect tab.count(css(".piece")) == 20 and tab.is_disabled("Undo")
+    expect bottles_made(tab) == "56316"
+  }
+
+  expect tab.is_visible("Adds after Belt 6")
+  tab.click("Add holding table")
+  expect tab.count(css(".piece")) == 21 and bottles_made(tab) == "56932"
 }
 
 fn open_full_floor() -> BrowserTab {

@@ -50,3 +50,9 @@ pub fn enter(tab: BrowserTab, field: Str, text: Str) {
   tab.type(field, text)
   tab.press("tab")
 }
+
+// The bottles that a shift makes of the first size. This leaves the Shift tab open.
+pub fn bottles_made(tab: BrowserTab) -> Text {
+  tab.click("Shift")
+  tab.texts(css("tbody b"))[0]
+}
