@@ -48,6 +48,71 @@ test "a drag that's given up before it reaches the floor adds nothing, and a cli
   expect tab.count(css(".piece")) == 21 and bottles_made(tab) == "56932"
 }
 
+table Place    | target: Str {
+  own_button   | ".catalog > button:nth-child(2)"
+  other_button | ".catalog > button:nth-child(4)"
+  title        | "h1"
+  trial        | "#trial"
+  floor        | "#floor"
+}
+
+type Escape = not_pressed | on_the_way | at_the_end
+
+// A drag from "Belt" that goes by way of one place, and is let go at another.
+fn drag_belt(tab: BrowserTab, by_finger: Bool, way: Place, end: Place, escape: Escape) {
+  if by_finger {
+    tab.finger_down("Add belt", 40.0, 15.0)
+  } else {
+    tab.hover("Add belt")
+    tab.pointer_down()
+  }
+
+  for (place, moment) in [(way, Escape.on_the_way), (end, Escape.at_the_end)] {
+    if by_finger {
+      tab.finger_move(css(place.target), 12.0, 12.0)
+    } else {
+      tab.point_at(css(place.target), 12.0, 12.0)
+    }
+
+    if escape == moment { tab.press("escape") }
+  }
+
+  if by_finger { tab.finger_up() } else { tab.pointer_up() }
+}
+
+test "wherever a drag goes, it adds a piece only on the floor or its button, and never after Escape" {
+  set_time_limit(120s)
+  tab = open_plan(Plan { floor: line([belt(2000)]), bottles: [oval] })
+  (by_finger, way) = (each(false, true), each(Place.other_button, Place.floor))
+  for end in Place.all {
+    for escape in Escape.all {
+      drag_belt(tab, by_finger, way, end, escape)
+
+      // To the browser, a mouse that comes back to its button has clicked it, and a finger hasn't.
+      is_click = end == :own_button and way != :floor and not by_finger
+      adds = escape == :not_pressed and (end == :floor or is_click)
+      expect (end, escape, tab.count(css(".piece"))) == (end, escape, if adds { 2 } else { 1 })
+      if adds { tab.click("Undo") }
+    }
+  }
+}
+
+test "after a drag that's given up, a click, a tap or a key adds one piece" {
+  set_time_limit(120s)
+  tab = open_plan(Plan { floor: line([belt(2000)]), bottles: [oval] })
+  by_finger = each(false, true)
+  for count, press in ["click", "tap", "enter", "space"] {
+    drag_belt(tab, by_finger, :other_button, :title, :at_the_end)
+    match press {
+      "click" => tab.click("Add belt")
+      "tap" => tab.tap("Add belt")
+      else => tab.press_in("Add belt", press)
+    }
+
+    expect tab.count(css(".piece")) == count + 2
+  }
+}
+
 fn open_full_floor() -> BrowserTab {
   open_plan(Plan { floor: line(List.filled(max_pieces, belt(100))), bottles: [oval] })
 }
