@@ -20,21 +20,39 @@ pub view CatalogBar() {
   </div>
 }
 
+// A press is `carrying` a piece once it has reached the floor. The browser sends a click wherever a
+// mouse is let go, so a press that mustn't count as one is `spent`.
+type Stage = idle | held | carrying | spent
+
 view KindButton(kind: Kind) {
   var pointers = gestures.Pointers.new()
-  var has_reached_floor = false
+  var stage = Stage.idle
+
+  // A finger leaves the focus where it was, so this listens to the whole page.
+  task hear_escape {
+    run while @stage is :held | :carrying
+
+    await Window.wait_for_key("Escape")
+    give_up()
+  }
+
+  fn give_up() {
+    @stage = :spent
+    dragging.cancel()
+  }
 
   fn press(event: PointerEvent) {
     if event.button != 0 or dragging.is_holding { return }
     @pointers.press(event)
-    @has_reached_floor = false
+    @stage = :held
   }
 
   fn move(event: PointerEvent) {
     motion = @pointers.move(event) else return
-    if @has_reached_floor { return dragging.move_by(motion.dx, motion.dy) }
+    if @stage == :carrying { return dragging.move_by(motion.dx, motion.dy) }
+    if @stage != :held { return }
     (x, y) = camera.point_under(event) else return
-    @has_reached_floor = true
+    @stage = :carrying
     piece = new_piece(document.plan.floor, Pose { x: on_grid(x), y: on_grid(y) }, kind)
     selection.select_by_pointer(piece.id, event)
     dragging.grab(piece, with_followers: false)
@@ -42,13 +60,15 @@ view KindButton(kind: Kind) {
   }
 
   fn lift(event: PointerEvent) {
-    @pointers.lift(event)
+    is_tap = @pointers.lift(event)
+    is_on_button = 0.0 <= event.x <= event.width and 0.0 <= event.y <= event.height
+    @stage = if @stage == :held and (is_tap or is_on_button) { :idle } else { :spent }
     if camera.point_under(event) is none { dragging.cancel() } else { dragging.drop() }
   }
 
-  // The browser also sends a click when a drag ends. A click that comes from a key has no count.
+  // A click that comes from a key has no count.
   fn click(event: PointerEvent) {
-    if event.click_count == 0 or not @has_reached_floor { selection.add(kind) }
+    if event.click_count == 0 or @stage == :idle { selection.add(kind) }
   }
 
   <button
@@ -58,7 +78,7 @@ view KindButton(kind: Kind) {
     on.pointerup={lift(event)}
     on.pointercancel={
       @pointers.cancel(event)
-      dragging.cancel()
+      give_up()
     }
     on.click={click(event)}
   >
