@@ -1,10 +1,10 @@
 import json
-import test_tabs { BrowserTab, css, open_tab }
+import test_tabs { BrowserTab, css, open_tab, wait }
 import ../rules/example { shampoo_line }
 import ../rules/piece { Machine, Stop }
 import ../rules/plan { Plan }
 import ../rules/samples { example_without, line, older_plan, oval, rated, two_fast_machines }
-import ./steps { open_plan, rows, select }
+import ./steps { bottles_made, open_plan, rows, select }
 
 with test_tabs
 
@@ -76,6 +76,17 @@ test "a stop is added only once its form is complete, and can then be played and
   expect tab.is_visible("Unscrambler backs up after 94 s") and tab.is_visible("Pause")
   tab.click("Remove Tank change")
   expect rows(tab).size == 5
+}
+
+// In a window this tall the page doesn't scroll, so the next row's Remove comes under the pointer.
+test "a double click on Remove takes one stop, and a later click takes the next" {
+  (tab, other) = (open_tab("/"), open_tab("/"))
+  tab.resize(1440, 1600)
+  tab.double_click("Remove New label roll")
+  expect tab.is_visible("Remove Torn label web") and bottles_made(other) == "57156"
+  wait(1s)
+  tab.click("Remove Torn label web")
+  expect bottles_made(other) == "57360"
 }
 
 test "the trial follows a change to its stop, unless that's canceled" {
