@@ -1,7 +1,9 @@
 import random
-import test_tabs { css, open_tab }
+import test_tabs { css, open_tab, wait }
+import ../rules/bottle { Bottle }
+import ../rules/piece { Machine, Stop }
 import ../rules/plan { Plan }
-import ../rules/samples { drawn_line, oval }
+import ../rules/samples { belt, drawn_line, line, oval }
 import ./steps { open_plan, rows, select }
 
 with test_tabs
@@ -37,6 +39,44 @@ test "whatever another tab has removed, Save either keeps an entry or leaves it 
   expect rows(tab).count(row => row.starts_with("Typed")) == (if is_refused { 0 } else { 1 })
   expect tab.count(css("dialog [role=alert]")) == (if is_refused { 1 } else { 0 })
   if is_refused { expect tab.value(field) == "Typed" }
+}
+
+// The rows are alike, so that each moves to just where the one above it was. Some stops are twins.
+fn plan_with_like_rows() -> Plan {
+  stops = [1, 2, 2].map(number => Stop { cause: "Jam {number}", seconds: 1, times_a_shift: 0 })
+  floor = line([
+    :machine(Machine { name: "A", length: 2000, stops }),
+    belt(2000),
+    :machine(Machine { name: "B", length: 2000, stops }),
+  ])
+  Plan { floor, bottles: [1, 2, 3].map(number => Bottle { ..oval, name: "Size {number}" }) }
+}
+
+test "a double click on any Remove leaves the plan as one click does" {
+  set_time_limit(120s)
+  tab = open_plan(plan_with_like_rows())
+  (width, height) = each((1440, 1600), (1280, 800), (390, 800))
+  tab.resize(width, height)
+  for report in ["Typical stops", "Bottle sizes"] {
+    tab.click(report)
+    in_rows = List.filled_by(
+      rows(tab).size,
+      row => css("tbody tr:nth-child({row + 1}) [aria-label^=Remove]"),
+    )
+    for button in in_rows + ["Remove"] {
+      var outcomes = List<Text?>()
+      for is_double in [false, true] {
+        if button == "Remove" { select(tab, "Belt 2") }
+        if is_double { tab.double_click(button) } else { tab.click(button) }
+        outcomes.push(tab.stored(:local, "plan"))
+        wait(1s)
+        tab.click("Undo")
+        expect tab.is_disabled("Undo")
+      }
+
+      expect outcomes[0] == outcomes[1]
+    }
+  }
 }
 
 // "1.5 m × 0.6 m" has two, and "2 min 5 s" is 125.
