@@ -136,6 +136,7 @@ The order's sorting, its wording and the CSV file are only tested.
 - On a line that's laid out as a ring, a stop goes round once each way, and the two ways are timed separately. A machine that's halted from both sides, or from neither, has two rows in the timeline. Resizing or inserting a piece opens the ring.
 - A drag from the catalog adds nothing if it's ended by Escape, or let go anywhere but on the floor or its own button. Let go on its button, a mouse drag counts as a click, unless it has been over the floor.
 - A drag that finds no place that the floor allows, as on a full floor, says why at the drop. One that's given up says nothing.
+- A double click on any Remove takes away one thing.
 - The Shift tab gives a ring as "A → A", and has no row for a machine that's on no route.
 - With a machine rated below a size's rate, the verdicts and the timeline still take the line as running at that rate, and a table is still offered, with no gain given.
 - A stop happens as many times a shift as was entered, whatever the shift's length.

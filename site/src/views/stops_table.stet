@@ -115,6 +115,12 @@ view Actions(row: StopRow, on.edit) {
     Window.scroll("html", 0, 0)
   }
 
+  // Stet drops the rest of a double click that lands on another control. But a row is known by its
+  // place, so the machine's next stop takes over this very button.
+  fn remove(event: PointerEvent) {
+    if event.click_count <= 1 { stops.remove(row.machine_id, row.stop) }
+  }
+
   cause = row.stop.cause
 
   <div class="tools">
@@ -128,7 +134,7 @@ view Actions(row: StopRow, on.edit) {
       class="ghost icon"
       aria-label="Remove {cause}"
       data-tip="Remove"
-      on.click={stops.remove(row.machine_id, row.stop)}
+      on.click={remove(event)}
     >
       <Icon name={icons.trash_2}/>
     </button>
