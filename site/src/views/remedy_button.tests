@@ -2,7 +2,7 @@ import json
 import test_tabs { BrowserTab, css, open_tab }
 import ../rules/plan { Plan }
 import ../rules/samples { holding, line, machine, older_plan, oval }
-import ./steps { enter, open_plan, rated_field, rows, select }
+import ./steps { bottles_made, enter, open_plan, rated_field, rows, select }
 
 with test_tabs
 
@@ -60,6 +60,39 @@ test "a rated speed changes what each table gains, and not which tables are offe
   ]
   tab.click("Swap Belt 15 for a table 0.5 m wide, 90% full")
   expect tab.texts(css("tbody b"))[0] == "55756"
+}
+
+const offer_changed = "The offer has changed, so no table was put in."
+
+fn upstream_offer(tab: BrowserTab) -> List<Text> { tab.texts(css(".upstream :is(.remedy, .gain)")) }
+
+test "a stop's length that's still being typed takes effect, and another table isn't put in" {
+  tab = open_tab("/")
+  tab.type("For (seconds)", "150")
+  tab.click("Swap Belt 8 for a table 0.4 m wide")
+  expect tab.is_disabled("Undo") and tab.is_visible(offer_changed)
+  expect tab.is_visible("Stopped from 0 to 150 s")
+  tab.click("Swap Belt 11 for a table 0.5 m wide")
+  expect tab.is_visible("Adds after Table 11") and bottles_made(tab) == "56932"
+}
+
+test "one press is enough if what's being typed leaves the offer as it was" {
+  tab = open_tab("/")
+  tab.type("For (seconds)", "91")
+  tab.click("Swap Belt 8 for a table 0.4 m wide")
+  expect tab.is_visible("Stopped from 0 to 91 s") and not tab.is_visible(offer_changed)
+  expect tab.is_visible("Adds after Table 8") and bottles_made(tab) == "56932"
+}
+
+test "a rated speed that's still being typed takes effect, and a table that lost its gain isn't put in" {
+  tab = open_tab("/")
+  select(tab, "Case packer")
+  tab.type(rated_field, "124")
+  tab.click("Swap Belt 8 for a table 0.4 m wide")
+  expect tab.count(css(".piece[aria-label='Belt 8']")) == 1 and tab.is_visible(offer_changed)
+  expect upstream_offer(tab)
+    == ["Swap Belt 8 for a table 0.4 m wide", "With it, a shift gains no bottles of 200 ml."]
+  expect tab.value(rated_field) == "124" and bottles_made(tab) == "55250"
 }
 
 test "no table gains a bottle if no machine can catch up" {
