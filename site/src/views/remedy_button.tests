@@ -64,7 +64,9 @@ test "a rated speed changes what each table gains, and not which tables are offe
 
 const offer_changed = "The offer has changed, so no table was put in."
 
-fn upstream_offer(tab: BrowserTab) -> List<Text> { tab.texts(css(".upstream :is(.remedy, .gain)")) }
+fn offer_on(tab: BrowserTab, side: Str) -> List<Text> {
+  tab.texts(css(".{side} :is(.remedy, .gain)"))
+}
 
 test "a stop's length that's still being typed takes effect, and another table isn't put in" {
   tab = open_tab("/")
@@ -90,9 +92,79 @@ test "a rated speed that's still being typed takes effect, and a table that lost
   tab.type(rated_field, "124")
   tab.click("Swap Belt 8 for a table 0.4 m wide")
   expect tab.count(css(".piece[aria-label='Belt 8']")) == 1 and tab.is_visible(offer_changed)
-  expect upstream_offer(tab)
+  expect offer_on(tab, "upstream")
     == ["Swap Belt 8 for a table 0.4 m wide", "With it, a shift gains no bottles of 200 ml."]
   expect tab.value(rated_field) == "124" and bottles_made(tab) == "55250"
+}
+
+fn start_typing(tab: BrowserTab, piece: Str, field: Str, text: Str) {
+  tab.store(:local, "plan", none)
+  tab.reload()
+  tab.click("Shift")
+  select(tab, piece)
+  tab.type(field, text)
+}
+
+// Someone who leaves the field first, and presses only if the offer still reads the same, shows
+// what's right. These entries change an offer, take it away, move its button or leave it alone.
+test "whatever is being typed, a press takes the offer that was shown or says that it has changed" {
+  set_time_limit(120s)
+  tab = open_tab("/")
+  (piece, field, text) = each(
+    ("Filler", "For (seconds)", "10"),
+    ("Filler", "For (seconds)", "3600"),
+    ("Filler", "For (seconds)", "0"),
+    ("Filler", "Shift length (minutes)", "300"),
+    ("Filler", "Name", "A filler with a name that takes two rows"),
+    ("Labeler", rated_field, "119"),
+    ("Belt 6", "Length (mm)", "3001"),
+    ("Belt 6", "Length (mm)", "15000"),
+    ("Belt 13", "Lane (mm)", "20"),
+  )
+  for side in ["upstream", "downstream"] {
+    button = css(".{side} .remedy")
+    start_typing(tab, piece, field, text)
+    shown = offer_on(tab, side)
+    tab.press("tab")
+    has_changed = offer_on(tab, side) != shown
+    if not has_changed { tab.click(button) }
+    (plan, verdicts) = (tab.stored(:local, "plan"), tab.texts(css(".verdict")))
+
+    for by_finger in [false, true] {
+      start_typing(tab, piece, field, text)
+      if by_finger { tab.tap(button) } else { tab.click(button) }
+      expect tab.stored(:local, "plan") == plan and tab.texts(css(".verdict")) == verdicts
+      expect tab.is_visible(offer_changed) == has_changed
+    }
+  }
+}
+
+test "the same words aren't the same offer, if what's being typed changes the table's size" {
+  tab = open_tab("/")
+  select(tab, "Belt 8")
+  (field, text) = each(("Length (mm)", "1201"), ("Lane (mm)", "101"))
+  tab.type(field, text)
+  shown = offer_on(tab, "upstream")
+  tab.click(css(".upstream .remedy"))
+  expect offer_on(tab, "upstream") == shown and tab.is_visible(offer_changed)
+}
+
+test "neither a double click nor a press that's held takes an offer that came meanwhile" {
+  (tab, other) = (open_tab("/"), open_tab("/"))
+  if each(true, false) {
+    tab.type("For (seconds)", "150")
+    tab.double_click(css(".upstream .remedy"))
+  } else {
+    tab.hover(css(".upstream .remedy"))
+    tab.pointer_down()
+    select(other, "Case packer")
+    enter(other, rated_field, "124")
+    tab.pointer_up()
+  }
+
+  expect tab.count(css(".piece[aria-label^=Table]")) == 1 and tab.is_visible(offer_changed)
+  tab.press_in(css(".upstream .remedy"), "enter")
+  expect tab.count(css(".piece[aria-label^=Table]")) == 2
 }
 
 test "no table gains a bottle if no machine can catch up" {
