@@ -98,15 +98,16 @@ Each rule here is proved, except where it says "only tested". The claims are in 
 - **More spare room, reserve, top speed or rated speed never lowers the bottles made,** or takes a line's figures away, if all else is the same. An empty rated speed counts as the highest. This is about room as it's counted, and by rounding, a slightly longer belt can have one spare bottle fewer.
 - **With no rated speeds, only the top speeds and the belts set the top rates,** and no machine is called rated too low. That an older plan opens with none is only tested.
 
-### Suggested tables (remedy.stet)
+### Suggested tables (remedy.stet, offer.stet)
 
 - **A suggested table covers the stop for the next machine, on that side.** On a ring, the stop may still reach that machine the other way.
 - **It overlaps no other piece, and leaves the route joined.** The chosen size loses no spare room or reserve.
 - **What other sizes lose is listed,** whenever one of the route's two machines would ride out a shorter stop than before. Both times are given.
 - **If a table is needed and none is offered, none would do in place of one belt or table of the route.** That covers every width and reserve, at that piece's length and lane, that gives up no spare room or reserve.
 - **Its promise is the shift's bottles with the table in, less those without.** There's a promise whenever the line has figures.
+- **An offer is taken only if it still stands:** the same table, in place of the same piece, for the same gain. One that hasn't changed at all is always taken.
 
-It's only tested which of several tables is offered, that the press puts it on the floor, that the Shift tab then shows the gain, and that the gain is never negative.
+It's only tested which of several tables is offered, that a press is judged by the offer that was shown and puts its table on the floor, that the Shift tab then shows the gain, and that the gain is never negative.
 
 ### Overlaps and the order (footprint.stet, order.stet, route.stet)
 
@@ -133,6 +134,7 @@ The order's sorting, its wording and the CSV file are only tested.
 - A piece that needs checking is still ordered, and its row is marked whichever size is chosen. A row with both faults reads "Too narrow for 1 L salon. Overlapping: Bend 16".
 - Conveyors on no route aren't ordered. One that's marked as on site is ordered again if its size changes.
 - A suggested table is sized for the chosen bottle and stop, and may not cover that stop for the other sizes. Its width goes up in steps of 100 mm, unless only one in between would fit.
+- Pressing a suggested table first makes an entry that's still being typed take effect. If that changes the table or its promise, no table goes in, the page says that the offer has changed, and the next press takes the new one. A table's length and lane count, though the button doesn't give them. The warnings about other sizes don't.
 - On a line that's laid out as a ring, a stop goes round once each way, and the two ways are timed separately. A machine that's halted from both sides, or from neither, has two rows in the timeline. Resizing or inserting a piece opens the ring.
 - A drag from the catalog adds nothing if it's ended by Escape, or let go anywhere but on the floor or its own button. Let go on its button, a mouse drag counts as a click, unless it has been over the floor.
 - A drag that finds no place that the floor allows, as on a full floor, says why at the drop. One that's given up says nothing.

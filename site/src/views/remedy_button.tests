@@ -2,7 +2,7 @@ import json
 import test_tabs { BrowserTab, css, open_tab }
 import ../rules/plan { Plan }
 import ../rules/samples { holding, line, machine, older_plan, oval }
-import ./steps { bottles_made, enter, open_plan, rated_field, rows, select }
+import ./steps { bottles_made, enter, grab_at, open_plan, point_at, rated_field, rows, select }
 
 with test_tabs
 
@@ -165,6 +165,17 @@ test "neither a double click nor a press that's held takes an offer that came me
   expect tab.count(css(".piece[aria-label^=Table]")) == 1 and tab.is_visible(offer_changed)
   tab.press_in(css(".upstream .remedy"), "enter")
   expect tab.count(css(".piece[aria-label^=Table]")) == 2
+}
+
+test "an offer that's taken in the middle of a drag goes where its belt really is" {
+  tab = open_tab("/")
+  tab.key_down("shift")
+  grab_at(tab, 1000, 0)
+  point_at(tab, 1000, 1000)
+  tab.key_up("shift")
+  tab.press_in("Swap Belt 8 for a table 0.4 m wide", "enter")
+  tab.pointer_up()
+  expect bottles_made(tab) == "56932"
 }
 
 test "no table gains a bottle if no machine can catch up" {
