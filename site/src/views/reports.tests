@@ -35,7 +35,7 @@ test "whatever another tab has removed, Save either keeps an entry or leaves it 
   if added is some(kind) { other.click("Add {kind}") }
 
   tab.click("Save")
-  is_refused = is_removed and added != "machine" and report == "Typical stops"
+  is_refused = opener != "Add a stop" or (is_removed and added != "machine")
   expect rows(tab).count(row => row.starts_with("Typed")) == (if is_refused { 0 } else { 1 })
   expect tab.count(css("dialog [role=alert]")) == (if is_refused { 1 } else { 0 })
   if is_refused { expect tab.value(field) == "Typed" }
