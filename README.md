@@ -117,6 +117,13 @@ It's only tested which of several tables is offered, that a press is judged by t
 
 The order's sorting, its wording and the CSV file are only tested.
 
+### Forms (plan.stet, shown_stop.stet)
+
+- **Saving a size replaces just the one that its form showed, and only if that's unchanged.** Only a new size's form adds one.
+- **A stop's form only ever finds a stop with the values that it showed,** and finds one whatever has happened to the machine's different stops.
+
+That Save then changes that stop and no other, that a size is saved when it should be, and all that happens when a machine has gone, are only tested.
+
 ### The rest
 
 **All else is only tested:** snapping and splicing, saving, undo, files, the animation, and all that the page shows. The page tests compare its figures with ones worked out by hand. A belt's spare room is also compared with a model that moves each bottle, the suggested tables with a search of every size on generated layouts, the overlaps with outlines that are slid together, the flags and the order's marks with a model that judges each piece by itself, the costs and the shift with a model that reads the timeline, and the edits with a line that's laid afresh.
@@ -139,6 +146,8 @@ The order's sorting, its wording and the CSV file are only tested.
 - A drag from the catalog adds nothing if it's ended by Escape, or let go anywhere but on the floor or its own button. Let go on its button, a mouse drag counts as a click, unless it has been over the floor.
 - A drag that finds no place that the floor allows, as on a full floor, says why at the drop. One that's given up says nothing.
 - A double click on any Remove takes away one thing.
+- If a stop or size has been changed or removed since its form was opened, as in another tab, Save changes nothing, and the form stays open and says why. Opening it again shows the current values. Changes to anything else don't block Save, and nor does one that has been undone. If a stop's machine has gone, the form lets you choose another.
+- Stops have no numbers. So if a machine has two that are identical and another tab removes one, an open form of either may be refused.
 - The Shift tab gives a ring as "A → A", and has no row for a machine that's on no route.
 - With a machine rated below a size's rate, the verdicts and the timeline still take the line as running at that rate, and a table is still offered, with no gain given.
 - A stop happens as many times a shift as was entered, whatever the shift's length.

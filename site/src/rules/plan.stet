@@ -16,11 +16,21 @@ fn have_own_names(bottles: [Bottle]) -> Bool {
   bottles.all(bottle => bottles.count(other => other.name == bottle.name) == 1)
 }
 
-pub type BottleRefusal = name_taken | too_many
+pub type BottleRefusal = out_of_date | name_taken | too_many
 
-pub fn Plan.with_bottle(self, bottle: Bottle, replacing: Str?) -> Plan {
+// `replacing` is the size as its form showed it, or none for a new one.
+pub fn Plan.with_bottle(self, bottle: Bottle, replacing: Bottle?) -> Plan {
+  // The harm would be to undo a change that the form didn't show, or to add a size unasked.
+  claim if succeeds and replacing is some(shown) {
+    @bottles.find(shown) is some(place) and result.bottles == @bottles.with_item_at(place, bottle)
+  }
+
+  claim if succeeds and replacing is none { result.bottles == @bottles + [bottle] }
+  claim if succeeds { result.floor == @floor and result.shift_minutes == @shift_minutes }
+
   var bottles = @bottles
-  if bottles.find_where(it => it.name == replacing) is some(index) {
+  if replacing is some(shown) {
+    index = bottles.find(shown) else fail BottleRefusal.out_of_date
     bottles[index] = bottle
   } else {
     bottles.push(bottle)

@@ -32,3 +32,8 @@ test "a size reads back to the millimeter" {
     expect (number * 1000.0).round() == F64(millimeters)
   }
 }
+
+// Why a form wasn't saved. `what` is "stop" or "size".
+pub fn out_of_date(what: Str) -> Text {
+  "This {what} has been changed or removed since you opened this form, so nothing was saved. Cancel to see the plan as it is now."
+}

@@ -1,22 +1,28 @@
 // Changes to the machines' typical stops.
 import ../rules/arranging { with_pieces }
 import ../rules/piece { Stop }
+import ../rules/shown_stop { ShownStop }
 import ./document
 
-// A stop that has gone meanwhile, as by an edit in another tab, is added again. Returns false if
-// its machine has gone.
-pub fn save(machine_id: Int, stop: Stop, replacing: Stop?) -> Bool {
-  change_stops(machine_id, stops => {
-    if stops.find_where(it => it == replacing) is some(index) {
-      stops[index] = stop
-    } else {
-      stops.push(stop)
-    }
-  })
+// Returns false if the machine has gone.
+pub fn add(machine_id: Int, stop: Stop) -> Bool {
+  change_stops(machine_id, stops => stops.push(stop))
 }
 
-pub fn remove(machine_id: Int, stop: Stop) {
-  _ = change_stops(machine_id, stops => if stops.find(stop) is some(index) { stops.remove(index) })
+// Returns false if the stop is no longer as it was shown.
+pub fn update(shown: ShownStop, stop: Stop) -> Bool {
+  place = shown.place_among(of_machine(shown.machine_id) else []) else return false
+  change_stops(shown.machine_id, stops => stops[place] = stop)
+}
+
+pub fn remove(shown: ShownStop) {
+  place = shown.place_among(of_machine(shown.machine_id) else []) else return
+  _ = change_stops(shown.machine_id, stops => _ = stops.remove(place))
+}
+
+// Returns none if there's no such machine.
+pub fn of_machine(machine_id: Int) -> List<Stop>? {
+  document.plan.floor.machines().first_where(it => it.id == machine_id)?.stops()
 }
 
 fn change_stops(machine_id: Int, change: fn(edit List<Stop>)) -> Bool {

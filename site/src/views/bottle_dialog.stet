@@ -3,6 +3,7 @@ import widgets/dialog
 import ../rules/bottle { BeltSpeed, Bottle, BottleSize, Rate }
 import ../rules/piece { Name }
 import ../rules/plan { BottleRefusal, max_bottles }
+import ../rules/wording { out_of_date }
 import ../state/document
 import ../state/line
 import ./field { Field, limits_of }
@@ -28,7 +29,7 @@ pub view BottleDialog(original: Bottle?, on.close) {
 
   fn save() {
     bottle = entered() else return
-    changed = document.plan.with_bottle(bottle, replacing: original?.name) catch refusal {
+    changed = document.plan.with_bottle(bottle, replacing: original) catch refusal {
       @problem = explain(refusal)
       return
     }
@@ -71,6 +72,7 @@ pub view BottleDialog(original: Bottle?, on.close) {
 
 fn explain(refusal: BottleRefusal) -> Text {
   match refusal {
+    :out_of_date => out_of_date("size")
     :name_taken => "Another size already has this name."
     :too_many => "A plan can have up to {max_bottles} sizes."
   }

@@ -112,11 +112,13 @@ test "a machine's new name doesn't block Save, or let a stop that has changed be
 
 test "if a stop's machine has gone, another can be chosen, and the stop is never there twice" {
   (tab, other) = open_stop_beside_its_machine()
+  tab.hide()
   other.click("Remove")
 
   // A new machine takes the old one's number.
   sequel = each("nothing", "Add machine", "Undo")
   if sequel == "Add machine" { other.click("Add machine") }
+  tab.show()
   tab.click("Save")
   expect tab.is_visible("That machine is no longer on the floor. Choose another.")
   tab.type("Which machine", "N")

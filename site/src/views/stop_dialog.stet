@@ -1,17 +1,42 @@
 // The form for a typical stop.
 import widgets/dialog
 import ../rules/piece { Name, Stop, StopSeconds, TimesAShift }
+import ../rules/shown_stop { ShownStop }
+import ../rules/wording { out_of_date }
 import ../state/line
 import ../state/stops
 import ./field { Field, limits_of }
 
+type Refusal = machine_gone | stop_changed
+
 // `original` is none for a new stop.
-pub view StopDialog(first_machine_id: Int, original: Stop?, on.close) {
+pub view StopDialog(first_machine_id: Int, original: ShownStop?, on.close) {
   var machine_id = first_machine_id
-  var cause: Name? = original?.cause
-  var seconds: StopSeconds? = original?.seconds
-  var times: TimesAShift? = original?.times_a_shift else 1
-  var was_refused = false
+  var cause: Name? = original?.stop().cause
+  var seconds: StopSeconds? = original?.stop().seconds
+  var times: TimesAShift? = original?.stop().times_a_shift else 1
+  var refusal: Refusal? = none
+  var has_lost_machine = false
+  var last_stops = original?.stops
+
+  live machine_stops = stops.of_machine(first_machine_id)
+
+  // A new machine may take the number of one that has gone. So that one is only back, as by Undo,
+  // if its stops are too.
+  task follow_machine {
+    run while original is not none
+    restart on @machine_stops
+
+    if @machine_stops is none {
+      @has_lost_machine = true
+    } else if not @has_lost_machine {
+      @last_stops = @machine_stops
+    } else if @machine_stops == @last_stops {
+      (@has_lost_machine, @machine_id, @refusal) = (false, first_machine_id, none)
+    }
+  }
+
+  live can_choose_machine = original is none or @refusal == :machine_gone
 
   fn save() {
     stop = Stop {
@@ -20,10 +45,12 @@ pub view StopDialog(first_machine_id: Int, original: Stop?, on.close) {
       times_a_shift: @times else return,
     }
 
-    if stops.save(@machine_id, stop, replacing: original) {
+    if original is some(shown) and not @has_lost_machine {
+      if stops.update(shown, stop) { on.close() } else { @refusal = :stop_changed }
+    } else if @can_choose_machine and stops.add(@machine_id, stop) {
       on.close()
     } else {
-      @was_refused = true
+      @refusal = :machine_gone
     }
   }
 
@@ -34,7 +61,7 @@ pub view StopDialog(first_machine_id: Int, original: Stop?, on.close) {
       </h2>
       <label>
         "Which machine"
-        <select value={edit @machine_id} disabled={original is not none and not @was_refused}>
+        <select value={edit @machine_id} disabled={not @can_choose_machine}>
           for machine in line.floor.machines() {
             <option value="{machine.id}">{machine.name()}</option>
           }
@@ -51,15 +78,18 @@ pub view StopDialog(first_machine_id: Int, original: Stop?, on.close) {
           <input required inputmode="numeric" value={edit @times}/>
         </Field>
       </div>
-      if @was_refused {
-        <p class="alert danger" role="alert">
-          "That machine is no longer on the floor. Choose another."
-        </p>
-      }
+      if @refusal is some(refusal) { <p class="alert danger" role="alert">{explain(refusal)}</p> }
       <footer>
         <button type="button" on.click={on.close()}>"Cancel"</button>
         <button class="primary">"Save"</button>
       </footer>
     </form>
   </dialog.Dialog>
+}
+
+fn explain(refusal: Refusal) -> Text {
+  match refusal {
+    :machine_gone => "That machine is no longer on the floor. Choose another."
+    :stop_changed => out_of_date("stop")
+  }
 }

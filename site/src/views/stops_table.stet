@@ -3,6 +3,7 @@ import fields
 import icons { Icon }
 import extra/data_table { column }
 import ../rules/piece { Piece, Stop }
+import ../rules/shown_stop { ShownStop }
 import ../rules/spread { Direction, Outcome }
 import ../rules/stoppage { Stoppage }
 import ../rules/wording { duration }
@@ -17,8 +18,12 @@ data StopRow { machine_id: Int, machine: Text, index: Size, stop: Stop }
 
 StopRow is fields.Fields
 
+fn StopRow.shown(self) -> ShownStop {
+  ShownStop { machine_id: @machine_id, stops: stops.of_machine(@machine_id) else [], index: @index }
+}
+
 pub view StopsTable() {
-  var editing: (Int, Stop?)? = none
+  var editing: (Int, ShownStop?)? = none
 
   live rows = line.floor.machines().flat_map(rows_for)
   live columns = [
@@ -52,7 +57,7 @@ pub view StopsTable() {
         "upstream" => <Comparison row={row} direction={:upstream}/>
         "downstream" => <Comparison row={row} direction={:downstream}/>
         "cost" => <StopCost row={row}/>
-        "actions" => <Actions row={row} on.edit={@editing = (row.machine_id, row.stop)}/>
+        "actions" => <Actions row={row} on.edit={@editing = (row.machine_id, row.shown())}/>
         else => "{@table.cell_text(row, field)}"
       }
     }
@@ -118,7 +123,7 @@ view Actions(row: StopRow, on.edit) {
   // Stet drops the rest of a double click that lands on another control. But a row is known by its
   // place, so the machine's next stop takes over this very button.
   fn remove(event: PointerEvent) {
-    if event.click_count <= 1 { stops.remove(row.machine_id, row.stop) }
+    if event.click_count <= 1 { stops.remove(row.shown()) }
   }
 
   cause = row.stop.cause
