@@ -1,7 +1,10 @@
 import test_tabs { BrowserTab, css, open_tab, wait }
-import ../rules/piece { Machine, Stop }
+import ../rules/example { shampoo_line }
+import ../rules/piece { Bend, Machine, Shape, Stop }
 import ../rules/plan { Plan }
-import ../rules/samples { bend, example_without, line, machine, oval, rated, two_fast_machines }
+import ../rules/samples {
+  belt, bend, example_without, line, machine, oval, rated, two_fast_machines,
+}
 import ./steps { enter, open_plan, rated_field, rows, select }
 
 with test_tabs
@@ -75,6 +78,21 @@ test "on a ring, a machine that runs dry isn't said to keep running" {
   expect rows(tab) == [
     "Jam A 10 s 3× B stands for 10 s Reached the other way round the ring B stands for 10 s No figure The line is a ring",
   ]
+}
+
+// Each route is 4512 mm. It has 38 places spare and 38 bottles traveling, and both last 19 s.
+test "on a ring, a machine that's halted from both sides has one row" {
+  turn: Shape = :bend(Bend { side: :right, radius: 800 })
+  floor = line([machine("MA"), turn, belt(2000), turn, machine("MB"), turn, belt(2000), turn])
+  tab = open_plan(Plan { ..shampoo_line(), floor })
+  tab.type("What if this stops", "MA")
+  enter(tab, "For (seconds)", "90")
+  expect tab.texts(css(".timeline ol li"))
+    == ["MA Stopped from 0 to 90 s", "MB Halted from both sides between 19 and 109 s"]
+  expect tab.texts(css(".verdict h2")) == ["MB backs up after 19 s", "MB runs dry after 19 s"]
+  enter(tab, "For (seconds)", "10")
+  expect tab.texts(css(".timeline ol li"))
+    == ["MA Stopped from 0 to 10 s", "MB No bottles from 19 to 29 s"]
 }
 
 fn cost_shown(tab: BrowserTab) -> Text { tab.texts(css(".cost")).join(" | ") }
