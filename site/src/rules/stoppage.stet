@@ -1,8 +1,9 @@
 // One stop of one machine, and what it does to the rest of the line.
 import ./bottle { Bottle }
+import ./floor { Floor }
 import ./piece { Piece }
 import ./room { capacity }
-import ./route { Route }
+import ./route { Route, found_routes_never_fork, routes_on }
 import ./scene { Scene, backing_up, running_dry, running_normally }
 import ./spread { Arrival, Direction, Halt, Outcome, Spread, spread_of }
 
@@ -177,4 +178,19 @@ fn Stoppage.halt_entering(self, route: Route, direction: Direction) -> Halt? {
   index = try arrivals.find_where(arrival => arrival.route.from.id == route.from.id)
   if index == 0 { return Halt { start: 0, length: @seconds } }
   arrivals[index - 1].halt(@seconds, @bottle)
+}
+
+// The harm would be to show one machine in two states at once.
+pub proof fn the_timeline_lists_no_machine_twice(
+  floor: Floor,
+  machine: Piece,
+  seconds: Int,
+  bottle: Bottle,
+) {
+  claim if Stoppage(machine, seconds, routes_on(floor), bottle) returns stoppage
+      and stoppage.effects() returns rows {
+    rows.all_distinct(row => row.machine_id)
+  }
+
+  found_routes_never_fork(floor)
 }
