@@ -84,8 +84,9 @@ Each rule here is proved, except where it says "only tested". The claims are in 
 ### Stops (spread.stet, stoppage.stet)
 
 - **A stop is followed to every joined machine,** both ways, as far as a flagged route or the end of the line. Each of those machines gets a row of the timeline, figured from all the routes on the way to it.
+- **The timeline lists no machine twice.** On a ring, one that's halted both ways has one row, from the earlier start to the later end.
 - **A machine is said to keep running exactly when the stop is covered:** upstream by the spare room, downstream by the reserve, and on a ring by both.
-- **Otherwise its times are on the safe side of the count.** It's shown as stopping early and standing long, each by under a second. So its restart can be out by that much either way.
+- **Otherwise its times are on the safe side of the count.** From each side, it's shown as stopping early and standing long, each by under a second. So its restart can be out by that much either way.
 - **A verdict is about the next machine,** and comes from the route between the two, unless the stop reaches that machine the other way round a ring. Seconds to spare are rounded down.
 - **With no reserve, the next machine downstream stands for the whole stop,** however long the belts are.
 
@@ -142,7 +143,7 @@ That Save then changes that stop and no other, that a size is saved when it shou
 - Conveyors on no route aren't ordered. One that's marked as on site is ordered again if its size changes.
 - A suggested table is sized for the chosen bottle and stop, and may not cover that stop for the other sizes. Its width goes up in steps of 100 mm, unless only one in between would fit.
 - Pressing a suggested table first makes an entry that's still being typed take effect. If that changes the table or its promise, no table goes in, the page says that the offer has changed, and the next press takes the new one. A table's length and lane count, though the button doesn't give them. The warnings about other sizes don't.
-- On a line that's laid out as a ring, a stop goes round once each way, and the two ways are timed separately. A machine that's halted from both sides, or from neither, has two rows in the timeline. Resizing or inserting a piece opens the ring.
+- On a line that's laid out as a ring, a stop goes round once each way, and the two ways are timed separately. A machine that's halted both ways reads "Halted from both sides" in the timeline, from the earlier start to the later end. It may run for part of that time, as Play shows on the floor. Resizing or inserting a piece opens the ring.
 - A drag from the catalog adds nothing if it's ended by Escape, or let go anywhere but on the floor or its own button. Let go on its button, a mouse drag counts as a click, unless it has been over the floor.
 - A drag that finds no place that the floor allows, as on a full floor, says why at the drop. One that's given up says nothing.
 - A double click on any Remove takes away one thing.

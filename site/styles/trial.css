@@ -3,6 +3,7 @@
 .stopped { --tone: var(--stopped) }
 .blocked { --tone: var(--blocked) }
 .starved { --tone: var(--starved) }
+.both_sides { --tone: repeating-linear-gradient(135deg, var(--blocked) 0 4px, var(--starved) 4px 8px) }
 .alone { --tone: var(--steel) }
 
 .trial { display: flex; flex-direction: column; gap: 0.6rem; padding: 0.9rem }

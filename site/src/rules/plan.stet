@@ -26,7 +26,9 @@ pub fn Plan.with_bottle(self, bottle: Bottle, replacing: Bottle?) -> Plan {
   }
 
   claim if succeeds and replacing is none { result.bottles == @bottles + [bottle] }
-  claim if succeeds { result.floor == @floor and result.shift_minutes == @shift_minutes }
+  claim if succeeds {
+    result.floor == @floor and result.shift_minutes == @shift_minutes
+  }
 
   var bottles = @bottles
   if replacing is some(shown) {

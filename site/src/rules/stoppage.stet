@@ -1,9 +1,8 @@
 // One stop of one machine, and what it does to the rest of the line.
 import ./bottle { Bottle }
-import ./floor { Floor }
 import ./piece { Piece }
 import ./room { capacity }
-import ./route { Route, found_routes_never_fork, routes_on }
+import ./route { Route }
 import ./scene { Scene, backing_up, running_dry, running_normally }
 import ./spread { Arrival, Direction, Halt, Outcome, Spread, spread_of }
 
@@ -12,6 +11,7 @@ pub table Status | label: Str {
   stopped        | "Stopped"
   blocked        | "Backed up"
   starved        | "No bottles"
+  both_sides     | "Halted from both sides"
 }
 
 pub data Stoppage {
@@ -90,30 +90,90 @@ fn Stoppage.halt_of(self, machine_id: Int) -> Halt? {
   none
 }
 
-// A machine has this `status` during its halt, and is running at all other times.
+// A machine has this `status` during its halt, and is running at all other times. One that's halted
+// from both sides may run for part of its halt too.
 pub data Effect { machine_id: Int, name: Text, status: Status, halt: Halt? }
 
 spec fn Effect.is_for(self, machine: Piece, status: Status, halt: Halt?) -> Bool {
   @machine_id == machine.id and @name == machine.name() and @status == status and @halt == halt
 }
 
-// The machines that are joined to the one that stops, in the direction of flow.
+// The timeline's rows: the machines that are joined to the one that stops, in the direction of
+// flow.
 pub fn Stoppage.effects(self) -> List<Effect> {
-  // The harm would be a row that says "Keeps running" of a machine that the stop halts.
-  claim every effect in result { effect.halt is not none or not @halts(effect.machine_id) }
+  // The harm would be to show one machine in two states at once, or to say "Keeps running" of one
+  // that the stop halts.
+  claim result.all_distinct(row => row.machine_id)
+  claim every row in result { row.halt is not none or not @halts(row.machine_id) }
 
-  // Those are the only rows that are left out, and a line that has none keeps its order.
-  spec all = @effects_each_way()
-  claim every effect in result { all.has(effect) }
-  claim every effect in all {
-    result.has(effect) or (effect.halt is none and @halts(effect.machine_id))
+  claim are_rows_for(result, @effects_each_way())
+
+  one_row_each(@effects_each_way())
+}
+
+// No machine is left out, and a line that reaches none twice keeps its order.
+spec fn are_rows_for(rows: [Effect], effects: [Effect]) -> Bool {
+  (every effect in effects {
+    any row in rows { row.machine_id == effect.machine_id }
+  })
+    and (every row in rows { row.covers(effects) and row.comes_from(effects) })
+    and if effects.all_distinct(effect => effect.machine_id) { rows == effects }
+}
+
+// Each of its machine's halts is within this row's.
+spec fn Effect.covers(self, effects: [Effect]) -> Bool {
+  every effect in effects {
+    if effect.machine_id == @machine_id and effect.halt is some(part) {
+      @halt is some(whole) and whole.start <= part.start and part.end() <= whole.end()
+    }
+  }
+}
+
+// A machine that's halted twice has a row from one halt's start to one's end. Any other's row is
+// just what the stop does to it from one side.
+spec fn Effect.comes_from(self, effects: [Effect]) -> Bool {
+  if effects.count(it => it.machine_id == @machine_id and it.halt is not none) < 2 {
+    return effects.has(self)
   }
 
-  claim if every effect in all { effect.halt is not none or not @halts(effect.machine_id) } {
-    result == all
+  whole = @halt else return false
+  @status == :both_sides
+    and (any it in effects {
+      it.machine_id == @machine_id and it.name == @name and it.halt is not none
+    })
+    and (any it in effects {
+      it.machine_id == @machine_id and it.halt?.start == whole.start
+    })
+    and any it in effects {
+      it.machine_id == @machine_id and it.halt?.end() == whole.end()
+    }
+}
+
+// On a ring, a machine's row takes its place downstream, unless it only backs up.
+fn one_row_each(effects: [Effect]) -> List<Effect> {
+  claim result.all_distinct(row => row.machine_id) and are_rows_for(result, effects)
+
+  var rows = List<Effect>()
+  for at, effect in effects {
+    invariant rows.all_distinct(row => row.machine_id) and are_rows_for(rows, effects[..at])
+
+    index = rows.find_where(row => row.machine_id == effect.machine_id) else {
+      rows.push(effect)
+      continue
+    }
+
+    if rows[index].halt is some(first) {
+      second = effect.halt else continue
+      (start, end) = (min(first.start, second.start), max(first.end(), second.end()))
+      rows.remove(index)
+      rows.push(Effect { ..effect, status: :both_sides, halt: Halt { start, length: end - start } })
+    } else {
+      rows.remove(index)
+      rows.push(effect)
+    }
   }
 
-  @effects_each_way().filter(it => it.halt is not none or @halt_of(it.machine_id) is none)
+  rows
 }
 
 // On a ring, this has each other machine twice.
@@ -152,8 +212,9 @@ pub fn Stoppage.end(self) -> Int {
 }
 
 // The machines that are standing still, by their ids. At 0 s the line is still running as usual.
+// A machine that's halted from both sides may run in between, so this takes each side by itself.
 pub fn Stoppage.halted_at(self, time: F64) -> Map<Int, Status> {
-  halted = @effects()
+  halted = @effects_each_way()
     .filter(effect => effect.halt is some(halt) and F64(halt.start) < time <= F64(halt.end()))
   Map.of(halted, effect => (effect.machine_id, effect.status))
 }
@@ -178,19 +239,4 @@ fn Stoppage.halt_entering(self, route: Route, direction: Direction) -> Halt? {
   index = try arrivals.find_where(arrival => arrival.route.from.id == route.from.id)
   if index == 0 { return Halt { start: 0, length: @seconds } }
   arrivals[index - 1].halt(@seconds, @bottle)
-}
-
-// The harm would be to show one machine in two states at once.
-pub proof fn the_timeline_lists_no_machine_twice(
-  floor: Floor,
-  machine: Piece,
-  seconds: Int,
-  bottle: Bottle,
-) {
-  claim if Stoppage(machine, seconds, routes_on(floor), bottle) returns stoppage
-      and stoppage.effects() returns rows {
-    rows.all_distinct(row => row.machine_id)
-  }
-
-  found_routes_never_fork(floor)
 }

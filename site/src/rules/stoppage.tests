@@ -1,5 +1,7 @@
 import random { Rng }
+import ./floor { Floor }
 import ./piece { Shape }
+import ./route { routes_on }
 import ./samples { belt, bend, drawn_bottle, holding, line, machine }
 
 // A square, with two straight pieces on each side.

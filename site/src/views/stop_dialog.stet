@@ -78,7 +78,9 @@ pub view StopDialog(first_machine_id: Int, original: ShownStop?, on.close) {
           <input required inputmode="numeric" value={edit @times}/>
         </Field>
       </div>
-      if @refusal is some(refusal) { <p class="alert danger" role="alert">{explain(refusal)}</p> }
+      if @refusal is some(refusal) {
+        <p class="alert danger" role="alert">{explain(refusal)}</p>
+      }
       <footer>
         <button type="button" on.click={on.close()}>"Cancel"</button>
         <button class="primary">"Save"</button>

@@ -4,15 +4,19 @@ import ../rules/stoppage { Effect, Status, Stoppage }
 import ../state/trial
 
 pub view Timeline(stoppage: Stoppage) {
-  end = stoppage.end()
+  (end, effects) = (stoppage.end(), stoppage.effects())
 
   <div class="timeline">
     <Player end={end}/>
     <ol aria-label="When each machine stands still">
-      for index, effect in stoppage.effects() key index { <Bar effect={effect} end={end}/> }
+      for effect in effects key effect.machine_id { <Bar effect={effect} end={end}/> }
     </ol>
     <ul class="legend">
-      for status in Status.all { <li class={status.name}>{status.label}</li> }
+      for status in Status.all {
+        if status != :both_sides or effects.any(it => it.status == status) {
+          <li class={status.name}>{status.label}</li>
+        }
+      }
     </ul>
   </div>
 }
@@ -43,7 +47,9 @@ view Player(end: Int) {
 view Bar(effect: Effect, end: Int) {
   <li>
     <b>{effect.name}</b>
-    if effect.halt is some(halt) {
+    if effect.halt is some(halt) and effect.status == :both_sides {
+      <span>"{effect.status.label} between {halt.start} and {halt.end()} s"</span>
+    } else if effect.halt is some(halt) {
       <span>"{effect.status.label} from {halt.start} to {halt.end()} s"</span>
     } else {
       <span>"Keeps running"</span>

@@ -3,7 +3,7 @@ import ../rules/example { shampoo_line }
 import ../rules/piece { Bend, Machine, Shape, Stop }
 import ../rules/plan { Plan }
 import ../rules/samples {
-  belt, bend, example_without, line, machine, oval, rated, two_fast_machines,
+  belt, bend, example_without, holding, line, machine, oval, rated, two_fast_machines,
 }
 import ./steps { enter, open_plan, rated_field, rows, select }
 
@@ -90,9 +90,34 @@ test "on a ring, a machine that's halted from both sides has one row" {
   expect tab.texts(css(".timeline ol li"))
     == ["MA Stopped from 0 to 90 s", "MB Halted from both sides between 19 and 109 s"]
   expect tab.texts(css(".verdict h2")) == ["MB backs up after 19 s", "MB runs dry after 19 s"]
+  expect tab.texts(css(".legend li")).last() == "Halted from both sides"
   enter(tab, "For (seconds)", "10")
+  expect tab.texts(css(".legend li")).last() == "No bottles"
   expect tab.texts(css(".timeline ol li"))
     == ["MA Stopped from 0 to 10 s", "MB No bottles from 19 to 29 s"]
+}
+
+// A to B is 26,280 mm, with 175 bottles traveling. B feeds A directly, with no room between them.
+test "on a ring, the floor shows a machine running between its two halts" {
+  turn = bend(:left)
+  floor = line([machine("A"), belt(8000), turn, turn, belt(12_000), turn, turn, machine("B")])
+  tab = open_plan(Plan { floor, bottles: [oval] })
+  tab.type("What if this stops", "A")
+  enter(tab, "For (seconds)", "20")
+  expect tab.texts(css(".timeline ol li"))[1] == "B Halted from both sides between 0 and 107 s"
+  for (second, shown) in [(10, "Stopped, Backed up"), (50, ""), (100, "No bottles")] {
+    tab.type("Seconds into the stop", "{second}")
+    expect tab.texts(css(".machine-status")).join(", ") == shown
+  }
+}
+
+// Each route's table keeps half of its 448 places full, which lasts 112 s either way.
+test "on a ring, a machine that's halted neither way has one row, and keeps running" {
+  (turn, store) = (bend(:left), holding(2000, 980, reserve: 50))
+  floor = line([machine("A"), store, turn, turn, machine("B"), store, turn, turn])
+  tab = open_plan(Plan { floor, bottles: [oval] })
+  tab.type("What if this stops", "A")
+  expect tab.texts(css(".timeline ol li")) == ["A Stopped from 0 to 60 s", "B Keeps running"]
 }
 
 fn cost_shown(tab: BrowserTab) -> Text { tab.texts(css(".cost")).join(" | ") }
