@@ -8,10 +8,6 @@ It's written in Stet, whose pages are experimental, and has only been tried in C
     stet prove --thorough
     stet test --thorough --scripts   # needs Node 22.15 or later, and Chromium
 
-## Open question for the owner
-
-**What should a shift make when a machine is rated below a size's rate,** such as a labeler rated at 100 on the 200 ml size, which runs at 120? For now the rating is kept, and that line gets no shift figures for that size, with the machine named. Counting on with a surplus below 0 would promise 46300 bottles from a labeler that can handle 46050, and would have a 90-second stop cost 218. To get figures, lower the size's rate to the rating. Slowing the line automatically would change its room counts and timeline too.
-
 ## Using it
 
 - **Lay out the line.** Drag machines, belts, bends and holding tables onto the floor, where outlets snap to inlets. Or select a piece, and press a kind to add one after it. When a piece is inserted or resized, everything downstream moves along and stays joined.
@@ -23,10 +19,16 @@ It's written in Stet, whose pages are experimental, and has only been tried in C
 
 - **Traveling bottles only delay a stop downstream,** since the gap in the flow still arrives. Only a table's *reserve*, the share of it that's kept full, covers one. The page shows both times.
 - **Each size has one belt speed,** and one rate, for the whole line.
+- **A rating below a size's rate is kept, and the line isn't slowed.** That line has no costs, shift figures or gain for that size, and the page names the machine. To get figures, lower the size's rate to the rating.
 - **Bottles are counted along a bend's center line,** though oblong ones would touch on its inner side.
 - **A suggested table gives up nothing for the chosen size,** and is offered with a warning of what the other sizes lose. So it may widen a table where a higher reserve would do, and it's never longer than the piece that it replaces.
 - **The plan is saved in the browser, and the downloaded plan is the backup.** A browser that's killed can lose the last minute of changes, and one that clears its storage loses the plan. A saved plan that can't be read is moved to the key "plan.unread" at the next change, and the page has no way to get it back.
 - **A shift's stops are taken as evenly spread and never overlapping,** so bunched stops may cost more. The verdicts and the timeline are for one stop, on a line that has caught up.
+
+These must always hold:
+
+- A click, drag or save changes only what was chosen, as it was shown when it was chosen.
+- The timeline lists no machine twice.
 
 ## What a shift loses
 
