@@ -29,6 +29,9 @@
 :is(.verdict, .cost) h2 { margin: 0; font-size: 1rem; line-height: 1.3rem }
 :is(.verdict, .cost) p { margin: 0.1rem 0 0; font-size: 0.82rem }
 
+/* An offer that has changed is scrolled clear of the toast that says so. */
+.verdict { scroll-margin-bottom: 6rem }
+
 .remedy {
   height: auto;
   margin: 0.4rem 0 0 -1.8rem;

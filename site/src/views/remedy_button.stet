@@ -66,6 +66,7 @@ action accept(shown: Offer, direction: Direction) {
     selection.select(remedy.original.id)
   } else {
     toasts.show("The offer has changed, so no table was put in.", kind: :warning)
+    browser.document.query_selector(".verdict.{direction.name}")?.scroll_into_view(block: :nearest)
   }
 }
 

@@ -1,5 +1,5 @@
 import json
-import test_tabs { BrowserTab, css, open_tab }
+import test_tabs { BrowserTab, css, open_tab, wait }
 import ../rules/plan { Plan }
 import ../rules/samples { holding, line, machine, older_plan, oval }
 import ./steps { bottles_made, enter, grab_at, open_plan, point_at, rated_field, rows, select }
@@ -165,6 +165,17 @@ test "neither a double click nor a press that's held takes an offer that came me
   expect tab.count(css(".piece[aria-label^=Table]")) == 1 and tab.is_visible(offer_changed)
   tab.press_in(css(".upstream .remedy"), "enter")
   expect tab.count(css(".piece[aria-label^=Table]")) == 2
+}
+
+test "on a phone, the notice that an offer has changed doesn't cover the new one" {
+  tab = open_tab("/")
+  tab.resize(390, 800)
+  tab.type("For (seconds)", "150")
+  button = tab.bounding_box(css(".upstream .remedy"))
+  tab.scroll_by("For (seconds)", 0.0, button.y - 740.0)
+  tab.tap(css(".upstream .remedy"))
+  wait(1s)
+  expect not tab.bounding_box(css(".toast")).overlaps(tab.bounding_box(css(".upstream .remedy")))
 }
 
 test "an offer that's taken in the middle of a drag goes where its belt really is" {
