@@ -123,7 +123,7 @@ The order's sorting, its wording and the CSV file are only tested.
 ### Forms (plan.stet, shown_stop.stet)
 
 - **Saving a size replaces just the one that its form showed, and only if that's unchanged.** Only a new size's form adds one.
-- **A stop's form only ever finds a stop with the values that it showed,** and finds one whatever has happened to the machine's different stops.
+- **A stop's form only ever finds a stop with the values that it showed,** and no change to a stop with other values keeps it from finding one.
 
 That Save then changes that stop and no other, that a size is saved when it should be, and all that happens when a machine has gone, are only tested.
 
