@@ -1,5 +1,5 @@
 import test_tabs { BrowserTab, css, open_tab }
-import ./steps { enter, grab_at, select }
+import ./steps { enter, grab_at, messages, pixel, select }
 
 with test_tabs
 
@@ -33,6 +33,17 @@ test "the limits can be read even if leaving the field takes it away" {
   tab.pointer_up()
   expect not tab.is_visible("Adds after Belt 10") and tab.is_disabled("Undo")
   expect shows(tab, "Use 100 to 30000 mm.")
+}
+
+test "an entry is refused in words when a finger taps the floor or another piece" {
+  tab = open_tab("/")
+  select(tab, "Belt 10")
+  tab.type("Length (mm)", "50")
+  (x, y) = pixel(tab, 6300, each(1400, 0))
+  tab.finger_down(css("#floor"), x, y)
+  tab.finger_up()
+  expect not tab.is_visible("Adds after Belt 10") and tab.is_disabled("Undo")
+  expect messages(tab) == ["Length (mm): This isn't valid. Use 100 to 30000 mm."]
 }
 
 test "a size or a stop that's refused isn't saved, and the limits can be read" {

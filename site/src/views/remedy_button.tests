@@ -2,7 +2,10 @@ import json
 import test_tabs { BrowserTab, css, open_tab, wait }
 import ../rules/plan { Plan }
 import ../rules/samples { holding, line, machine, older_plan, oval }
-import ./steps { bottles_made, enter, grab_at, open_plan, point_at, rated_field, rows, select }
+import ./steps {
+  bottles_made, enter, grab_at, messages, open_plan, point_at, rated_field, route_labels, rows,
+  select,
+}
 
 with test_tabs
 
@@ -95,6 +98,77 @@ test "a rated speed that's still being typed takes effect, and a table that lost
   expect offer_on(tab, "upstream")
     == ["Swap Belt 8 for a table 0.4 m wide", "With it, a shift gains no bottles of 200 ml."]
   expect tab.value(rated_field) == "124" and bottles_made(tab) == "55250"
+}
+
+const length_refused = "Length (mm): This isn't valid. Use 100 to 30000 mm."
+
+test "a length that's still being typed is refused with its limits, and the table goes in" {
+  tab = open_tab("/")
+  select(tab, "Belt 6")
+  tab.type("Length (mm)", "3,5")
+  tab.click("Swap Belt 8 for a table 0.4 m wide")
+  wait(1m)
+  expect messages(tab) == [length_refused] and tab.is_visible("Adds after Table 8")
+  select(tab, "Belt 6")
+  expect tab.value("Length (mm)") == "3000" and bottles_made(tab) == "56932"
+}
+
+test "a stop's length that's still being typed is refused with its limits, and the table goes in" {
+  tab = open_tab("/")
+  tab.type("For (seconds)", "4000")
+  tab.click("Swap Belt 8 for a table 0.4 m wide")
+  expect messages(tab) == ["For (seconds): This isn't valid. Use 1 to 3600 seconds."]
+  expect tab.value("For (seconds)") == "90" and bottles_made(tab) == "56932"
+}
+
+test "a top speed that's still being typed is refused when a finger takes the offer downstream" {
+  tab = open_tab("/")
+  select(tab, "Labeler")
+  tab.type("Top speed (%)", "250")
+  tab.tap("Swap Belt 15 for a table 0.5 m wide, 90% full")
+  expect messages(tab) == ["Top speed (%): This isn't valid. Use 100 to 200%."]
+  expect tab.is_visible("Adds after Table 15") and route_labels(tab)[2] == "143 spare · 71 s"
+  select(tab, "Labeler")
+  expect tab.value("Top speed (%)") == "125" and bottles_made(tab) == "56316"
+}
+
+test "a shift's length that's still being typed is refused with its limits, and the table goes in" {
+  tab = open_tab("/")
+  tab.click("Shift")
+  tab.type("Shift length (minutes)", "8")
+  tab.click("Swap Belt 8 for a table 0.4 m wide")
+  expect messages(tab) == ["Shift length (minutes): This isn't valid. Use 60 to 720 minutes."]
+  expect tab.value("Shift length (minutes)") == "480" and bottles_made(tab) == "56932"
+}
+
+test "a length is refused for the very belt that's swapped, and one Undo brings that belt back" {
+  tab = open_tab("/")
+  select(tab, "Belt 8")
+  tab.type("Length (mm)", "50")
+  tab.click("Swap Belt 8 for a table 0.4 m wide")
+  expect messages(tab) == [length_refused]
+  expect tab.is_visible("Adds after Table 8") and tab.value("Length (mm)") == "1200"
+  tab.click("Undo")
+  expect tab.is_visible("Adds after Belt 8") and tab.is_disabled("Undo")
+}
+
+test "a name that's still being typed takes effect, and the table goes in with no message" {
+  tab = open_tab("/")
+  select(tab, "Filler")
+  tab.type("Name", "Enchedora")
+  tab.click("Swap Belt 8 for a table 0.4 m wide")
+  expect messages(tab).is_empty() and tab.texts(css(".machine-name"))[1] == "Enchedora"
+  expect bottles_made(tab) == "56932"
+}
+
+test "a length that's still being typed takes effect, and the only message is that the gain changed" {
+  tab = open_tab("/")
+  select(tab, "Belt 6")
+  tab.type("Length (mm)", "3100")
+  tab.click("Swap Belt 8 for a table 0.4 m wide")
+  expect messages(tab) == [offer_changed] and bottles_made(tab) == "56338"
+  expect offer_on(tab, "upstream")
+    == ["Swap Belt 8 for a table 0.4 m wide", "With it, a shift makes 594 more bottles of 200 ml."]
 }
 
 fn start_typing(tab: BrowserTab, piece: Str, field: Str, text: Str) {

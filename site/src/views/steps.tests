@@ -56,3 +56,8 @@ pub fn bottles_made(tab: BrowserTab) -> Text {
   tab.click("Shift")
   tab.texts(css("tbody b"))[0]
 }
+
+// The words of every notice and toast, without the buttons that dismiss them.
+pub fn messages(tab: BrowserTab) -> List<Text> {
+  tab.texts(css("#notices, .toast")).map(it => it.replace(" Dismiss", "").replace(" ×", ""))
+}
