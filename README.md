@@ -28,6 +28,7 @@ It's written in Stet, whose pages are experimental, and has only been tried in C
 These must always hold:
 
 - A click, drag or save changes only what was chosen, as it was shown when it was chosen.
+- An entry that's still being typed either takes effect or is refused in words, whichever button is pressed next. Only closing a dialog without saving gives one up.
 - The timeline lists no machine twice.
 
 ## What a shift loses
@@ -145,6 +146,7 @@ That Save then changes that stop and no other, that a size is saved when it shou
 - Conveyors on no route aren't ordered. One that's marked as on site is ordered again if its size changes.
 - A suggested table is sized for the chosen bottle and stop, and may not cover that stop for the other sizes. Its width goes up in steps of 100 mm, unless only one in between would fit.
 - Pressing a suggested table first makes an entry that's still being typed take effect. If that changes the table or its promise, no table goes in, the page says that the offer has changed, and the next press takes the new one. A table's length and lane count, though the button doesn't give them. The warnings about other sizes don't.
+- If that entry is refused, the page says just what Tab would have made it say, the field keeps its value, and the same press puts the table in.
 - On a line that's laid out as a ring, a stop goes round once each way, and the two ways are timed separately. A machine that's halted both ways reads "Halted from both sides" in the timeline, from the earlier start to the later end. It may run for part of that time, as Play shows on the floor. Resizing or inserting a piece opens the ring.
 - A drag from the catalog adds nothing if it's ended by Escape, or let go anywhere but on the floor or its own button. Let go on its button, a mouse drag counts as a click, unless it has been over the floor.
 - A drag that finds no place that the floor allows, as on a full floor, says why at the drop. One that's given up says nothing.

@@ -21,6 +21,7 @@ pub view Field(label: Str, limits: Str, children: view(), ...div) {
       toasts.show("{label}: Use {limits}.", kind: :warning)
     } else {
       input.set_custom_validity("{input.validation_message} Use {limits}.")
+      leave_again(input)
     }
   }
 
@@ -28,4 +29,14 @@ pub view Field(label: Str, limits: Str, children: view(), ...div) {
     <label>{label} children()</label>
     <small>{limits}</small>
   </div>
+}
+
+// Stet gives its notice as an invalid field is left. But if a handler moves the focus, the entry is
+// only judged afterward, so the field has to be left once more. If a person moves it, nothing has
+// the focus yet, and the notice is still to come.
+fn leave_again(input: HTMLInputElement) {
+  focused = browser.document.query_selector(":focus") else return
+  if input.matches(":focus") { return }
+  input.focus(prevent_scroll: true)
+  focused.focus(prevent_scroll: true)
 }
