@@ -46,6 +46,14 @@ test "an entry is refused in words when a finger taps the floor or another piece
   expect messages(tab) == ["Length (mm): This isn't valid. Use 100 to 30000 mm."]
 }
 
+test "a stop's length is refused in words, though the press then chooses a typical stop" {
+  tab = open_tab("/")
+  tab.type("For (seconds)", "4000")
+  tab.click("Torn label web, 150 s")
+  expect messages(tab) == ["For (seconds): This isn't valid. Use 1 to 3600 seconds."]
+  expect tab.value("For (seconds)") == "150"
+}
+
 test "a size or a stop that's refused isn't saved, and the limits can be read" {
   tab = open_tab("/")
   (report, opener, label, entry, allowed) = each(

@@ -152,6 +152,17 @@ test "a length is refused for the very belt that's swapped, and one Undo brings 
   expect tab.is_visible("Adds after Belt 8") and tab.is_disabled("Undo")
 }
 
+test "a table's width is refused in words, though the offer then gives that field a new value" {
+  tab = open_tab("/")
+  tab.click("Swap Belt 8 for a table 0.4 m wide")
+  tab.click("Torn label web, 150 s")
+  tab.type("Width (mm)", "0,8")
+  tab.click("Make Table 8 0.6 m wide")
+  wait(1m)
+  expect messages(tab) == ["Width (mm): This isn't valid. Use 400 to 4000 mm."]
+  expect tab.value("Width (mm)") == "600"
+}
+
 test "a name that's still being typed takes effect, and the table goes in with no message" {
   tab = open_tab("/")
   select(tab, "Filler")
