@@ -98,3 +98,31 @@ test "an entry is refused in words when a finger drags a piece from the catalog"
   tab.finger_up()
   expect refusal.size == 1 and messages(tab) == refusal and not tab.is_disabled("Undo")
 }
+
+// The first number in a field's limits is the least that it takes, and will do as a name too.
+fn least_entries(tab: BrowserTab) -> List<Text> {
+  tab.texts(css("main label:has(input:not([type])) + small")).map(it => it.cut(' ').0)
+}
+
+test "whichever field refuses its entry, that can still be read if the press gives it a new value" {
+  set_time_limit(120s)
+  tab = open_tab("/")
+  tab.click("Shift")
+  select(tab, each("Labeler", "Belt 6", "Bend 7", "Table 3"))
+  by_finger = each(false, true)
+  for index, field in fields(tab) {
+    (before, least) = (tab.value(field), least_entries(tab)[index])
+    refusal = refusal_by_tab(tab, field, too_much)
+
+    // A good entry ends a refusal, and Enter keeps the focus in its field.
+    enter(tab, field, too_much)
+    tab.type(field, least)
+    tab.press("enter")
+    expect least != before and messages(tab).is_empty() and tab.is_focused(field)
+
+    tab.type(field, too_much)
+    press(tab, if field == "For (seconds)" { "New label roll, 90 s" } else { "Undo" }, by_finger)
+    expect refusal.size == 1 and messages(tab) == refusal and tab.value(field) == before
+    tab.click("Dismiss")
+  }
+}
