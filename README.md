@@ -130,13 +130,14 @@ That Save then changes that stop and no other, that a size is saved when it shou
 
 ### The rest
 
-**All else is only tested:** snapping and splicing, saving, undo, files, the animation, and all that the page shows. The page tests compare its figures with ones worked out by hand. A belt's spare room is also compared with a model that moves each bottle, the suggested tables with a search of every size on generated layouts, the overlaps with outlines that are slid together, the flags and the order's marks with a model that judges each piece by itself, the costs and the shift with a model that reads the timeline, and the edits with a line that's laid afresh.
+**All else is only tested:** snapping and splicing, saving, undo, files, what becomes of an entry that's still being typed, the animation, and all that the page shows. The page tests compare its figures with ones worked out by hand. A belt's spare room is also compared with a model that moves each bottle, the suggested tables with a search of every size on generated layouts, the overlaps with outlines that are slid together, the flags and the order's marks with a model that judges each piece by itself, the costs and the shift with a model that reads the timeline, and the edits with a line that's laid afresh.
 
 **Checked as the page runs:** a plan that's saved or opened has to keep the limits on its sizes and counts, and have no fork or merge, or it isn't read.
 
 ## Other things that you'd notice
 
-- Every field that's typed in shows its limits, and a refusal gives them again. Numbers are whole.
+- Every field that's typed in shows its limits, and a refusal gives them again. Numbers are whole. One that could be read two ways, as "2.500" can in a Brazilian browser, is refused with both readings in place of the limits.
+- A refusal can still be read if the press that left its field takes that field away, or gives it a new value, as Undo may. It then stays until it's dismissed. That of a blank entry always goes after 5 seconds.
 - A line doesn't fork or merge, and bends are quarter turns. A plan has up to 200 pieces and 12 bottle sizes.
 - Machines hold no bottles. Lanes are single file, and tables pack in square rows on both sides of their lane, which is fewer than nested bottles would be.
 - A bottle that's exactly as wide as a straight lane passes, and so does one whose corners just touch a bend's rail. The floor's notice names up to three pieces, with the lane that each bend needs. For the largest bottles that can be over the 300 mm that a lane may have.

@@ -9,11 +9,24 @@ pub fn limits_of<T: fields.Fields>() -> Text {
   rule.message.strip_prefix("Use ")?.strip_suffix(".") else panic("it's worded like the others")
 }
 
-// `children` is the input, whose type is what turns an entry down.
-pub view Field(label: Str, limits: Str, children: view(), ...div) {
+// `children` is the input, whose type is what turns an entry down. Outside a form, give its value
+// as `current` too.
+pub view Field(label: Str, limits: Str, current: Str = "", children: view(), ...div) {
+  var inputs_replaced = 0
+  var value_at_refusal: Text? = none
+
+  // Stet takes its notice away if the input gets a new value, as it may from the very press that
+  // left it. So after a refusal, and until the next entry, a new value goes in a new input.
+  live input_key = if @value_at_refusal is some(earlier) and earlier != current {
+    @inputs_replaced + 1
+  } else {
+    @inputs_replaced
+  }
+
   // Leaving a piece's field can take it away, limits and all, so a refusal has to give them too.
   fn explain_refusal(handle: EventHandle) {
     input = browser.event_of(handle)?.target?.as<HTMLInputElement>() else return
+    (@inputs_replaced, @value_at_refusal) = (@input_key, none)
     if input.validity.valid { return }
 
     // Outside a form, Stet takes back a blank entry without showing its message.
@@ -21,12 +34,13 @@ pub view Field(label: Str, limits: Str, children: view(), ...div) {
       toasts.show("{label}: Use {limits}.", kind: :warning)
     } else {
       input.set_custom_validity("{input.validation_message} Use {limits}.")
+      @value_at_refusal = current
       leave_again(input)
     }
   }
 
   <div class="field" on.change={explain_refusal(event.handle)} ...>
-    <label>{label} children()</label>
+    <label key={@input_key}>{label} children()</label>
     <small>{limits}</small>
   </div>
 }

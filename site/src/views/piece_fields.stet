@@ -13,7 +13,7 @@ pub view PieceFields(piece: Piece) {
     :bend(bend) => <BendFields bend={bend}/>
     :holding(holding) => <TableFields holding={holding}/>
   }
-  <Field label="Lane (mm)" limits={limits_of<LaneWidth>()}>
+  <Field label="Lane (mm)" limits={limits_of<LaneWidth>()} current="{piece.lane_width}">
     <input
       data-tip="The clear width between the guide rails"
       inputmode="numeric"
@@ -35,17 +35,17 @@ pub view PieceFields(piece: Piece) {
 }
 
 view MachineFields(machine: Machine) {
-  <Field class="roomy" label="Name" limits={limits_of<Name>()}>
+  <Field class="roomy" label="Name" limits={limits_of<Name>()} current={machine.name}>
     <input value={machine.name} on.change={reshape(:machine(Machine { ..machine, name: value }))}/>
   </Field>
-  <Field label="Length (mm)" limits={limits_of<Length>()}>
+  <Field label="Length (mm)" limits={limits_of<Length>()} current="{machine.length}">
     <input
       inputmode="numeric"
       value={machine.length}
       on.change={reshape(:machine(Machine { ..machine, length: value }))}
     />
   </Field>
-  <Field label="Top speed (%)" limits={limits_of<TopSpeed>()}>
+  <Field label="Top speed (%)" limits={limits_of<TopSpeed>()} current="{machine.top_speed}">
     <input
       data-tip="How fast it can run to catch up, as a share of a size's rate"
       inputmode="numeric"
@@ -53,7 +53,12 @@ view MachineFields(machine: Machine) {
       on.change={reshape(:machine(Machine { ..machine, top_speed: value }))}
     />
   </Field>
-  <Field class="rated" label="Rated speed (bottles/min)" limits={limits_of<RatedSpeed>()}>
+  <Field
+    class="rated"
+    label="Rated speed (bottles/min)"
+    limits={limits_of<RatedSpeed>()}
+    current={machine.rated_speed.map(it => "{it}") else ""}
+  >
     <input
       data-tip="The most that its nameplate allows, for every size. Leave it empty for none"
       inputmode="numeric"
@@ -67,7 +72,7 @@ view BeltFields(belt: Belt) {
   <button on.click={reshape(:holding(HoldingTable { length: belt.length, width: 1000 }))}>
     "Swap for a table"
   </button>
-  <Field label="Length (mm)" limits={limits_of<Length>()}>
+  <Field label="Length (mm)" limits={limits_of<Length>()} current="{belt.length}">
     <input
       inputmode="numeric"
       value={belt.length}
@@ -80,7 +85,7 @@ view BendFields(bend: Bend) {
   <button on.click={reshape(:bend(Bend { ..bend, side: bend.side.opposite() }))}>
     "Bend {bend.side.opposite().name} instead"
   </button>
-  <Field label="Radius (mm)" limits={limits_of<Radius>()}>
+  <Field label="Radius (mm)" limits={limits_of<Radius>()} current="{bend.radius}">
     <input
       inputmode="numeric"
       value={bend.radius}
@@ -91,21 +96,21 @@ view BendFields(bend: Bend) {
 
 view TableFields(holding: HoldingTable) {
   <button on.click={reshape(:belt(Belt { length: holding.length }))}>"Swap for a belt"</button>
-  <Field label="Length (mm)" limits={limits_of<Length>()}>
+  <Field label="Length (mm)" limits={limits_of<Length>()} current="{holding.length}">
     <input
       inputmode="numeric"
       value={holding.length}
       on.change={reshape(:holding(HoldingTable { ..holding, length: value }))}
     />
   </Field>
-  <Field label="Width (mm)" limits={limits_of<TableWidth>()}>
+  <Field label="Width (mm)" limits={limits_of<TableWidth>()} current="{holding.width}">
     <input
       inputmode="numeric"
       value={holding.width}
       on.change={reshape(:holding(HoldingTable { ..holding, width: value }))}
     />
   </Field>
-  <Field label="Kept full (%)" limits={limits_of<Percent>()}>
+  <Field label="Kept full (%)" limits={limits_of<Percent>()} current="{holding.reserve}">
     <input
       data-tip="A reserve feeds the next machine during a stop, but takes up spare room"
       inputmode="numeric"

@@ -43,7 +43,7 @@ pub view ShiftTable() {
     <p>
       "A line loses the part of each typical stop that its machines can't make up before the next one. The share is of a shift without stops. Stops are taken as evenly spread and never overlapping, so bunched stops may cost more."
     </p>
-    <Field label="Shift length (minutes)" limits={limits_of<ShiftMinutes>()}>
+    <Field label="Shift length (minutes)" limits={limits_of<ShiftMinutes>()} current="{@minutes}">
       <input
         inputmode="numeric"
         value={@minutes}

@@ -36,7 +36,7 @@ view StopPicker(machine_id: Int) {
         }
       </select>
     </label>
-    <Field label="For (seconds)" limits={limits_of<StopSeconds>()}>
+    <Field label="For (seconds)" limits={limits_of<StopSeconds>()} current="{trial.seconds}">
       <input
         inputmode="numeric"
         value={trial.seconds}
