@@ -46,6 +46,19 @@ test "an entry is refused in words when a finger taps the floor or another piece
   expect messages(tab) == ["Length (mm): This isn't valid. Use 100 to 30000 mm."]
 }
 
+test "a tap on the floor doesn't press the Dismiss button that its refusal puts under the finger" {
+  tab = open_tab("/")
+  tab.resize(390, 530)
+  select(tab, "Belt 10")
+  tab.type("Length (mm)", "50")
+  tab.scroll_by("Length (mm)", 0.0, -2000.0)
+  packer = css(".piece[aria-label='Case packer']")
+  tab.tap(packer)
+  expect messages(tab) == ["Length (mm): This isn't valid. Use 100 to 30000 mm."]
+  expect tab.bounding_box("Dismiss").overlaps(tab.bounding_box(packer))
+  expect tab.is_visible("Adds after Case packer")
+}
+
 test "a stop's length is refused in words, though the press then chooses a typical stop" {
   tab = open_tab("/")
   tab.type("For (seconds)", "4000")
