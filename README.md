@@ -137,7 +137,7 @@ That Save then changes that stop and no other, that a size is saved when it shou
 ## Other things that you'd notice
 
 - Every field that's typed in shows its limits, and a refusal gives them again. Numbers are whole. One that could be read two ways, as "2.500" can in a Brazilian browser, is refused with both readings in place of the limits.
-- A refusal can still be read if the press that left its field takes that field away, or gives it a new value, as Undo may. It then stays until it's dismissed. That of a blank entry always goes after 5 seconds.
+- A refusal can still be read if the press that left its field takes that field away, or gives it a new value, as Undo may. It then stays until it's dismissed. A blank entry's refusal is a toast, which goes by itself.
 - A line doesn't fork or merge, and bends are quarter turns. A plan has up to 200 pieces and 12 bottle sizes.
 - Machines hold no bottles. Lanes are single file, and tables pack in square rows on both sides of their lane, which is fewer than nested bottles would be.
 - A bottle that's exactly as wide as a straight lane passes, and so does one whose corners just touch a bend's rail. The floor's notice names up to three pieces, with the lane that each bend needs. For the largest bottles that can be over the 300 mm that a lane may have.

@@ -39,6 +39,8 @@ pub view FloorView() {
     dragging.drop()
   }
 
+  // The floor has no use for the click that follows a touch, which could dismiss a refusal that has
+  // just come up under the finger. So touchend is prevented.
   <div class="floor-frame">
     <svg
       id="floor"
@@ -53,6 +55,7 @@ pub view FloorView() {
         @pointers.cancel(event)
         dragging.cancel()
       }
+      on.touchend={event.prevent_default()}
       on.wheel={zoom_by_wheel(event)}
     >
       <g
