@@ -1,5 +1,5 @@
 import test_tabs { BrowserTab, css, open_tab }
-import ./steps { route_labels, rows }
+import ./steps { enter, route_labels, rows, select }
 
 with test_tabs
 
@@ -40,6 +40,25 @@ test "belts that can't carry the rate are flagged" {
   tab.type("Belt speed (m/min)", "6")
   tab.click("Save")
   expect rows(tab)[0].ends_with("Belts need 7 m/min") and route_labels(tab)[0] == "Belts too slow"
+}
+
+fn flags_in(tab: BrowserTab, report: Str) -> List<Text> {
+  tab.click(report)
+  tab.texts(css("tbody .badge.danger"))
+}
+
+test "a bottle that's too wide is flagged as that first, and then for its slow belts" {
+  too_slow = "Belts need 5 m/min"
+  tab = open_sizes()
+  tab.click("Change 1 L salon")
+  tab.type("Belt speed (m/min)", "4")
+  tab.click("Save")
+  expect flags_in(tab, "Spare room") == [too_slow, too_slow, "Too wide for Bend 16"]
+  expect flags_in(tab, "Bottle sizes") == ["Too wide for 1 route"]
+  select(tab, "Bend 16")
+  enter(tab, "Lane (mm)", "90")
+  expect flags_in(tab, "Spare room") == [too_slow, too_slow, too_slow]
+  expect flags_in(tab, "Bottle sizes") == [too_slow]
 }
 
 test "removing the chosen size chooses another, and the last one stays" {

@@ -1,5 +1,5 @@
-import test_tabs { BrowserTab, css, open_tab }
-import ./steps { enter, grab_at, messages, pixel, select }
+import test_tabs { BrowserTab, css, open_blank_tab, open_tab }
+import ./steps { bottles_made, enter, grab_at, messages, pixel, select }
 
 with test_tabs
 
@@ -23,6 +23,38 @@ test "a second refusal gives the limits once, and a good entry is then taken" {
 
   enter(tab, "For (seconds)", "40")
   expect tab.is_visible("Filler keeps running")
+}
+
+test "two fields' refusals show together, and a good entry ends only its own" {
+  lane_refused = "Lane (mm): This isn't valid. Use 20 to 300 mm."
+  tab = open_tab("/")
+  select(tab, "Belt 6")
+  enter(tab, "Length (mm)", "50")
+  enter(tab, "Lane (mm)", "5")
+  expect messages(tab) == ["Length (mm): This isn't valid. Use 100 to 30000 mm. {lane_refused}"]
+  enter(tab, "Length (mm)", "3100")
+  expect messages(tab) == [lane_refused]
+  expect tab.value("Lane (mm)") == "100" and bottles_made(tab) == "56338"
+}
+
+test "in a Brazilian browser, a number with a thousands point is refused with both readings" {
+  tab = open_blank_tab()
+  tab.set_language("pt-BR")
+  tab.visit("/")
+  select(tab, "Belt 6")
+  enter(tab, "Length (mm)", "2.500")
+  expect messages(tab) == ["Length (mm): That could be two numbers. Write 2500 or 2.5."]
+  expect tab.value("Length (mm)") == "3000" and tab.is_disabled("Undo")
+}
+
+test "in an English browser, a number with a thousands comma is taken, and stays as it was typed" {
+  tab = open_tab("/")
+  select(tab, "Belt 6")
+  enter(tab, "Length (mm)", "2,500")
+  expect messages(tab).is_empty() and tab.value("Length (mm)") == "2,500"
+  select(tab, "Filler")
+  select(tab, "Belt 6")
+  expect tab.value("Length (mm)") == "2500"
 }
 
 test "the limits can be read even if leaving the field takes it away" {

@@ -70,6 +70,15 @@ test "the example's narrow bend needs the lane that the notice gives" {
   expect rows(tab)[6] == "90° bend, left 0.8 m radius 90 mm 1"
 }
 
+test "a table that holds too many bottles to draw is still counted" {
+  tab = open_tab("/")
+  select(tab, "Table 3")
+  enter(tab, "Length (mm)", "30000")
+  enter(tab, "Width (mm)", "1200")
+  expect route_labels(tab)[0] == "7,523 spare · 62 min 41 s"
+  expect notices(tab) == ["Too many bottles to draw"] and tab.count(css(".bottles")) == 0
+}
+
 fn as_noticed(piece: Piece, bottle: Bottle) -> Text {
   if piece.shape is not :bend(_) { return piece.name() }
   "{piece.name()} (needs a {least_lane(bottle, piece)} mm lane)"

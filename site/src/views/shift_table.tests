@@ -8,7 +8,7 @@ import ../rules/plan { Plan }
 import ../rules/samples {
   belt, bend, example_without, line, machine, older_plan, oval, rated, two_fast_machines,
 }
-import ./steps { enter, open_plan, rated_field, rows, select }
+import ./steps { enter, open_plan, rated_field, route_labels, rows, select }
 
 with test_tabs
 
@@ -183,6 +183,26 @@ test "a shorter shift is undone, saved and downloaded like everything else" {
   other.add_file("plan.json", "application/json", tab.downloads()[0].text().bytes)
   other.drop_files(css("#floor"), ["plan.json"])
   expect shift_rows(other)[0] == shorter and other.value(length_field) == "240"
+}
+
+test "a shift of an hour still has all of its stops" {
+  tab = open_tab("/")
+  tab.click("Shift")
+  enter(tab, length_field, "60")
+  expect rows(tab)[0].ends_with(" 3788 52.6%") and rows(tab)[1].ends_with(" 3156 52.6%")
+}
+
+// The places are rounded down, and the traveling bottles up.
+test "a slightly longer belt can have one spare bottle fewer, and so make fewer bottles" {
+  tab = open_tab("/")
+  select(tab, "Belt 6")
+  for (length, label, figures) in [
+    (2871, "96 spare · 48 s", " 56316 97.7%"),
+    (2900, "95 spare · 47 s", " 56294 97.7%"),
+  ] {
+    enter(tab, "Length (mm)", "{length}")
+    expect route_labels(tab)[1] == label and shift_rows(tab)[0].ends_with(figures)
+  }
 }
 
 test "a shift length that's out of range is refused with the limits" {

@@ -109,6 +109,23 @@ test "the trial keeps its stop when the one above it is removed" {
   expect tab.value("For (seconds)") == "150"
 }
 
+fn tried(tab: BrowserTab) -> List<Text> { tab.texts(css(".typical-stops [aria-pressed=true]")) }
+
+test "when its stop is removed, the trial stays with the machine only if someone chose that stop" {
+  tab = open_tab("/")
+  is_chosen = each(false, true)
+  if is_chosen { tab.click("New label roll, 90 s") }
+  tab.click("Remove New label roll")
+  if is_chosen {
+    expect tried(tab) == ["Torn label web, 150 s"] and tab.is_visible("This stop costs 102 s")
+  } else {
+    expect tried(tab) == ["Load cartons, 60 s"]
+  }
+
+  tab.click("Undo")
+  expect tried(tab) == ["New label roll, 90 s"]
+}
+
 test "the trial keeps its stop whichever other one goes or comes back, here or in another tab" {
   set_time_limit(120s)
   stops = List.filled_by(3, i => Stop { cause: "Jam {i}", seconds: 10 + i, times_a_shift: 1 })
@@ -127,7 +144,7 @@ test "the trial keeps its stop whichever other one goes or comes back, here or i
     if removed == chosen { continue }
     for step in ["Remove Jam {removed}", "Undo", "Redo"] {
       editor.click(step)
-      expect tab.texts(css(".typical-stops [aria-pressed=true]")) == ["Jam {chosen}, 99 s"]
+      expect tried(tab) == ["Jam {chosen}, 99 s"]
       expect tab.value("For (seconds)") == "99"
     }
   }
@@ -144,7 +161,7 @@ test "the trial follows its stop to a new name, though another still has the old
   tab.click(css("tbody tr:last-child [aria-label='Change Jam']"))
   tab.type("What happens", "Long jam")
   tab.click("Save")
-  expect tab.texts(css(".typical-stops [aria-pressed=true]")) == ["Long jam, 11 s"]
+  expect tried(tab) == ["Long jam, 11 s"]
 }
 
 test "a stop that's been typed isn't lost when another tab has removed its machine" {

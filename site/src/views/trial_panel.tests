@@ -97,6 +97,19 @@ test "on a ring, a machine that's halted from both sides has one row" {
     == ["MA Stopped from 0 to 10 s", "MB No bottles from 19 to 29 s"]
 }
 
+test "on a ring of three machines, one only runs dry, and the other is halted from both sides" {
+  turn: Shape = :bend(Bend { side: :right, radius: 800 })
+  floor = line([machine("MA"), turn, machine("MC"), turn, machine("MB"), turn, belt(2000), turn])
+  tab = open_plan(Plan { ..shampoo_line(), floor })
+  tab.type("What if this stops", "MA")
+  enter(tab, "For (seconds)", "22")
+  expect tab.texts(css(".timeline ol li")) == [
+    "MA Stopped from 0 to 22 s",
+    "MC No bottles from 5 to 27 s",
+    "MB Halted from both sides between 10 and 32 s",
+  ]
+}
+
 // A to B is 26,280 mm, with 175 bottles traveling. B feeds A directly, with no room between them.
 test "on a ring, the floor shows a machine running between its two halts" {
   turn = bend(:left)

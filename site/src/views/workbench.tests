@@ -1,6 +1,6 @@
 import test_tabs { css, open_tab }
 import ../state/commands
-import ./steps { drop_at, example_labels, grab_at, point_at, route_labels, select }
+import ./steps { drop_at, example_labels, grab_at, messages, point_at, route_labels, select }
 
 with test_tabs
 
@@ -39,6 +39,13 @@ test "Join pulls the rest of the line across a gap" {
   select(tab, "Bend 7")
   tab.click("Join")
   expect route_labels(tab) == ["188 spare · 94 s", "70 spare · 35 s", "123 spare · 61 s"]
+}
+
+test "Join says so if there's no open end" {
+  tab = open_tab("/")
+  select(tab, "Unscrambler")
+  tab.click("Join")
+  expect messages(tab) == ["There's no open end to join it to."] and tab.is_disabled("Undo")
 }
 
 test "the keys nudge and turn a piece out of its route, and back" {
