@@ -1,6 +1,6 @@
 // The factory floor. Joints aren't stored anywhere: two pieces are joined exactly when their ends
 // meet, so what's counted can't drift apart from what's drawn.
-import ./piece { Piece }
+import ./piece { Piece, Stop }
 import ./pose { Pose }
 
 pub const max_pieces = 200
@@ -54,3 +54,9 @@ pub fn Floor.ending_at(self, place: Pose) -> Piece? {
 }
 
 pub fn Floor.machines(self) -> List<Piece> { @pieces.filter(piece => piece.is_machine()) }
+
+// Returns none if there's no such machine.
+pub fn Floor.stops_of(self, machine_id: Int) -> List<Stop>? {
+  piece = try @piece(machine_id)
+  if piece.is_machine() { piece.stops() } else { none }
+}

@@ -11,18 +11,14 @@ pub fn add(machine_id: Int, stop: Stop) -> Bool {
 
 // Returns false if the stop is no longer as it was shown.
 pub fn update(shown: ShownStop, stop: Stop) -> Bool {
-  place = shown.place_among(of_machine(shown.machine_id) else []) else return false
-  change_stops(shown.machine_id, stops => stops[place] = stop)
+  index =
+    shown.sure_index(document.plan.floor.stops_of(shown.place.machine_id) else []) else return false
+  change_stops(shown.place.machine_id, stops => stops[index] = stop)
 }
 
 pub fn remove(shown: ShownStop) {
-  place = shown.place_among(of_machine(shown.machine_id) else []) else return
-  _ = change_stops(shown.machine_id, stops => _ = stops.remove(place))
-}
-
-// Returns none if there's no such machine.
-pub fn of_machine(machine_id: Int) -> List<Stop>? {
-  document.plan.floor.machines().first_where(it => it.id == machine_id)?.stops()
+  index = shown.sure_index(document.plan.floor.stops_of(shown.place.machine_id) else []) else return
+  _ = change_stops(shown.place.machine_id, stops => _ = stops.remove(index))
 }
 
 fn change_stops(machine_id: Int, change: fn(edit List<Stop>)) -> Bool {

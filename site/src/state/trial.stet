@@ -1,38 +1,51 @@
 // The stop that's being tried out.
-import ../rules/piece { Piece, Stop, StopSeconds }
+import ../rules/piece { Piece, StopSeconds }
+import ../rules/shown_stop { ShownStop, StopPlace }
 import ../rules/stoppage { Stoppage }
 import ./line
-
-// A typical stop is given by its place in its machine's list.
-pub type Choice = typical(index: Size) | custom(StopSeconds)
 
 const default_seconds: StopSeconds = 60
 
 // A longer stoppage is sped up, so that it plays in this time.
 const playing_seconds = 15.0
 
-// `stops` are the machine's typical stops as they were at the time.
-data Chosen { machine_id: Int, choice: Choice, stops: List<Stop> }
+// A machine is chosen `alone` if it has no typical stop yet.
+type Choice =
+  | typical(ShownStop)
+  | custom(machine_id: Int, seconds: StopSeconds)
+  | alone(machine_id: Int)
 
-var chosen: Chosen? = none
+fn Choice.machine_id(self) -> Int {
+  match self {
+    :typical(shown) => shown.place.machine_id
+    :custom(id, _) | :alone(id) => id
+  }
+}
+
+var chosen: Choice? = none
 var position = 0.0
 pub var is_playing = false
 
 // Until someone chooses, it's the machine that spends the most time stopped.
 pub live machine =
-  line.floor.machines().max_by(it => (it.id == @chosen?.machine_id, seconds_a_shift(it)))
-
-pub live choice: Choice = if @chosen is some(chosen) and chosen.machine_id == @machine?.id {
-  chosen.among(@typical_stops)
-} else {
-  :typical(0)
-}
+  line.floor.machines().max_by(it => (it.id == @chosen?.machine_id(), seconds_a_shift(it)))
 
 pub live typical_stops = @machine?.stops() else []
 
-pub live seconds: StopSeconds = match @choice {
-  :typical(index) => @typical_stops.get(index)?.seconds else default_seconds
-  :custom(length) => length
+// A choice doesn't count while its machine is off the floor.
+live choice = if @chosen?.machine_id() == @machine?.id { @chosen } else { none }
+
+// Which of the typical stops is being tried, if any is.
+pub live typical_index: Size? = match @choice {
+  some(:typical(shown)) => shown.guessed_index(@typical_stops)
+  some(:custom(_, _)) => none
+  some(:alone(_)) | none => if @typical_stops.is_empty() { none } else { 0 }
+}
+
+pub live seconds: StopSeconds = if @choice is some(:custom(_, length)) {
+  length
+} else {
+  @typical_index.map(index => @typical_stops[index].seconds) else default_seconds
 }
 
 pub live stoppage = @machine.map(it => Stoppage(it, @seconds, line.routes, line.bottle))
@@ -43,31 +56,23 @@ live end = F64(@stoppage?.end() else 0)
 pub live time = min(@position, @end)
 pub live halted = @stoppage?.halted_at(@time) else Map()
 
-// The trial follows its stop as that's edited, or as the others come and go. If the stop itself has
-// gone, the likeliest of the rest is tried.
-fn Chosen.among(self, current: [Stop]) -> Choice {
-  :typical(place) = @choice else return @choice
-  original = @stops.get(place) else return :typical(0)
-  likeliest = List.filled_by(current.size, index => Size(index)).max_by(at => {
-    stop = current[at]
-    (stop == original, not @stops.has(stop), stop.cause == original.cause, at == place)
-  })
-
-  :typical(likeliest else 0)
-}
-
 fn seconds_a_shift(piece: Piece) -> Int {
   piece.stops().sum(stop => stop.seconds * stop.times_a_shift)
 }
 
-pub fn choose(machine_id: Int, stop: Choice = :typical(0)) {
-  stops = line.floor.piece(machine_id)?.stops() else []
-  @chosen = Chosen { machine_id, choice: stop, stops }
-  seek(0)
+pub fn choose_machine(machine_id: Int) { choose_stop(StopPlace { machine_id, index: 0 }) }
+
+pub fn choose_stop(place: StopPlace) {
+  shown = ShownStop.at(place, line.floor) else return choose(:alone(place.machine_id))
+  choose(:typical(shown))
 }
 
-pub fn reset() {
-  @chosen = none
+pub fn choose_length(machine_id: Int, length: StopSeconds) { choose(:custom(machine_id, length)) }
+
+pub fn reset() { choose(none) }
+
+fn choose(next: Choice?) {
+  @chosen = next
   seek(0)
 }
 

@@ -3,6 +3,7 @@ import widgets/dialog
 import ../rules/piece { Name, Stop, StopSeconds, TimesAShift }
 import ../rules/shown_stop { ShownStop }
 import ../rules/wording { out_of_date }
+import ../state/document
 import ../state/line
 import ../state/stops
 import ./field { Field, limits_of }
@@ -19,7 +20,7 @@ pub view StopDialog(first_machine_id: Int, original: ShownStop?, on.close) {
   var has_lost_machine = false
   var last_stops = original?.stops
 
-  live machine_stops = stops.of_machine(first_machine_id)
+  live machine_stops = document.plan.floor.stops_of(first_machine_id)
 
   // A new machine may take the number of one that has gone. So that one is only back, as by Undo,
   // if its stops are too.

@@ -3,7 +3,7 @@ import fields
 import icons { Icon }
 import extra/data_table { column }
 import ../rules/piece { Piece, Stop }
-import ../rules/shown_stop { ShownStop }
+import ../rules/shown_stop { ShownStop, StopPlace }
 import ../rules/spread { Direction, Outcome }
 import ../rules/stoppage { Stoppage }
 import ../rules/wording { duration }
@@ -14,13 +14,11 @@ import ./results { Results }
 import ./stop_dialog { StopDialog }
 import ./trial_panel { tone }
 
-data StopRow { machine_id: Int, machine: Text, index: Size, stop: Stop }
+// Rows are made afresh at each change, so a place is enough. A ShownStop in each would repeat its
+// machine's whole list, which is slow if that's long.
+data StopRow { place: StopPlace, machine: Text, stop: Stop }
 
 StopRow is fields.Fields
-
-fn StopRow.shown(self) -> ShownStop {
-  ShownStop { machine_id: @machine_id, stops: stops.of_machine(@machine_id) else [], index: @index }
-}
 
 pub view StopsTable() {
   var editing: (Int, ShownStop?)? = none
@@ -36,7 +34,7 @@ pub view StopsTable() {
     column("cost", "Cost", cell_class: "wrap", has_data: false),
     data_table.actions_column("Actions", width: 120),
   ]
-  live table = data_table.table(@rows, row => "{row.machine_id} {row.index}", @columns)
+  live table = data_table.table(@rows, row => "{row.place.machine_id} {row.place.index}", @columns)
 
   <div class="lead">
     <p>
@@ -57,7 +55,12 @@ pub view StopsTable() {
         "upstream" => <Comparison row={row} direction={:upstream}/>
         "downstream" => <Comparison row={row} direction={:downstream}/>
         "cost" => <StopCost row={row}/>
-        "actions" => <Actions row={row} on.edit={@editing = (row.machine_id, row.shown())}/>
+        "actions" => <Actions
+          row={row}
+          on.edit={
+            @editing = (row.place.machine_id, ShownStop.at(row.place, line.floor) else return)
+          }
+        />
         else => "{@table.cell_text(row, field)}"
       }
     }
@@ -70,15 +73,14 @@ pub view StopsTable() {
 fn rows_for(machine: Piece) -> List<StopRow> {
   typical = machine.stops()
   List.filled_by(typical.size, index => StopRow {
-    machine_id: machine.id,
+    place: StopPlace { machine_id: machine.id, index },
     machine: machine.name(),
-    index,
     stop: typical[index],
   })
 }
 
 view Comparison(row: StopRow, direction: Direction) {
-  machine = line.floor.piece(row.machine_id) else return
+  machine = line.floor.piece(row.place.machine_id) else return
   outcome = Stoppage(machine, row.stop.seconds, line.routes, line.bottle).outcome(direction)
   (headline, detail) = describe(outcome)
 
@@ -97,10 +99,10 @@ fn describe(outcome: Outcome) -> (Text, Text) {
 }
 
 view StopCost(row: StopRow) {
-  match line.forecast_for(row.machine_id) {
+  match line.forecast_for(row.place.machine_id) {
     :no_figures(why) => <div class="comparison alone">"No figure"<small>{why.reason()}</small></div>
     :figured(shift) => {
-      cost = shift.cost(row.machine_id, row.stop.seconds)
+      cost = shift.cost(row.place.machine_id, row.stop.seconds)
       if cost.held_back_by is some(holder) {
         <div class="comparison stopped">
           "{duration(cost.seconds)} each, {duration(cost.seconds * row.stop.times_a_shift)} a shift"
@@ -115,7 +117,7 @@ view StopCost(row: StopRow) {
 
 view Actions(row: StopRow, on.edit) {
   fn play() {
-    trial.choose(row.machine_id, :typical(row.index))
+    trial.choose_stop(row.place)
     trial.toggle_playing()
     Window.scroll("html", 0, 0)
   }
@@ -123,7 +125,9 @@ view Actions(row: StopRow, on.edit) {
   // Stet drops the rest of a double click that lands on another control. But a row is known by its
   // place, so the machine's next stop takes over this very button.
   fn remove(event: PointerEvent) {
-    if event.click_count <= 1 { stops.remove(row.shown()) }
+    if event.click_count <= 1 {
+      stops.remove(ShownStop.at(row.place, line.floor) else return)
+    }
   }
 
   cause = row.stop.cause

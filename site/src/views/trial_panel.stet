@@ -2,6 +2,7 @@
 import icons { Icon }
 import ../rules/piece { StopSeconds }
 import ../rules/shift { Cost }
+import ../rules/shown_stop { StopPlace }
 import ../rules/spread { Direction, Outcome }
 import ../rules/stoppage { Stoppage }
 import ../rules/wording { duration }
@@ -30,7 +31,7 @@ view StopPicker(machine_id: Int) {
   <div class="stop-fields">
     <label>
       "What if this stops"
-      <select value={machine_id} on.change={trial.choose(value)}>
+      <select value={machine_id} on.change={trial.choose_machine(value)}>
         for machine in line.floor.machines() {
           <option value="{machine.id}">{machine.name()}</option>
         }
@@ -40,7 +41,7 @@ view StopPicker(machine_id: Int) {
       <input
         inputmode="numeric"
         value={trial.seconds}
-        on.change={trial.choose(machine_id, :custom(value))}
+        on.change={trial.choose_length(machine_id, value)}
       />
     </Field>
   </div>
@@ -48,8 +49,8 @@ view StopPicker(machine_id: Int) {
     for index, stop in trial.typical_stops key index {
       <button
         class="small"
-        aria-pressed={trial.choice == :typical(index)}
-        on.click={trial.choose(machine_id, :typical(index))}
+        aria-pressed={trial.typical_index == index}
+        on.click={trial.choose_stop(StopPlace { machine_id, index })}
       >
         "{stop.cause}, {stop.seconds} s"
       </button>
