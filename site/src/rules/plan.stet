@@ -1,7 +1,10 @@
 // All that an engineer has entered.
 import json { Json }
+import ./arranging { with_pieces }
 import ./bottle { Bottle }
 import ./floor { Floor }
+import ./piece { Stop }
+import ./shown_stop { StopPlace }
 
 pub const max_bottles = 12
 
@@ -48,4 +51,19 @@ pub fn Plan.without_bottle(self, name: Str) -> Plan? {
   bottles = @bottles.filter(it => it.name != name)
   if bottles.is_empty() { return none }
   Plan { ..self, bottles }
+}
+
+pub fn Plan.with_stops(self, machine_id: Int, stops: List<Stop>) -> Plan {
+  var piece = @floor.machines().first_where(it => it.id == machine_id) else panic("the machine is on the floor")
+  if edit piece.shape is :machine(machine) { machine.stops = stops }
+  floor = with_pieces(@floor, [piece]) catch _ { panic("a machine's stops don't move its ends") }
+  Plan { ..self, floor }
+}
+
+// Returns none if there's no stop at this place.
+pub fn Plan.without_stop(self, place: StopPlace) -> Plan? {
+  var stops = try @floor.stops_of(place.machine_id)
+  if place.index >= stops.size { return none }
+  _ = stops.remove(place.index)
+  @with_stops(place.machine_id, stops)
 }

@@ -1,8 +1,8 @@
 // Remembering a typical stop, and finding it again after the plan may have changed.
 //
-// There are two ways to find it. Save and Remove could change a stop that nobody chose, so they ask
-// for `sure_index`, and refuse if there's none. The trial changes nothing, and has to show some
-// stop, so it takes `guessed_index`.
+// There are two ways to find it. The form could save over a stop that nobody chose, so it asks for
+// `sure_index`, and refuses if there's none. The trial changes nothing, and has to show some stop,
+// so it takes `guessed_index`.
 import ./floor { Floor }
 import ./piece { Stop }
 

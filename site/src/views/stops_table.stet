@@ -5,10 +5,11 @@ import extra/data_table { column }
 import ../rules/piece { Piece, Stop }
 import ../rules/shown_stop { ShownStop, StopPlace }
 import ../rules/spread { Direction, Outcome }
+import ../rules/stop_form { StopForm }
 import ../rules/stoppage { Stoppage }
 import ../rules/wording { duration }
+import ../state/document
 import ../state/line
-import ../state/stops
 import ../state/trial
 import ./results { Results }
 import ./stop_dialog { StopDialog }
@@ -21,7 +22,7 @@ data StopRow { place: StopPlace, machine: Text, stop: Stop }
 StopRow is fields.Fields
 
 pub view StopsTable() {
-  var editing: (Int, ShownStop?)? = none
+  var form: StopForm? = none
 
   live rows = line.floor.machines().flat_map(rows_for)
   live columns = [
@@ -42,7 +43,7 @@ pub view StopsTable() {
     </p>
     <button
       disabled={trial.machine is none}
-      on.click={@editing = ((trial.machine else return).id, none)}
+      on.click={@form = StopForm.adding((trial.machine else return).id)}
     >
       <Icon name={icons.plus}/>"Add a stop"
     </button>
@@ -55,19 +56,12 @@ pub view StopsTable() {
         "upstream" => <Comparison row={row} direction={:upstream}/>
         "downstream" => <Comparison row={row} direction={:downstream}/>
         "cost" => <StopCost row={row}/>
-        "actions" => <Actions
-          row={row}
-          on.edit={
-            @editing = (row.place.machine_id, ShownStop.at(row.place, line.floor) else return)
-          }
-        />
+        "actions" => <Actions row={row} on.edit={@form = StopForm.changing(value)}/>
         else => "{@table.cell_text(row, field)}"
       }
     }
   </Results>
-  if @editing is some((machine_id, original)) {
-    <StopDialog first_machine_id={machine_id} original={original} on.close={@editing = none}/>
-  }
+  if @form is some(form) { <StopDialog opened={form} on.close={@form = none}/> }
 }
 
 fn rows_for(machine: Piece) -> List<StopRow> {
@@ -115,19 +109,22 @@ view StopCost(row: StopRow) {
   }
 }
 
-view Actions(row: StopRow, on.edit) {
+view Actions(row: StopRow, on.edit: ShownStop) {
   fn play() {
     trial.choose_stop(row.place)
     trial.toggle_playing()
     Window.scroll("html", 0, 0)
   }
 
+  fn change() {
+    on.edit(ShownStop.at(row.place, document.plan.floor) else return)
+  }
+
   // Stet drops the rest of a double click that lands on another control. But a row is known by its
   // place, so the machine's next stop takes over this very button.
   fn remove(event: PointerEvent) {
-    if event.click_count <= 1 {
-      stops.remove(ShownStop.at(row.place, line.floor) else return)
-    }
+    if event.click_count > 1 { return }
+    document.commit(document.plan.without_stop(row.place) else return)
   }
 
   cause = row.stop.cause
@@ -136,7 +133,7 @@ view Actions(row: StopRow, on.edit) {
     <button class="ghost icon" aria-label="Play {cause}" data-tip="Play" on.click={play()}>
       <Icon name={icons.play}/>
     </button>
-    <button class="ghost icon" aria-label="Change {cause}" data-tip="Change" on.click={on.edit()}>
+    <button class="ghost icon" aria-label="Change {cause}" data-tip="Change" on.click={change()}>
       <Icon name={icons.pencil}/>
     </button>
     <button
