@@ -54,7 +54,8 @@ pub fn Plan.without_bottle(self, name: Str) -> Plan? {
 }
 
 pub fn Plan.with_stops(self, machine_id: Int, stops: List<Stop>) -> Plan {
-  var piece = @floor.machines().first_where(it => it.id == machine_id) else panic("the machine is on the floor")
+  var piece = @floor.machines().first_where(it => it.id == machine_id)
+    else panic("the machine is on the floor")
   if edit piece.shape is :machine(machine) { machine.stops = stops }
   floor = with_pieces(@floor, [piece]) catch _ { panic("a machine's stops don't move its ends") }
   Plan { ..self, floor }

@@ -9,6 +9,9 @@ import ./room { capacity }
 import ./route { Route, never_fork }
 import ./spread { Arrival, Spread, spread_of }
 
+// This file has the count, and the claims of each step. The proofs of wider rules are in these.
+part shift/improvement_proof, shift/timeline_proof, shift/top_rate_proofs
+
 // A machine of the line. `spare` and `reserve` are the totals of all the routes upstream of it, so
 // the room between any two machines is one subtraction.
 data Station { machine: Piece, top_rate: Int, spare: Size, reserve: Size }
@@ -56,16 +59,6 @@ spec fn time_stopped(stops: [LineStop]) -> Int {
 }
 
 pub type NoFigures = no_route | flagged | ring | always_stopped | too_slow(machine: Text)
-
-pub fn NoFigures.reason(self) -> Text {
-  match self {
-    :no_route => "The machine is on no route"
-    :flagged => "A route is flagged"
-    :ring => "The line is a ring"
-    :always_stopped => "The stops take the whole shift"
-    :too_slow(machine) => "{machine} is rated below this size's rate"
-  }
-}
 
 spec fn is_too_slow(machine: Piece, bottle: Bottle) -> Bool {
   machine.rated_speed() is some(rated) and rated < bottle.per_minute
@@ -376,315 +369,4 @@ pub fn Shift.output(self) -> Output {
   lost = @stops.sum(it => it.stop.times_a_shift * @loss(it.position, it.stop.seconds).0)
   bottles = (@length - lost) * @bottle.per_minute / 60
   Output { lost, bottles, per_thousand: bottles * 60_000 / (@length * @bottle.per_minute) }
-}
-
-// The count takes a shortcut to how long each machine stands. It gets just what the timeline does,
-// for just the same machines.
-pub proof fn machines_stand_as_in_the_timeline(
-  routes: [Route],
-  line: Line,
-  shift: Shift,
-  minutes: ShiftMinutes,
-  stopped: Size,
-  spread: Spread,
-  seconds: StopSeconds,
-) {
-  require never_fork(routes) and line.is_whole(routes) and stopped <= line.routes.size
-  require forecast(line, shift.bottle, minutes) == :figured(shift)
-  require spread == spread_of(line.machine_at(stopped).id, spread.direction, routes, shift.bottle)
-
-  spec is_upstream = spread.direction == :upstream
-  spec count = if is_upstream { stopped } else { line.routes.size - stopped }
-  claim spread.arrivals.size == count
-  claim every i, arrival in spread.arrivals {
-    shift.agrees_with(
-      arrival,
-      if is_upstream { stopped - 1 - i } else { stopped + 1 + i },
-      stopped,
-      seconds,
-    )
-  }
-
-  // To go further, the spread would need a route beyond the line's end. To stop short, it would
-  // need a flagged route or a ring.
-  reached = spread.arrivals.size
-  if is_upstream {
-    reached_upstream(spread, routes, line, shift, minutes, stopped, min(count, reached))
-    if reached > count {
-      prove spread.arrivals[count].route.to.id == line.routes[0].from.id
-    }
-
-    if reached < count {
-      next = line.routes[stopped - 1 - reached]
-      prove next.to.id == (spread.arrivals.last()?.machine.id else line.machine_at(stopped).id)
-      prove next.from.id != line.machine_at(stopped).id
-    }
-  } else {
-    reached_downstream(spread, routes, line, shift, minutes, stopped, min(count, reached))
-    if reached > count {
-      prove spread.arrivals[count].route.from.id == line.routes[line.routes.size - 1].to.id
-    }
-
-    if reached < count {
-      next = line.routes[stopped + reached]
-      prove next.from.id == (spread.arrivals.last()?.machine.id else line.machine_at(stopped).id)
-    }
-  }
-}
-
-spec fn Shift.agrees_with(
-  self,
-  arrival: Arrival,
-  position: Int,
-  stopped: Size,
-  seconds: StopSeconds,
-) -> Bool {
-  0 <= position < @stations.size
-    and arrival.machine.id == @stations[position].machine.id
-    and (arrival.halt(seconds, @bottle)?.length else 0) == @standing(position, stopped, seconds)
-}
-
-proof fn reached_upstream(
-  spread: Spread,
-  routes: [Route],
-  line: Line,
-  shift: Shift,
-  minutes: ShiftMinutes,
-  stopped: Size,
-  count: Size,
-) {
-  require never_fork(routes) and line.is_whole(routes) and stopped <= line.routes.size
-  require shift.is_of(line, shift.bottle, minutes)
-  require spread == spread_of(line.machine_at(stopped).id, spread.direction, routes, shift.bottle)
-  require spread.direction == :upstream and count <= stopped and count <= spread.arrivals.size
-  claim every i in 0..count {
-    spread.arrivals[i].route == line.routes[stopped - 1 - i]
-      and spread.arrivals[i].cushion
-        == shift.stations[stopped].spare - shift.stations[stopped - 1 - i].spare
-  }
-
-  if count > 0 {
-    reached_upstream(spread, routes, line, shift, minutes, stopped, count - 1)
-  }
-}
-
-proof fn reached_downstream(
-  spread: Spread,
-  routes: [Route],
-  line: Line,
-  shift: Shift,
-  minutes: ShiftMinutes,
-  stopped: Size,
-  count: Size,
-) {
-  require never_fork(routes) and line.is_whole(routes) and stopped <= line.routes.size
-  require shift.is_of(line, shift.bottle, minutes)
-  require spread == spread_of(line.machine_at(stopped).id, spread.direction, routes, shift.bottle)
-  require spread.direction == :downstream
-    and stopped + count <= line.routes.size
-    and count <= spread.arrivals.size
-  claim every i in 0..count {
-    spread.arrivals[i].route == line.routes[stopped + i]
-      and spread.arrivals[i].cushion
-        == shift.stations[stopped + 1 + i].reserve - shift.stations[stopped].reserve
-  }
-
-  if count > 0 {
-    reached_downstream(spread, routes, line, shift, minutes, stopped, count - 1)
-  }
-}
-
-// How long the machine at `position` stands in all, through these stops.
-spec fn Shift.time_standing(self, position: Size, stops: [LineStop]) -> Int {
-  stops.sum(it => it.stop.times_a_shift * @standing(position, it.position, it.stop.seconds))
-}
-
-// The harm would be to promise more bottles than one of the machines could handle, at its top rate,
-// in the part of the shift that it isn't standing.
-pub proof fn no_machine_is_asked_for_too_much(shift: Shift, position: Size) {
-  require position < shift.stations.size
-
-  spec working = shift.length - shift.time_standing(position, shift.stops)
-  claim shift.output().bottles * 60 <= shift.stations[position].top_rate * working
-
-  standing_is_lost_or_made_up(shift, position, shift.stops)
-
-  // It only makes up time between stops, and it's working for all of that.
-  times = times_stopped(shift.stops)
-  prove times * shift.between_stops <= working
-  (made_up, surplus) = (shift.made_up(position), shift.surplus(position))
-  prove times * (made_up * shift.bottle.per_minute) <= times * (shift.between_stops * surplus)
-  prove times * shift.between_stops * surplus <= working * surplus
-}
-
-// The same harm, measured by the nameplate itself, however low that is.
-pub proof fn no_nameplate_is_exceeded(
-  line: Line,
-  bottle: Bottle,
-  minutes: ShiftMinutes,
-  position: Size,
-) {
-  require position <= line.routes.size
-  claim if forecast(line, bottle, minutes) returns :figured(shift)
-      and line.machine_at(position).rated_speed() is some(rated) {
-    shift.output().bottles * 60
-      <= rated * (minutes * 60 - shift.time_standing(position, shift.stops))
-  }
-
-  if forecast(line, bottle, minutes) returns :figured(shift) {
-    no_machine_is_asked_for_too_much(shift, position)
-    standing_is_lost_or_made_up(shift, position, shift.stops)
-    if line.machine_at(position).rated_speed() is some(rated) {
-      (top_rate, working) = (
-        shift.stations[position].top_rate,
-        shift.length - shift.time_standing(position, shift.stops),
-      )
-      prove top_rate <= rated and working > 0
-      prove top_rate * working <= rated * working
-    }
-  }
-}
-
-// The harm would be to change the figures of someone who has entered no rated speed.
-pub proof fn an_unrated_line_has_only_its_other_limits(
-  line: Line,
-  bottle: Bottle,
-  minutes: ShiftMinutes,
-) {
-  require every at in 0..=line.routes.size { line.machine_at(at).rated_speed() is none }
-  claim forecast(line, bottle, minutes) is not :no_figures(:too_slow(_))
-  claim if forecast(line, bottle, minutes) returns :figured(shift) {
-    every it in shift.stations {
-      it.machine.top_speed() is some(percent)
-        and it.top_rate
-          == min(bottle.per_minute * percent / 100, bottle.belt_speed * 1000 / bottle.length)
-    }
-  }
-}
-
-proof fn standing_is_lost_or_made_up(shift: Shift, position: Size, stops: [LineStop]) {
-  require position < shift.stations.size and every it in stops { it.position < shift.stations.size }
-
-  spec stood = shift.time_standing(position, stops)
-  claim stood <= time_stopped(stops)
-  claim stood <= shift.time_lost(stops) + times_stopped(stops) * shift.made_up(position)
-
-  if stops.last() is some(last) {
-    standing_is_lost_or_made_up(shift, position, stops[..stops.size - 1])
-    (times, seconds) = (last.stop.times_a_shift, last.stop.seconds)
-    prove times * shift.standing(position, last.position, seconds)
-      <= times * shift.loss(last.position, seconds).0 + times * shift.made_up(position)
-  }
-}
-
-// It has the same stops, and nowhere less top speed, rated speed, spare room or reserve.
-pub spec fn is_no_worse(better: Line, line: Line, bottle: Bottle) -> Bool {
-  better.routes.size == line.routes.size
-    and better.is_ring() == line.is_ring()
-    and (every at in 0..=line.routes.size {
-      better.machine_at(at).stops() == line.machine_at(at).stops()
-        and better.machine_at(at).top_speed() is some(faster)
-        and line.machine_at(at).top_speed() is some(speed)
-        and faster >= speed
-        and is_rated_no_lower(better.machine_at(at), line.machine_at(at))
-    })
-    and every at, route in line.routes {
-      if capacity(route, bottle) is :counted(room) {
-        capacity(better.routes[at], bottle) is :counted(more)
-          and more.spare >= room.spare
-          and more.reserve >= room.reserve
-      }
-    }
-}
-
-// To have no rated speed is to have no limit.
-spec fn is_rated_no_lower(better: Piece, machine: Piece) -> Bool {
-  if better.rated_speed() is some(higher) {
-    machine.rated_speed() is some(rated) and higher >= rated
-  }
-}
-
-// The harm would be to talk someone out of a table, or a faster machine, that can only help.
-pub proof fn more_room_or_speed_never_makes_fewer(
-  line: Line,
-  better: Line,
-  bottle: Bottle,
-  minutes: ShiftMinutes,
-) {
-  require is_no_worse(better, line, bottle)
-  claim if forecast(line, bottle, minutes) returns :figured(before)
-      and forecast(better, bottle, minutes) returns refigured {
-    refigured is :figured(after) and after.output().bottles >= before.output().bottles
-  }
-
-  have_the_same_stops(line, better, bottle, line.routes.size + 1)
-  if forecast(line, bottle, minutes) returns :figured(before)
-      and forecast(better, bottle, minutes) returns :figured(after) {
-    prove every later in 0..before.stations.size {
-      every earlier in 0..=later { has_no_less_room(after, before, earlier, later) }
-    } by {
-      room_adds_up(line, better, before, after, minutes, earlier, later)
-    }
-
-    prove every one in before.stops {
-      after.loss(one.position, one.stop.seconds).0 <= before.loss(one.position, one.stop.seconds).0
-    } by {
-      a_stop_costs_no_more(before, after, one.position, one.stop.seconds)
-    }
-
-    sum_le(
-      before.stops,
-      it => it.stop.times_a_shift * after.loss(it.position, it.stop.seconds).0,
-      it => it.stop.times_a_shift * before.loss(it.position, it.stop.seconds).0,
-    )
-  }
-}
-
-proof fn have_the_same_stops(line: Line, better: Line, bottle: Bottle, count: Size) {
-  require is_no_worse(better, line, bottle)
-  claim stops_before(better, count) == stops_before(line, count)
-
-  if count > 0 { have_the_same_stops(line, better, bottle, count - 1) }
-}
-
-spec fn has_no_less_room(after: Shift, before: Shift, earlier: Int, later: Int) -> Bool {
-  (a, b) = (after.stations, before.stations)
-  0 <= earlier <= later < min(a.size, b.size)
-    and a[later].spare - a[earlier].spare >= b[later].spare - b[earlier].spare
-    and a[later].reserve - a[earlier].reserve >= b[later].reserve - b[earlier].reserve
-}
-
-proof fn room_adds_up(
-  line: Line,
-  better: Line,
-  before: Shift,
-  after: Shift,
-  minutes: ShiftMinutes,
-  earlier: Size,
-  later: Size,
-) {
-  require is_no_worse(better, line, before.bottle) and earlier <= later <= line.routes.size
-  require before.is_of(line, before.bottle, minutes) and after.is_of(better, before.bottle, minutes)
-  claim has_no_less_room(after, before, earlier, later)
-
-  if earlier < later {
-    room_adds_up(line, better, before, after, minutes, earlier, later - 1)
-  }
-}
-
-proof fn a_stop_costs_no_more(before: Shift, after: Shift, stopped: Size, seconds: StopSeconds) {
-  require after.bottle == before.bottle and after.between_stops == before.between_stops
-  require stopped < before.stations.size and after.stations.size == before.stations.size
-  require every later, it in before.stations {
-    after.stations[later].top_rate >= it.top_rate
-      and every earlier in 0..=later { has_no_less_room(after, before, earlier, later) }
-  }
-
-  claim after.loss(stopped, seconds).0 <= before.loss(stopped, seconds).0
-
-  // Whichever machine holds the line back now made up no more before, and stood no less.
-  if after.loss(stopped, seconds).1 is some(holder) {
-    prove after.made_up(holder) >= before.made_up(holder)
-    prove after.standing(holder, stopped, seconds) <= before.standing(holder, stopped, seconds)
-  }
 }

@@ -1,4 +1,5 @@
-// How figures are written.
+// How figures are written, and the words that several parts of the page share.
+import ./shift { NoFigures }
 
 pub fn duration(seconds: Int) -> Text {
   if seconds < 120 { return "{seconds} s" }
@@ -36,4 +37,15 @@ test "a size reads back to the millimeter" {
 // Why a form wasn't saved. `what` is "stop" or "size".
 pub fn out_of_date(what: Str) -> Text {
   "This {what} has been changed or removed since you opened this form, so nothing was saved. Cancel to see the plan as it is now."
+}
+
+// Why a line has no costs or shift figures.
+pub fn reason(why: NoFigures) -> Text {
+  match why {
+    :no_route => "The machine is on no route"
+    :flagged => "A route is flagged"
+    :ring => "The line is a ring"
+    :always_stopped => "The stops take the whole shift"
+    :too_slow(machine) => "{machine} is rated below this size's rate"
+  }
 }

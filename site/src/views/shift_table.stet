@@ -5,7 +5,7 @@ import ../rules/bottle { Bottle }
 import ../rules/lines { Line }
 import ../rules/plan { Plan, ShiftMinutes }
 import ../rules/shift { forecast }
-import ../rules/wording { duration, percentage }
+import ../rules/wording { duration, percentage, reason }
 import ../state/document
 import ../state/line
 import ./field { Field, limits_of }
@@ -77,7 +77,7 @@ fn row_for(joined: Line, bottle: Bottle, minutes: ShiftMinutes) -> ShiftRow {
   }
 
   match forecast(joined, bottle, minutes) {
-    :no_figures(why) => ShiftRow { ..row, reason: why.reason() }
+    :no_figures(why) => ShiftRow { ..row, reason: reason(why) }
     :figured(shift) => {
       output = shift.output()
       ShiftRow {

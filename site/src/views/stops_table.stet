@@ -7,7 +7,7 @@ import ../rules/shown_stop { ShownStop, StopPlace }
 import ../rules/spread { Direction, Outcome }
 import ../rules/stop_form { StopForm }
 import ../rules/stoppage { Stoppage }
-import ../rules/wording { duration }
+import ../rules/wording { duration, reason }
 import ../state/document
 import ../state/line
 import ../state/trial
@@ -94,7 +94,7 @@ fn describe(outcome: Outcome) -> (Text, Text) {
 
 view StopCost(row: StopRow) {
   match line.forecast_for(row.place.machine_id) {
-    :no_figures(why) => <div class="comparison alone">"No figure"<small>{why.reason()}</small></div>
+    :no_figures(why) => <div class="comparison alone">"No figure"<small>{reason(why)}</small></div>
     :figured(shift) => {
       cost = shift.cost(row.place.machine_id, row.stop.seconds)
       if cost.held_back_by is some(holder) {

@@ -5,7 +5,7 @@ import ../rules/shift { Cost }
 import ../rules/shown_stop { StopPlace }
 import ../rules/spread { Direction, Outcome }
 import ../rules/stoppage { Stoppage }
-import ../rules/wording { duration }
+import ../rules/wording { duration, reason }
 import ../state/line
 import ../state/trial
 import ./field { Field, limits_of }
@@ -76,7 +76,7 @@ view Verdict(stoppage: Stoppage, direction: Direction) {
 
 view TrialCost(machine_id: Int) {
   (headline, detail) = match line.forecast_for(machine_id) {
-    :no_figures(why) => ("No figure for its cost", "{why.reason()}.")
+    :no_figures(why) => ("No figure for its cost", "{reason(why)}.")
     :figured(shift) => describe_cost(shift.cost(machine_id, trial.seconds))
   }
 
