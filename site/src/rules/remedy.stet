@@ -4,13 +4,10 @@ import ./arranging { with_pieces }
 import ./bottle { Bottle }
 import ./floor { Floor }
 import ./footprint { collide, is_in_the_way, overall_width }
-import ./lines { lines_of }
 import ./order { in_place_of }
 import ./piece { HoldingTable, Percent, Piece, TableWidth }
-import ./plan { ShiftMinutes }
 import ./room { Room, capacity, places_beside_lane, reserve_on, rows_on_each_side }
-import ./route { Route, no_conveyor_is_shared, routes_on }
-import ./shift { forecast_at }
+import ./route { Route, no_conveyor_is_shared }
 import ./spread { Direction }
 
 const narrowest_table = 400
@@ -300,94 +297,14 @@ fn spare_on(piece: Piece, bottle: Bottle) -> Int {
 // The floor once the table is in. The button and its promise both come from this.
 pub fn Remedy.put_on(self, floor: Floor) -> Floor { with_pieces(floor, [@piece()]) }
 
-// How many more bottles a shift would make with the table, on the line that this machine is on.
-// Returns none if that line has no figures.
-pub fn Remedy.gain(
-  self,
-  machine_id: Int,
-  floor: Floor,
-  bottle: Bottle,
-  minutes: ShiftMinutes,
-) -> Int? {
-  spec today = forecast_at(machine_id, lines_of(routes_on(floor)), bottle, minutes)
-  claim (result is none) == (today is :no_figures(_))
-
-  // The harm would be a table that's bought for a figure that the page then doesn't show.
-  claim if result is some(gain) and @put_on(floor) returns mended {
-    today is :figured(before)
-      and forecast_at(machine_id, lines_of(routes_on(mended)), bottle, minutes) is :figured(after)
-      and after.output().bottles == before.output().bottles + gain
-  }
-
-  before = try bottles_made(machine_id, floor, bottle, minutes)
-  mended = @put_on(floor) catch _ { panic("a table has the ends of the piece that it replaces") }
-  after = bottles_made(machine_id, mended, bottle, minutes) else panic("a table flags no route")
-  after - before
-}
-
-fn bottles_made(machine_id: Int, floor: Floor, bottle: Bottle, minutes: ShiftMinutes) -> Int? {
-  :figured(shift) =
-    forecast_at(machine_id, lines_of(routes_on(floor)), bottle, minutes) else return none
-  shift.output().bottles
-}
-
-// How long a neighbor rides out a stop with this size, before a table is put in and after.
-pub data Setback { bottle: Bottle, direction: Direction, before: Int, after: Int }
-
-// A table is sized for one bottle. Another packs in other rows, so a new share can leave it with
-// less reserve, or with less spare room.
-pub fn Remedy.setbacks(self, route: Route, bottles: [Bottle]) -> List<Setback> {
-  spec mended = @put_into(route)
-  claim every setback in result {
-    bottles.has(setback.bottle)
-      and setback.after < setback.before
-      and longest_stop(route, setback.direction, setback.bottle) == setback.before
-      and longest_stop(mended, setback.direction, setback.bottle) == setback.after
-  }
-
-  // The harm would be a stop that a neighbor rides out today, and won't afterward, with no warning.
-  claim every bottle in bottles {
-    every direction: Direction {
-      if longest_stop(route, direction, bottle) is some(before)
-          and longest_stop(mended, direction, bottle) is some(after)
-          and after < before {
-        result.has(Setback { bottle, direction, before, after })
-      }
-    }
-  }
-
-  changed = @put_into(route)
-  var setbacks = List<Setback>()
-  for bottle in bottles {
-    for direction in [Direction.upstream, Direction.downstream] {
-      before = longest_stop(route, direction, bottle) else continue
-      after = longest_stop(changed, direction, bottle) else continue
-      if after < before { setbacks.push(Setback { bottle, direction, before, after }) }
-    }
-  }
-
-  setbacks
-}
-
-fn Remedy.put_into(self, route: Route) -> Route {
+// The route once the table is in.
+pub fn Remedy.put_into(self, route: Route) -> Route {
   claim if route.conveyors.find(@original) is some(index) { @turns(route, index, result) }
 
   var mended = route
   index = route.conveyors.find(@original) else panic("a table is for a piece of this route")
   mended.conveyors[index] = @piece()
   mended
-}
-
-// The longest stop that the neighbor on this route never feels. A flagged route has none.
-fn longest_stop(route: Route, direction: Direction, bottle: Bottle) -> Int? {
-  claim match (capacity(route, bottle), direction) {
-    (:counted(room), :upstream) => result == bottle.seconds_for(room.spare)
-    (:counted(room), :downstream) => result == bottle.seconds_for(room.reserve)
-    else => result is none
-  }
-
-  :counted(room) = capacity(route, bottle) else return none
-  bottle.seconds_for(direction.cushion(room))
 }
 
 // `mended` is the route with the table in place of its conveyor at `index`.

@@ -2,8 +2,8 @@
 import browser
 import icons { Icon }
 import widgets/toasts
-import ../rules/offer { Offer, offer_for }
-import ../rules/remedy { Remedy, Setback }
+import ../rules/offer { Offer, Setback, offer_for, setbacks_from }
+import ../rules/remedy { Remedy }
 import ../rules/spread { Direction }
 import ../rules/stoppage { Stoppage }
 import ../rules/wording { duration, meters }
@@ -19,7 +19,8 @@ pub view RemedyButton(stoppage: Stoppage, direction: Direction) {
   if offer_for(stoppage, direction, line.floor, document.plan.shift_minutes) is some(offer) {
     <OfferButton offer={offer} direction={direction}/>
     if offer.gain is some(gain) { <p class="gain">{promise(gain, stoppage.bottle.name)}</p> }
-    for index, setback in offer.remedy.setbacks(nearest.route, document.plan.bottles) key index {
+    for index, setback in setbacks_from(offer.remedy, nearest.route, document.plan.bottles)
+        key index {
       <p class="muted">{warn_of(setback)}</p>
     }
   } else {
