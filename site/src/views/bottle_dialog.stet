@@ -6,7 +6,7 @@ import ../rules/plan { BottleRefusal, max_bottles }
 import ../rules/wording { out_of_date }
 import ../state/document
 import ../state/line
-import ./field { Field, limits_of }
+import ./field { FormField, limits_of }
 
 // `original` is none for a new size.
 pub view BottleDialog(original: Bottle?, on.close) {
@@ -44,22 +44,22 @@ pub view BottleDialog(original: Bottle?, on.close) {
       <h2>
         if original is none { "Add a bottle size" } else { "Change this size" }
       </h2>
-      <Field label="Name of the size" limits={limits_of<Name>()}>
+      <FormField label="Name of the size" limits={limits_of<Name>()}>
         <input required value={edit @name}/>
-      </Field>
+      </FormField>
       <div class="pair">
-        <Field label="Across the lane (mm)" limits={limits_of<BottleSize>()}>
+        <FormField label="Across the lane (mm)" limits={limits_of<BottleSize>()}>
           <input required inputmode="numeric" value={edit @width}/>
-        </Field>
-        <Field label="Along the lane (mm)" limits={limits_of<BottleSize>()}>
+        </FormField>
+        <FormField label="Along the lane (mm)" limits={limits_of<BottleSize>()}>
           <input required inputmode="numeric" value={edit @length}/>
-        </Field>
-        <Field label="Bottles a minute" limits={limits_of<Rate>()}>
+        </FormField>
+        <FormField label="Bottles a minute" limits={limits_of<Rate>()}>
           <input required inputmode="numeric" value={edit @per_minute}/>
-        </Field>
-        <Field label="Belt speed (m/min)" limits={limits_of<BeltSpeed>()}>
+        </FormField>
+        <FormField label="Belt speed (m/min)" limits={limits_of<BeltSpeed>()}>
           <input required inputmode="numeric" value={edit @belt_speed}/>
-        </Field>
+        </FormField>
       </div>
       if @problem is some(problem) { <p class="alert danger" role="alert">{problem}</p> }
       <footer>

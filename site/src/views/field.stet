@@ -1,48 +1,92 @@
-// A field, with the limits of what it takes.
+// A field shows the limits of what it takes, and gives them again when it refuses an entry.
+//
+// It's an input's type that turns an entry down, and Stet can't tie an input to a generic type. So
+// the caller writes the input.
 import browser
 import fields
+import format
 import widgets/toasts
 
+// A field outside a form, whose entry takes effect as it's left. Its limits come from the type of
+// `current`, which it hands on to `input`.
+pub view Field<T: fields.Fields + Equal + Owned + Copy>(
+  label: Str,
+  current: T,
+  input: view(T),
+  ...div,
+) {
+  live limits = limits_of<T>()
+  live keeper = refusal_keeper(current)
+
+  fn hear_entry(handle: EventHandle) {
+    entered = input_of(handle) else return
+    @keeper.release()
+    if entered.validity.valid { return }
+
+    // Outside a form, Stet takes back a blank entry without showing its message.
+    if entered.value.is_blank() {
+      toasts.show("{label}: Use {@limits}.", kind: :warning)
+    } else {
+      @keeper.keep()
+      refuse(entered, @limits)
+    }
+  }
+
+  <div class="field" on.change={hear_entry(event.handle)} ...>
+    <label key={@keeper.input_key}>{label} input(current)</label>
+    <small>{@limits}</small>
+  </div>
+}
+
+// A field of a form, which holds its entry until Save. `children` is its input.
+pub view FormField(label: Str, limits: Str, children: view()) {
+  fn hear_entry(handle: EventHandle) {
+    entered = input_of(handle) else return
+    if not entered.validity.valid { refuse(entered, limits) }
+  }
+
+  <div class="field" on.change={hear_entry(event.handle)}>
+    <label>{label} children()</label>
+    <small>{limits}</small>
+  </div>
+}
+
+pub fn limits_of<T: fields.Fields>() -> Text { limits_in(fields.shape<T>()) }
+
 // A type's own message, such as "Use 100 to 30000 mm.", has its limits.
-pub fn limits_of<T: fields.Fields>() -> Text {
-  :checked(_, some(rule)) = fields.shape<T>() else panic("a field's type has a message")
+fn limits_in(shape: format.Shape) -> Text {
+  if shape is :optional(inner) { return limits_in(inner.value) }
+  :checked(_, some(rule)) = shape else panic("a field's type has a message")
   rule.message.strip_prefix("Use ")?.strip_suffix(".") else panic("it's worded like the others")
 }
 
-// `children` is the input, whose type is what turns an entry down. Outside a form, give its value
-// as `current` too.
-pub view Field(label: Str, limits: Str, current: Str = "", children: view(), ...div) {
+// Stet takes its notice away if the input gets a new value, as it may from the very press that left
+// it. A notice outlasts an input that's removed, though. So while a refusal is kept, a new value
+// changes `input_key`, and goes in a new input.
+helper refusal_keeper<T: Equal + Owned + Copy>(current: T) {
   var inputs_replaced = 0
-  var value_at_refusal: Text? = none
+  var value_at_refusal: T? = none
 
-  // Stet takes its notice away if the input gets a new value, as it may from the very press that
-  // left it. So after a refusal, and until the next entry, a new value goes in a new input.
-  live input_key = if @value_at_refusal is some(earlier) and earlier != current {
+  pub live input_key = if @value_at_refusal is some(earlier) and earlier != current {
     @inputs_replaced + 1
   } else {
     @inputs_replaced
   }
 
-  // Leaving a piece's field can take it away, limits and all, so a refusal has to give them too.
-  fn explain_refusal(handle: EventHandle) {
-    input = browser.event_of(handle)?.target?.as<HTMLInputElement>() else return
-    (@inputs_replaced, @value_at_refusal) = (@input_key, none)
-    if input.validity.valid { return }
+  pub fn keep() { @value_at_refusal = some(current) }
 
-    // Outside a form, Stet takes back a blank entry without showing its message.
-    if input.form is none and input.value.is_blank() {
-      toasts.show("{label}: Use {limits}.", kind: :warning)
-    } else {
-      input.set_custom_validity("{input.validation_message} Use {limits}.")
-      @value_at_refusal = current
-      leave_again(input)
-    }
-  }
+  // The input that's there now stays, and takes any new value itself.
+  pub fn release() { (@inputs_replaced, @value_at_refusal) = (@input_key, none) }
+}
 
-  <div class="field" on.change={explain_refusal(event.handle)} ...>
-    <label key={@input_key}>{label} children()</label>
-    <small>{limits}</small>
-  </div>
+fn input_of(handle: EventHandle) -> HTMLInputElement? {
+  browser.event_of(handle)?.target?.as<HTMLInputElement>()
+}
+
+// Leaving a piece's field can take it away, limits and all, so a refusal has to give them too.
+fn refuse(input: HTMLInputElement, limits: Str) {
+  input.set_custom_validity("{input.validation_message} Use {limits}.")
+  leave_again(input)
 }
 
 // Stet gives its notice as an invalid field is left. But if a handler moves the focus, the entry is

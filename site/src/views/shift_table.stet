@@ -8,7 +8,7 @@ import ../rules/shift { forecast }
 import ../rules/wording { duration, percentage, reason }
 import ../state/document
 import ../state/line
-import ./field { Field, limits_of }
+import ./field { Field }
 import ./results { Results }
 
 // A row has either its figures, or the reason that it has none.
@@ -43,12 +43,14 @@ pub view ShiftTable() {
     <p>
       "A line loses the part of each typical stop that its machines can't make up before the next one. The share is of a shift without stops. Stops are taken as evenly spread and never overlapping, so bunched stops may cost more."
     </p>
-    <Field label="Shift length (minutes)" limits={limits_of<ShiftMinutes>()} current="{@minutes}">
-      <input
-        inputmode="numeric"
-        value={@minutes}
-        on.change={document.commit(Plan { ..document.plan, shift_minutes: value })}
-      />
+    <Field label="Shift length (minutes)" current={@minutes}>
+      view input(length) {
+        <input
+          inputmode="numeric"
+          value={length}
+          on.change={document.commit(Plan { ..document.plan, shift_minutes: value })}
+        />
+      }
     </Field>
   </div>
   <Results table={@table} label="What a shift makes" empty="No machine is joined to another yet.">

@@ -5,7 +5,7 @@ import ../rules/stop_form { StopForm, StopRefusal }
 import ../rules/wording { out_of_date }
 import ../state/document
 import ../state/line
-import ./field { Field, limits_of }
+import ./field { FormField, limits_of }
 
 pub view StopDialog(opened: StopForm, on.close) {
   var form = opened
@@ -43,16 +43,16 @@ pub view StopDialog(opened: StopForm, on.close) {
           }
         </select>
       </label>
-      <Field label="What happens" limits={limits_of<Name>()}>
+      <FormField label="What happens" limits={limits_of<Name>()}>
         <input required value={edit @cause}/>
-      </Field>
+      </FormField>
       <div class="pair">
-        <Field label="How long (seconds)" limits={limits_of<StopSeconds>()}>
+        <FormField label="How long (seconds)" limits={limits_of<StopSeconds>()}>
           <input required inputmode="numeric" value={edit @seconds}/>
-        </Field>
-        <Field label="How often (times a shift)" limits={limits_of<TimesAShift>()}>
+        </FormField>
+        <FormField label="How often (times a shift)" limits={limits_of<TimesAShift>()}>
           <input required inputmode="numeric" value={edit @times}/>
-        </Field>
+        </FormField>
       </div>
       if @form.refusal is some(refusal) {
         <p class="alert danger" role="alert">{explain(refusal)}</p>

@@ -1,6 +1,5 @@
 // The panel in which an engineer stops one machine, and sees what happens to the others.
 import icons { Icon }
-import ../rules/piece { StopSeconds }
 import ../rules/shift { Cost }
 import ../rules/shown_stop { StopPlace }
 import ../rules/spread { Direction, Outcome }
@@ -8,7 +7,7 @@ import ../rules/stoppage { Stoppage }
 import ../rules/wording { duration, reason }
 import ../state/line
 import ../state/trial
-import ./field { Field, limits_of }
+import ./field { Field }
 import ./remedy_button { RemedyButton }
 import ./timeline { Timeline }
 
@@ -37,12 +36,14 @@ view StopPicker(machine_id: Int) {
         }
       </select>
     </label>
-    <Field label="For (seconds)" limits={limits_of<StopSeconds>()} current="{trial.seconds}">
-      <input
-        inputmode="numeric"
-        value={trial.seconds}
-        on.change={trial.choose_length(machine_id, value)}
-      />
+    <Field label="For (seconds)" current={trial.seconds}>
+      view input(seconds) {
+        <input
+          inputmode="numeric"
+          value={seconds}
+          on.change={trial.choose_length(machine_id, value)}
+        />
+      }
     </Field>
   </div>
   <div class="typical-stops">
