@@ -1,7 +1,7 @@
 import random
 import ./floor { Floor }
 import ./route { routes_on }
-import ./samples { belt, bend, example_without, line, machine }
+import ./samples { belt, example_without, line, machine, ring }
 
 fn names_on(floor: Floor) -> List<Text> {
   lines_of(routes_on(floor)).map(
@@ -25,8 +25,7 @@ test "a line follows the flow, whichever order its pieces were added in" (seed: 
 }
 
 test "a ring is one line that ends where it starts, even if it has only one machine" {
-  turn = bend(:left)
   (opposite, names) = each((machine("B"), "A, B, A"), (belt(2000), "A, A"))
-  ring = line([machine("A"), turn, turn, opposite, turn, turn])
-  expect names_on(ring) == [names] and lines_of(routes_on(ring))[0].is_ring()
+  floor = ring([machine("A")], [opposite])
+  expect names_on(floor) == [names] and lines_of(routes_on(floor))[0].is_ring()
 }

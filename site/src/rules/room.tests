@@ -1,7 +1,7 @@
 import ./floor { Floor }
 import ./piece { Length, Shape }
 import ./route { routes_on }
-import ./samples { belt, bend, changed, holding, line, machine, oval }
+import ./samples { belt, bend, changed, holding, line, machine, oval, ring }
 
 fn between_machines(take shapes: List<Shape>) -> Floor {
   line([machine("A")] + shapes + [machine("B")])
@@ -47,10 +47,8 @@ test "a bottle passes a straight lane of its own width, and a bend that clears i
 }
 
 test "on a ring, a narrow machine that's at both ends of its route is named once" {
-  turn = bend(:left)
-  ring =
-    changed(line([machine("A"), turn, turn, belt(2000), turn, turn]), 1, it => it.lane_width = 49)
-  expect capacity(routes_on(ring)[0], oval) == :too_wide([ring.pieces[0]])
+  floor = changed(ring([machine("A")], [belt(2000)]), 1, it => it.lane_width = 49)
+  expect capacity(routes_on(floor)[0], oval) == :too_wide([floor.pieces[0]])
 }
 
 test "cutting a belt in two changes no count" (first: Length, second: Length, bottle: Bottle) {

@@ -1,4 +1,4 @@
-import ./samples { belt, bend, changed, holding, line, machine }
+import ./samples { belt, bend, changed, holding, line, machine, ring }
 
 fn ids_of_routes(floor: Floor) -> List<List<Int>> {
   routes_on(floor).map(route => [route.from.id] + route.conveyors.map(it => it.id) + [route.to.id])
@@ -25,10 +25,8 @@ test "a belt that runs backward breaks a route" {
 }
 
 test "a ring of conveyors is a route only if it has a machine in it" {
-  turn = bend(:left)
-  expect routes_on(line([turn, turn, turn, turn])).is_empty()
-  expect ids_of_routes(line([machine("A"), turn, turn, belt(2000), turn, turn]))
-    == [[1, 2, 3, 4, 5, 6, 1]]
+  expect routes_on(ring([], [])).is_empty()
+  expect ids_of_routes(ring([machine("A")], [belt(2000)])) == [[1, 2, 3, 4, 5, 6, 1]]
 }
 
 test "a floor refuses a fork, a merge and a piece that's out of reach" {

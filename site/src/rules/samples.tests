@@ -31,6 +31,13 @@ pub fn line(shapes: [Shape]) -> Floor {
   Floor.from_pieces(pieces)
 }
 
+// A line that goes `out`, turns left twice, comes `back` and turns twice more. It closes if those
+// two are equally long.
+pub fn ring(out: [Shape], back: [Shape]) -> Floor {
+  about_turn = [bend(:left), bend(:left)]
+  line(out + about_turn + back + about_turn)
+}
+
 pub fn changed(floor: Floor, id: Int, change: fn(edit Piece)) -> Floor {
   var pieces = floor.pieces
   change(edit pieces[id - 1])

@@ -6,7 +6,7 @@ import ./piece { Machine }
 import ./plan { Plan }
 import ./route { routes_on }
 import ./samples {
-  bend, drawn_bottle, drawn_line, line, machine, oval, rated, two_fast_machines, with_drawn_ratings,
+  drawn_bottle, drawn_line, line, machine, oval, rated, ring, two_fast_machines, with_drawn_ratings,
   with_drawn_stops,
 }
 import ./stoppage { Stoppage }
@@ -39,13 +39,12 @@ test "the belts limit the top rate" {
 }
 
 test "the first reason that applies is given" {
-  turn = bend(:left)
   stops: List<Stop> = [Stop { cause: "Jam", seconds: 3600, times_a_shift: 8 }]
   first = Machine { name: "A", length: 2000, stops }
-  ring = line([:machine(first), turn, turn, machine("B"), turn, turn])
+  floor = ring([:machine(first)], [machine("B")])
   wide = Bottle { ..oval, width: 101 }
-  expect forecast_on(Plan { floor: ring, bottles: [wide] }) == :no_figures(:flagged)
-  expect forecast_on(Plan { floor: ring, bottles: [oval] }) == :no_figures(:ring)
+  expect forecast_on(Plan { floor, bottles: [wide] }) == :no_figures(:flagged)
+  expect forecast_on(Plan { floor, bottles: [oval] }) == :no_figures(:ring)
   expect forecast_on(two_fast_machines(6, 36)) == :no_figures(:flagged)
   expect forecast_on(two_fast_machines(12, 36)) == :no_figures(:always_stopped)
   expect forecast_on(Plan { floor: line([:machine(first)]), bottles: [wide] })

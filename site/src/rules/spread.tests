@@ -1,6 +1,6 @@
 import ./floor { Floor }
 import ./route { routes_on }
-import ./samples { belt, bend, changed, holding, line, machine, oval }
+import ./samples { belt, changed, holding, line, machine, oval, ring }
 
 // A to B has 15 places spare and a supply of 14. B to C has 31 and 27.
 fn three_machines() -> Floor {
@@ -53,7 +53,6 @@ test "no time is given at or beyond a flagged route" {
 }
 
 test "a stop goes round a ring only once" {
-  turn = bend(:left)
-  ring = line([machine("A"), turn, turn, machine("B"), turn, turn])
-  expect halts(ring, 1, :upstream) == ["B 11 to 60"]
+  floor = ring([machine("A")], [machine("B")])
+  expect halts(floor, 1, :upstream) == ["B 11 to 60"]
 }

@@ -2,7 +2,7 @@ import test_tabs { BrowserTab, css, open_tab }
 import ../rules/floor { Refusal, max_pieces, reach }
 import ../rules/plan { Plan }
 import ../rules/samples { belt, changed, line, oval }
-import ./steps { bottles_made, drop_at, open_plan, point_at, route_labels, select }
+import ./steps { bottles_made, drop_at, messages, open_plan, point_at, route_labels, select }
 
 with test_tabs
 
@@ -117,10 +117,6 @@ fn open_full_floor() -> BrowserTab {
   open_plan(Plan { floor: line(List.filled(max_pieces, belt(100))), bottles: [oval] })
 }
 
-fn toasts(tab: BrowserTab) -> List<Text> {
-  tab.texts(css(".toast")).map(it => "{it.replace("×", "").trim()}")
-}
-
 test "a belt that's dragged onto a full floor is refused once, at the drop, unless it's given up" {
   set_time_limit(120s)
   tab = open_full_floor()
@@ -129,13 +125,14 @@ test "a belt that's dragged onto a full floor is refused once, at the drop, unle
   tab.pointer_down()
   point_at(tab, 5000, 2000)
   point_at(tab, 9000, 2000)
-  expect toasts(tab).is_empty()
+  expect messages(tab).is_empty()
 
   ending = each("drop", "escape", "off the floor")
   if ending == "escape" { tab.press("escape") }
   if ending == "off the floor" { tab.point_at("Add belt", 10.0, 10.0) }
   tab.pointer_up()
-  expect toasts(tab) == (if ending == "drop" { ["A floor can have up to 200 pieces."] } else { [] })
+  expect messages(tab)
+    == (if ending == "drop" { ["A floor can have up to 200 pieces."] } else { [] })
   expect tab.stored(:local, "plan") == saved and tab.is_disabled("Undo")
 }
 
@@ -162,6 +159,6 @@ test "a new piece that's dropped on the floor is either added, or refused with t
   tab.hover("Add left bend")
   tab.pointer_down()
   drop_at(tab, x, y)
-  expect toasts(tab) == (if refusal is none { [] } else { [Text(reason)] })
+  expect messages(tab) == (if refusal is none { [] } else { [Text(reason)] })
   expect tab.count(css(".piece")) == floor.pieces.size + (if refusal is none { 1 } else { 0 })
 }

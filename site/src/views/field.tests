@@ -1,5 +1,5 @@
 import test_tabs { BrowserTab, css, open_blank_tab, open_tab }
-import ./steps { bottles_made, enter, grab_at, messages, pixel, select }
+import ./steps { bottles_made, enter, figures_in, grab_at, messages, pixel, select }
 
 with test_tabs
 
@@ -135,8 +135,8 @@ test "every field that's typed in shows its limits, and takes just what they say
   expect labels.size >= 2 and hints.size == labels.size
   for index, label in labels {
     hint = hints[index]
-    [least, most] = hint.replace("%", "").split(' ').list().filter_map(word => word.to_int())
-      else panic("limits have two ends")
+    [least, most] =
+      figures_in(hint).filter_map(it => it.to_int()) else panic("limits have two ends")
     for (figure, refusals) in [(least - 1, 1), (least, 0), (most + 1, 1), (most, 0)] {
       tab.type(label, if hint.contains("characters") { "x".repeat(figure) } else { "{figure}" })
       tab.press(finish)

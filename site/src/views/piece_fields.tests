@@ -3,7 +3,8 @@ import test_tabs { css, open_blank_tab, open_tab, wait }
 import ../rules/example { shampoo_line }
 import ../rules/samples { rated, unrated_plan }
 import ./steps {
-  enter, example_labels, grab_at, open_plan, pixel, rated_field, route_labels, rows, select,
+  download_plan, enter, example_labels, grab_at, open_file, open_plan, pixel, rated_field,
+  route_labels, rows, select,
 }
 
 with test_tabs
@@ -116,11 +117,8 @@ test "a rated speed is kept through a reload, a new length and a file, by its ow
   enter(tab, "Length (mm)", "2500")
   expect tab.value(rated_field) == "122"
 
-  tab.click("Plan")
-  tab.click("Download this plan")
   other = open_tab("/", browser: "laptop")
-  other.add_file("plan.json", "application/json", tab.downloads()[0].text().bytes)
-  other.drop_files(css("#floor"), ["plan.json"])
+  open_file(other, "plan.json", download_plan(tab))
   for (name, shown) in [
     ("Unscrambler", ""), ("Filler", ""), ("Case packer", ""), ("Labeler", "122"),
   ] {
@@ -153,8 +151,7 @@ test "a file with a rated speed that's out of range isn't opened" {
   good = json.encode(rated(shampoo_line(), "Labeler", 122))
   for bad in ["0", "3001", "122.5"] {
     text = good.replace("\"rated_speed\":122", "\"rated_speed\":{bad}")
-    tab.add_file("{bad}.json", "application/json", text.bytes)
-    tab.drop_files(css("#floor"), ["{bad}.json"])
+    open_file(tab, "{bad}.json", text)
     expect tab.is_visible("{bad}.json isn't a plan that this page can open.")
   }
 
@@ -167,10 +164,7 @@ test "a plan that was saved or downloaded before there were rated speeds opens a
   is_file = each(false, true)
   if not is_file { tab.store(:local, "plan", unrated_plan) }
   tab.visit("/")
-  if is_file {
-    tab.add_file("unrated.json", "application/json", unrated_plan.bytes)
-    tab.drop_files(css("#floor"), ["unrated.json"])
-  }
+  if is_file { open_file(tab, "unrated.json", unrated_plan) }
 
   for (name, percent) in [
     ("Unscrambler", 120), ("Filler", 100), ("Labeler", 125), ("Case packer", 110),

@@ -3,8 +3,8 @@ import test_tabs { BrowserTab, css, open_tab, wait }
 import ../rules/plan { Plan }
 import ../rules/samples { holding, line, machine, older_plan, oval }
 import ./steps {
-  bottles_made, enter, grab_at, messages, open_plan, point_at, rated_field, route_labels, rows,
-  select,
+  bottles_by_size, bottles_made, enter, figures_in, grab_at, messages, open_plan, point_at,
+  rated_field, route_labels, rows, select,
 }
 
 with test_tabs
@@ -54,7 +54,7 @@ test "a rated speed changes what each table gains, and not which tables are offe
     == ["Swap Belt 8 for a table 0.4 m wide", "Swap Belt 15 for a table 0.5 m wide, 90% full"]
 
   enter(tab, rated_field, "124")
-  expect tab.texts(css("tbody b"))[0] == "55250"
+  expect bottles_made(tab) == "55250"
   expect tab.texts(css(".remedy, .gain")) == [
     "Swap Belt 8 for a table 0.4 m wide",
     "With it, a shift gains no bottles of 200 ml.",
@@ -62,7 +62,7 @@ test "a rated speed changes what each table gains, and not which tables are offe
     "With it, a shift makes 506 more bottles of 200 ml.",
   ]
   tab.click("Swap Belt 15 for a table 0.5 m wide, 90% full")
-  expect tab.texts(css("tbody b"))[0] == "55756"
+  expect bottles_made(tab) == "55756"
 }
 
 const offer_changed = "The offer has changed, so no table was put in."
@@ -286,10 +286,6 @@ test "a table is still offered on a line that has no figures, and promises nothi
   expect tab.count(css(".remedy")) == 1 and tab.count(css(".gain")) == 0
 }
 
-fn first_number(text: Str) -> Int? {
-  text.split(' ').list().filter_map(word => word.to_int()).first()
-}
-
 test "whichever table is offered, the Shift tab then gains just what was promised" {
   set_time_limit(120s)
   tab = open_tab("/")
@@ -301,9 +297,9 @@ test "whichever table is offered, the Shift tab then gains just what was promise
   var gains = List<Int>()
   for side in ["downstream", "upstream"] {
     promised = tab.texts(css(".verdict.{side} .gain"))[0]
-    before = first_number(tab.texts(css("tbody b"))[row]) else panic("it has figures")
+    before = bottles_by_size(tab)[row].to_int() else panic("it has figures")
     tab.click(css(".verdict.{side} .remedy"))
-    gain = (first_number(tab.texts(css("tbody b"))[row]) else panic("it has figures")) - before
+    gain = (bottles_by_size(tab)[row].to_int() else panic("it has figures")) - before
     expect promised
       == (if gain == 0 {
         "With it, a shift gains no bottles of {size}."
@@ -379,11 +375,6 @@ fn times_on_first_route(tab: BrowserTab, column: Int) -> List<Text> {
   tab.texts(css("tbody tr:nth-child(3n + 1) > :nth-child({column})"))
 }
 
-fn seconds_in(time: Str) -> Int {
-  numbers = time.split(' ').list().filter_map(word => word.to_int())
-  if time.contains("min") { 60 * numbers[0] + (numbers.get(1) else 0) } else { numbers[0] }
-}
-
 test "whichever table is offered, the page foretells just the times that it then cuts" {
   set_time_limit(120s)
   sizes = ["200 ml", "400 ml", "1 L salon"]
@@ -401,7 +392,7 @@ test "whichever table is offered, the page foretells just the times that it then
     for i, size in sizes {
       for (what, before, column) in [("spare room", spare[i], 8), ("reserve", reserve[i], 10)] {
         after = times_on_first_route(tab, column)[i]
-        if seconds_in(after) < seconds_in(before) {
+        if figures_in(after)[0] < figures_in(before)[0] {
           cuts.push("With {size}, that would cut the {what} from {before} to {after}.")
         }
       }

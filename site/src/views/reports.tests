@@ -4,7 +4,7 @@ import ../rules/bottle { Bottle }
 import ../rules/piece { Machine, Stop }
 import ../rules/plan { Plan }
 import ../rules/samples { belt, drawn_line, line, oval }
-import ./steps { open_plan, rows, select }
+import ./steps { figures_in, open_plan, rows, select }
 
 with test_tabs
 
@@ -77,12 +77,6 @@ test "a double click on any Remove leaves the plan as one click does" {
       expect outcomes[0] == outcomes[1]
     }
   }
-}
-
-// "1.5 m × 0.6 m" has two, and "2 min 5 s" is 125.
-fn figures_in(cell: Str) -> List<F64> {
-  numbers = cell.replace(",", "").split(' ').list().filter_map(word => word.to_float())
-  if cell.contains("min") { [60.0 * numbers[0] + (numbers.get(1) else 0.0)] } else { numbers }
 }
 
 test "on drawn lines, each column of sizes or times sorts by the figures that it shows" {

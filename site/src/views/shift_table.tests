@@ -6,9 +6,12 @@ import ../rules/floor { Floor }
 import ../rules/piece { Machine, RatedSpeed, Stop }
 import ../rules/plan { Plan }
 import ../rules/samples {
-  belt, bend, example_without, line, machine, older_plan, oval, rated, two_fast_machines,
+  belt, example_without, line, machine, older_plan, oval, rated, ring, two_fast_machines,
 }
-import ./steps { enter, open_plan, rated_field, route_labels, rows, select }
+import ./steps {
+  bottles_by_size, download_plan, enter, open_file, open_plan, rated_field, route_labels, rows,
+  select,
+}
 
 with test_tabs
 
@@ -37,8 +40,6 @@ test "a slower labeler makes fewer bottles, until that's undone" {
   expect tab.value("Top speed (%)") == "125" and rows(tab)[0].ends_with("56316 97.7%")
 }
 
-fn made(tab: BrowserTab) -> List<Text> { tab.texts(css("tbody b")) }
-
 test "one rated speed is right for each size, and can be emptied and brought back" {
   set_time_limit(120s)
   tab = open_tab("/")
@@ -50,11 +51,11 @@ test "one rated speed is right for each size, and can be emptied and brought bac
     "Unscrambler → Case packer 1 L salon A route is flagged",
   ]
   enter(tab, rated_field, "")
-  expect made(tab) == ["56316", "46930"] and not tab.screen().contains("Use 1 to 3000")
+  expect not tab.screen().contains("Use 1 to 3000") and bottles_by_size(tab) == ["56316", "46930"]
   tab.click("Undo")
-  expect tab.value(rated_field) == "122" and made(tab) == ["55524", "46930"]
+  expect tab.value(rated_field) == "122" and bottles_by_size(tab) == ["55524", "46930"]
   tab.click("Undo")
-  expect tab.value(rated_field) == "" and made(tab) == ["56316", "46930"]
+  expect tab.value(rated_field) == "" and bottles_by_size(tab) == ["56316", "46930"]
 }
 
 test "a labeler that's rated at the rate makes up nothing, and a high rating changes nothing" {
@@ -114,10 +115,7 @@ test "a plan that was saved or downloaded before there were top speeds loses eve
   is_file = each(false, true)
   if not is_file { tab.store(:local, "plan", older_plan) }
   tab.visit("/")
-  if is_file {
-    tab.add_file("older.json", "application/json", older_plan.bytes)
-    tab.drop_files(css("#floor"), ["older.json"])
-  }
+  if is_file { open_file(tab, "older.json", older_plan) }
 
   expect shift_rows(tab)[0]
     == "Unscrambler → Case packer 200 ml 12 min 48 s 31 min 30 s 53820 93.4%"
@@ -137,8 +135,7 @@ test "two fast machines are limited by their belts, and by the time between stop
 }
 
 test "a ring has no figures" {
-  turn = bend(:left)
-  floor = line([machine("A"), turn, turn, machine("B"), turn, turn])
+  floor = ring([machine("A")], [machine("B")])
   expect shift_rows(open_plan(Plan { floor, bottles: [oval] })) == ["A → A Oval The line is a ring"]
 }
 
@@ -177,11 +174,8 @@ test "a shorter shift is undone, saved and downloaded like everything else" {
   tab.reload()
   expect shift_rows(tab)[0] == shorter
 
-  tab.click("Plan")
-  tab.click("Download this plan")
   other = open_tab("/", browser: "laptop")
-  other.add_file("plan.json", "application/json", tab.downloads()[0].text().bytes)
-  other.drop_files(css("#floor"), ["plan.json"])
+  open_file(other, "plan.json", download_plan(tab))
   expect shift_rows(other)[0] == shorter and other.value(length_field) == "240"
 }
 
@@ -222,8 +216,7 @@ test "a file with a top speed or a shift length that's out of range isn't opened
     ("shift_minutes", 480, 721),
   ] {
     text = json.encode(shampoo_line()).replace("\"{field}\":{good}", "\"{field}\":{bad}")
-    tab.add_file("{bad}.json", "application/json", text.bytes)
-    tab.drop_files(css("#floor"), ["{bad}.json"])
+    open_file(tab, "{bad}.json", text)
     expect tab.is_visible("{bad}.json isn't a plan that this page can open.")
   }
 

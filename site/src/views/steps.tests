@@ -10,6 +10,18 @@ pub fn open_plan(plan: Plan) -> BrowserTab {
   tab
 }
 
+// Drops a file on the floor.
+pub fn open_file(tab: BrowserTab, name: Str, text: Str) {
+  tab.add_file(name, "application/json", text.bytes)
+  tab.drop_files(css("#floor"), [name])
+}
+
+pub fn download_plan(tab: BrowserTab) -> Text {
+  tab.click("Plan")
+  tab.click("Download this plan")
+  tab.downloads()[0].text()
+}
+
 // Where a point of the floor, in millimeters, is drawn in the floor's frame.
 pub fn pixel(tab: BrowserTab, x: Int, y: Int) -> (F64, F64) {
   transform = tab.attribute(css("#world"), "transform") else panic("the floor is always placed")
@@ -51,10 +63,21 @@ pub fn enter(tab: BrowserTab, field: Str, text: Str) {
   tab.press("tab")
 }
 
-// The bottles that a shift makes of the first size. This leaves the Shift tab open.
-pub fn bottles_made(tab: BrowserTab) -> Text {
+// The bottles that a shift makes of each size that has figures. This leaves the Shift tab open.
+pub fn bottles_by_size(tab: BrowserTab) -> List<Text> {
   tab.click("Shift")
-  tab.texts(css("tbody b"))[0]
+  tab.texts(css("tbody b"))
+}
+
+// The same, for the first size.
+pub fn bottles_made(tab: BrowserTab) -> Text { bottles_by_size(tab)[0] }
+
+// The figures in some of the page's words. "1.5 m × 0.6 m" has two, and "2 min 5 s" is 125.
+pub fn figures_in(text: Str) -> List<F64> {
+  bare = text.replace(",", "").replace("%", "")
+  words = bare.split(' ').list()
+  numbers = words.filter_map(word => word.to_float())
+  if words.has("min") { [60.0 * numbers[0] + (numbers.get(1) else 0.0)] } else { numbers }
 }
 
 // The words of every notice and toast, without the buttons that dismiss them.

@@ -3,7 +3,7 @@ import test_tabs { BrowserTab, css, open_tab }
 import ../rules/example { shampoo_line }
 import ../rules/plan { Plan }
 import ../rules/samples { line, machine, oval }
-import ./steps { enter, example_labels, open_plan, route_labels, select }
+import ./steps { download_plan, enter, example_labels, open_file, open_plan, route_labels, select }
 
 with test_tabs
 
@@ -32,17 +32,13 @@ test "a downloaded plan opens in another browser, and a damaged one changes noth
   tab = open_tab("/")
   select(tab, "Belt 10")
   enter(tab, "Length (mm)", "5000")
-  tab.click("Plan")
-  tab.click("Download this plan")
-  saved = tab.downloads()[0].text()
+  saved = download_plan(tab)
 
   other = open_tab("/", browser: "laptop")
-  other.add_file("bad.json", "application/json", saved.replace(`"x":0`, `"x":9223372036854775807`))
-  other.drop_files(css("#floor"), ["bad.json"])
+  open_file(other, "bad.json", saved.replace(`"x":0`, `"x":9223372036854775807`))
   expect other.is_visible("bad.json isn't a plan that this page can open.")
   expect route_labels(other) == example_labels
-  other.add_file("good.json", "application/json", saved.bytes)
-  other.drop_files(css("#floor"), ["good.json"])
+  open_file(other, "good.json", saved)
   expect route_labels(other)[1] == "113 spare · 56 s"
 }
 
@@ -120,8 +116,7 @@ test "an empty floor keeps the shift length, and another plan asks before it bri
 fn replace_plan(tab: BrowserTab, way: Way) {
   if way == :file {
     plan = Plan { floor: line([machine("A")]), bottles: [oval] }
-    tab.add_file("other.json", "application/json", json.encode(plan).bytes)
-    tab.drop_files(css("#floor"), ["other.json"])
+    open_file(tab, "other.json", json.encode(plan))
   } else {
     tab.click("Plan")
     tab.click(if way == :example { "Open the shampoo example" } else { "Start on an empty floor" })

@@ -3,7 +3,7 @@ import ../rules/example { shampoo_line }
 import ../rules/piece { Bend, Machine, Shape, Stop }
 import ../rules/plan { Plan }
 import ../rules/samples {
-  belt, bend, example_without, holding, line, machine, oval, rated, two_fast_machines,
+  belt, bend, example_without, holding, line, machine, oval, rated, ring, two_fast_machines,
 }
 import ./steps { enter, open_plan, rated_field, rows, select }
 
@@ -62,15 +62,7 @@ test "a flagged route gets no time" {
 // Each route has 23 places spare, which last 11 s, and 20 bottles traveling, which last 10 s.
 test "on a ring, a machine that runs dry isn't said to keep running" {
   stops: List<Stop> = [Stop { cause: "Jam", seconds: 10, times_a_shift: 3 }]
-  turn = bend(:left)
-  floor = line([
-    :machine(Machine { name: "A", length: 2000, stops }),
-    turn,
-    turn,
-    machine("B"),
-    turn,
-    turn,
-  ])
+  floor = ring([:machine(Machine { name: "A", length: 2000, stops })], [machine("B")])
   tab = open_plan(Plan { floor, bottles: [oval] })
   expect tab.texts(css(".verdict h2")) == ["B is reached the other way", "B runs dry after 10 s"]
   expect tab.texts(css(".timeline ol li"))
@@ -80,11 +72,15 @@ test "on a ring, a machine that runs dry isn't said to keep running" {
   ]
 }
 
+// A ring with one piece on each side, for the example's sizes.
+fn open_square(sides: [Shape]) -> BrowserTab {
+  turn: Shape = :bend(Bend { side: :right, radius: 800 })
+  open_plan(Plan { ..shampoo_line(), floor: line(sides.flat_map(side => [side, turn])) })
+}
+
 // Each route is 4512 mm. It has 38 places spare and 38 bottles traveling, and both last 19 s.
 test "on a ring, a machine that's halted from both sides has one row" {
-  turn: Shape = :bend(Bend { side: :right, radius: 800 })
-  floor = line([machine("MA"), turn, belt(2000), turn, machine("MB"), turn, belt(2000), turn])
-  tab = open_plan(Plan { ..shampoo_line(), floor })
+  tab = open_square([machine("MA"), belt(2000), machine("MB"), belt(2000)])
   tab.type("What if this stops", "MA")
   enter(tab, "For (seconds)", "90")
   expect tab.texts(css(".timeline ol li"))
@@ -98,9 +94,7 @@ test "on a ring, a machine that's halted from both sides has one row" {
 }
 
 test "on a ring of three machines, one only runs dry, and the other is halted from both sides" {
-  turn: Shape = :bend(Bend { side: :right, radius: 800 })
-  floor = line([machine("MA"), turn, machine("MC"), turn, machine("MB"), turn, belt(2000), turn])
-  tab = open_plan(Plan { ..shampoo_line(), floor })
+  tab = open_square([machine("MA"), machine("MC"), machine("MB"), belt(2000)])
   tab.type("What if this stops", "MA")
   enter(tab, "For (seconds)", "22")
   expect tab.texts(css(".timeline ol li")) == [
@@ -126,8 +120,8 @@ test "on a ring, the floor shows a machine running between its two halts" {
 
 // Each route's table keeps half of its 448 places full, which lasts 112 s either way.
 test "on a ring, a machine that's halted neither way has one row, and keeps running" {
-  (turn, store) = (bend(:left), holding(2000, 980, reserve: 50))
-  floor = line([machine("A"), store, turn, turn, machine("B"), store, turn, turn])
+  store = holding(2000, 980, reserve: 50)
+  floor = ring([machine("A"), store], [machine("B"), store])
   tab = open_plan(Plan { floor, bottles: [oval] })
   tab.type("What if this stops", "A")
   expect tab.texts(css(".timeline ol li")) == ["A Stopped from 0 to 60 s", "B Keeps running"]
