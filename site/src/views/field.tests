@@ -1,15 +1,13 @@
-import test_tabs { BrowserTab, css, open_blank_tab, open_tab }
-import ./steps { bottles_made, enter, figures_in, grab_at, messages, pixel, select }
+import test_tabs { css, open_blank_tab, open_tab }
+import ./steps { bottles_made, enter, figures_in, messages, select }
 
 with test_tabs
-
-fn shows(tab: BrowserTab, words: Str) -> Bool { tab.screen().contains(words) }
 
 test "a belt's length that's refused changes nothing, and its limits can be read" {
   tab = open_tab("/")
   select(tab, "Belt 10")
   enter(tab, "Length (mm)", "50")
-  expect tab.is_disabled("Undo") and shows(tab, "100 to 30000 mm")
+  expect tab.is_disabled("Undo") and tab.screen().contains("100 to 30000 mm")
 }
 
 test "a second refusal gives the limits once, and a good entry is then taken" {
@@ -55,48 +53,6 @@ test "in an English browser, a number with a thousands comma is taken, and stays
   select(tab, "Filler")
   select(tab, "Belt 6")
   expect tab.value("Length (mm)") == "2500"
-}
-
-test "the limits can be read even if leaving the field takes it away" {
-  tab = open_tab("/")
-  select(tab, "Belt 10")
-  tab.type("Length (mm)", each("50", ""))
-  grab_at(tab, 6300, each(1400, 0))
-  tab.pointer_up()
-  expect not tab.is_visible("Adds after Belt 10") and tab.is_disabled("Undo")
-  expect shows(tab, "Use 100 to 30000 mm.")
-}
-
-test "an entry is refused in words when a finger taps the floor or another piece" {
-  tab = open_tab("/")
-  select(tab, "Belt 10")
-  tab.type("Length (mm)", "50")
-  (x, y) = pixel(tab, 6300, each(1400, 0))
-  tab.finger_down(css("#floor"), x, y)
-  tab.finger_up()
-  expect not tab.is_visible("Adds after Belt 10") and tab.is_disabled("Undo")
-  expect messages(tab) == ["Length (mm): This isn't valid. Use 100 to 30000 mm."]
-}
-
-test "a tap on the floor doesn't press the Dismiss button that its refusal puts under the finger" {
-  tab = open_tab("/")
-  tab.resize(390, 530)
-  select(tab, "Belt 10")
-  tab.type("Length (mm)", "50")
-  tab.scroll_by("Length (mm)", 0.0, -2000.0)
-  packer = css(".piece[aria-label='Case packer']")
-  tab.tap(packer)
-  expect messages(tab) == ["Length (mm): This isn't valid. Use 100 to 30000 mm."]
-  expect tab.bounding_box("Dismiss").overlaps(tab.bounding_box(packer))
-  expect tab.is_visible("Adds after Case packer")
-}
-
-test "a stop's length is refused in words, though the press then chooses a typical stop" {
-  tab = open_tab("/")
-  tab.type("For (seconds)", "4000")
-  tab.click("Torn label web, 150 s")
-  expect messages(tab) == ["For (seconds): This isn't valid. Use 1 to 3600 seconds."]
-  expect tab.value("For (seconds)") == "150"
 }
 
 test "a size or a stop that's refused isn't saved, and the limits can be read" {

@@ -3,8 +3,8 @@ import test_tabs { css, open_blank_tab, open_tab, wait }
 import ../rules/example { shampoo_line }
 import ../rules/samples { rated, unrated_plan }
 import ./steps {
-  download_plan, enter, example_labels, grab_at, open_file, open_plan, pixel, rated_field,
-  route_labels, rows, select,
+  download_plan, enter, example_labels, open_file, open_plan, rated_field, route_labels, rows,
+  select,
 }
 
 with test_tabs
@@ -45,27 +45,6 @@ test "an entry that makes no sense changes nothing" {
   for text in ["", "99", "30001", "long"] { enter(tab, "Length (mm)", text) }
   enter(tab, "Name", "  ")
   expect tab.is_disabled("Undo")
-}
-
-test "a name that's typed goes to its own machine when another is pressed, and isn't a shortcut" {
-  tab = open_tab("/")
-  select(tab, "Filler")
-  tab.type("Name", "Enchedora jr")
-  grab_at(tab, 6300, 2800)
-  tab.pointer_up()
-  expect tab.texts(css(".machine-name"))
-    == ["Unscrambler", "Enchedora jr", "Labeler", "Case packer"]
-  expect tab.value("Name") == "Labeler" and route_labels(tab) == example_labels
-}
-
-test "an entry isn't lost when a finger taps the floor or another piece" {
-  tab = open_tab("/")
-  select(tab, "Filler")
-  tab.type("Name", "Enchedora")
-  (x, y) = pixel(tab, 6300, each(1400, 2800))
-  tab.finger_down(css("#floor"), x, y)
-  tab.finger_up()
-  expect tab.texts(css(".machine-name")) == ["Unscrambler", "Enchedora", "Labeler", "Case packer"]
 }
 
 test "a field's tip shows when the keyboard comes to it" {

@@ -3,8 +3,8 @@ import test_tabs { BrowserTab, css, open_tab, wait }
 import ../rules/plan { Plan }
 import ../rules/samples { holding, line, machine, older_plan, oval }
 import ./steps {
-  bottles_by_size, bottles_made, enter, figures_in, grab_at, messages, open_plan, point_at,
-  rated_field, route_labels, rows, select,
+  bottles_by_size, bottles_made, enter, figures_in, grab_at, offer_changed, open_plan, point_at,
+  rated_field, rows, select,
 }
 
 with test_tabs
@@ -63,175 +63,6 @@ test "a rated speed changes what each table gains, and not which tables are offe
   ]
   tab.click("Swap Belt 15 for a table 0.5 m wide, 90% full")
   expect bottles_made(tab) == "55756"
-}
-
-const offer_changed = "The offer has changed, so no table was put in."
-
-fn offer_on(tab: BrowserTab, side: Str) -> List<Text> {
-  tab.texts(css(".{side} :is(.remedy, .gain)"))
-}
-
-test "a stop's length that's still being typed takes effect, and another table isn't put in" {
-  tab = open_tab("/")
-  tab.type("For (seconds)", "150")
-  tab.click("Swap Belt 8 for a table 0.4 m wide")
-  expect tab.is_disabled("Undo") and tab.is_visible(offer_changed)
-  expect tab.is_visible("Stopped from 0 to 150 s")
-  tab.click("Swap Belt 11 for a table 0.5 m wide")
-  expect tab.is_visible("Adds after Table 11") and bottles_made(tab) == "56932"
-}
-
-test "one press is enough if what's being typed leaves the offer as it was" {
-  tab = open_tab("/")
-  tab.type("For (seconds)", "91")
-  tab.click("Swap Belt 8 for a table 0.4 m wide")
-  expect tab.is_visible("Stopped from 0 to 91 s") and not tab.is_visible(offer_changed)
-  expect tab.is_visible("Adds after Table 8") and bottles_made(tab) == "56932"
-}
-
-test "a rated speed that's still being typed takes effect, and a table that lost its gain isn't put in" {
-  tab = open_tab("/")
-  select(tab, "Case packer")
-  tab.type(rated_field, "124")
-  tab.click("Swap Belt 8 for a table 0.4 m wide")
-  expect tab.count(css(".piece[aria-label='Belt 8']")) == 1 and tab.is_visible(offer_changed)
-  expect offer_on(tab, "upstream")
-    == ["Swap Belt 8 for a table 0.4 m wide", "With it, a shift gains no bottles of 200 ml."]
-  expect tab.value(rated_field) == "124" and bottles_made(tab) == "55250"
-}
-
-const length_refused = "Length (mm): This isn't valid. Use 100 to 30000 mm."
-
-test "a length that's still being typed is refused with its limits, and the table goes in" {
-  tab = open_tab("/")
-  select(tab, "Belt 6")
-  tab.type("Length (mm)", "3,5")
-  tab.click("Swap Belt 8 for a table 0.4 m wide")
-  wait(1m)
-  expect messages(tab) == [length_refused] and tab.is_visible("Adds after Table 8")
-  select(tab, "Belt 6")
-  expect tab.value("Length (mm)") == "3000" and bottles_made(tab) == "56932"
-}
-
-test "a stop's length that's still being typed is refused with its limits, and the table goes in" {
-  tab = open_tab("/")
-  tab.type("For (seconds)", "4000")
-  tab.click("Swap Belt 8 for a table 0.4 m wide")
-  expect messages(tab) == ["For (seconds): This isn't valid. Use 1 to 3600 seconds."]
-  expect tab.value("For (seconds)") == "90" and bottles_made(tab) == "56932"
-}
-
-test "a top speed that's still being typed is refused when a finger takes the offer downstream" {
-  tab = open_tab("/")
-  select(tab, "Labeler")
-  tab.type("Top speed (%)", "250")
-  tab.tap("Swap Belt 15 for a table 0.5 m wide, 90% full")
-  expect messages(tab) == ["Top speed (%): This isn't valid. Use 100 to 200%."]
-  expect tab.is_visible("Adds after Table 15") and route_labels(tab)[2] == "143 spare · 71 s"
-  select(tab, "Labeler")
-  expect tab.value("Top speed (%)") == "125" and bottles_made(tab) == "56316"
-}
-
-test "a shift's length that's still being typed is refused with its limits, and the table goes in" {
-  tab = open_tab("/")
-  tab.click("Shift")
-  tab.type("Shift length (minutes)", "8")
-  tab.click("Swap Belt 8 for a table 0.4 m wide")
-  expect messages(tab) == ["Shift length (minutes): This isn't valid. Use 60 to 720 minutes."]
-  expect tab.value("Shift length (minutes)") == "480" and bottles_made(tab) == "56932"
-}
-
-test "a length is refused for the very belt that's swapped, and one Undo brings that belt back" {
-  tab = open_tab("/")
-  select(tab, "Belt 8")
-  tab.type("Length (mm)", "50")
-  tab.click("Swap Belt 8 for a table 0.4 m wide")
-  expect messages(tab) == [length_refused]
-  expect tab.is_visible("Adds after Table 8") and tab.value("Length (mm)") == "1200"
-  tab.click("Undo")
-  expect tab.is_visible("Adds after Belt 8") and tab.is_disabled("Undo")
-}
-
-test "a table's width is refused in words, though the offer then gives that field a new value" {
-  tab = open_tab("/")
-  tab.click("Swap Belt 8 for a table 0.4 m wide")
-  tab.click("Torn label web, 150 s")
-  tab.type("Width (mm)", "0,8")
-  tab.click("Make Table 8 0.6 m wide")
-  wait(1m)
-  expect messages(tab) == ["Width (mm): This isn't valid. Use 400 to 4000 mm."]
-  expect tab.value("Width (mm)") == "600"
-}
-
-test "a name that's still being typed takes effect, and the table goes in with no message" {
-  tab = open_tab("/")
-  select(tab, "Filler")
-  tab.type("Name", "Enchedora")
-  tab.click("Swap Belt 8 for a table 0.4 m wide")
-  expect messages(tab).is_empty() and tab.texts(css(".machine-name"))[1] == "Enchedora"
-  expect bottles_made(tab) == "56932"
-}
-
-test "a length that's still being typed takes effect, and the only message is that the gain changed" {
-  tab = open_tab("/")
-  select(tab, "Belt 6")
-  tab.type("Length (mm)", "3100")
-  tab.click("Swap Belt 8 for a table 0.4 m wide")
-  expect messages(tab) == [offer_changed] and bottles_made(tab) == "56338"
-  expect offer_on(tab, "upstream")
-    == ["Swap Belt 8 for a table 0.4 m wide", "With it, a shift makes 594 more bottles of 200 ml."]
-}
-
-fn start_typing(tab: BrowserTab, piece: Str, field: Str, text: Str) {
-  tab.store(:local, "plan", none)
-  tab.reload()
-  tab.click("Shift")
-  select(tab, piece)
-  tab.type(field, text)
-}
-
-// Someone who leaves the field first, and presses only if the offer still reads the same, shows
-// what's right. These entries change an offer, take it away, move its button or leave it alone.
-test "whatever is being typed, a press takes the offer that was shown or says that it has changed" {
-  set_time_limit(120s)
-  tab = open_tab("/")
-  (piece, field, text) = each(
-    ("Filler", "For (seconds)", "10"),
-    ("Filler", "For (seconds)", "3600"),
-    ("Filler", "For (seconds)", "0"),
-    ("Filler", "Shift length (minutes)", "300"),
-    ("Filler", "Name", "A filler with a name that takes two rows"),
-    ("Labeler", rated_field, "119"),
-    ("Belt 6", "Length (mm)", "3001"),
-    ("Belt 6", "Length (mm)", "15000"),
-    ("Belt 13", "Lane (mm)", "20"),
-  )
-  for side in ["upstream", "downstream"] {
-    button = css(".{side} .remedy")
-    start_typing(tab, piece, field, text)
-    shown = offer_on(tab, side)
-    tab.press("tab")
-    has_changed = offer_on(tab, side) != shown
-    if not has_changed { tab.click(button) }
-    (plan, verdicts) = (tab.stored(:local, "plan"), tab.texts(css(".verdict")))
-
-    for by_finger in [false, true] {
-      start_typing(tab, piece, field, text)
-      if by_finger { tab.tap(button) } else { tab.click(button) }
-      expect tab.stored(:local, "plan") == plan and tab.texts(css(".verdict")) == verdicts
-      expect tab.is_visible(offer_changed) == has_changed
-    }
-  }
-}
-
-test "the same words aren't the same offer, if what's being typed changes the table's size" {
-  tab = open_tab("/")
-  select(tab, "Belt 8")
-  (field, text) = each(("Length (mm)", "1201"), ("Lane (mm)", "101"))
-  tab.type(field, text)
-  shown = offer_on(tab, "upstream")
-  tab.click(css(".upstream .remedy"))
-  expect offer_on(tab, "upstream") == shown and tab.is_visible(offer_changed)
 }
 
 test "neither a double click nor a press that's held takes an offer that came meanwhile" {

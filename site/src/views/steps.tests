@@ -54,6 +54,8 @@ pub const example_labels: List<Text> = ["188 spare · 94 s", "96 spare · 48 s",
 
 pub const rated_field = "Rated speed (bottles/min)"
 
+pub const offer_changed = "The offer has changed, so no table was put in."
+
 pub fn select(tab: BrowserTab, name: Str) {
   tab.press_in(css(".piece[aria-label='{name}']"), "enter")
 }
