@@ -68,24 +68,3 @@ test "removing the chosen size chooses another, and the last one stays" {
   tab.click("Remove 200 ml")
   expect route_labels(tab)[2] == "Bottle too wide" and tab.is_disabled("Remove 1 L salon")
 }
-
-test "a size that another tab has changed isn't put back, or added again" {
-  (tab, other) = (open_sizes(), open_sizes())
-  (field, text, row) = each(
-    ("Across the lane (mm)", "90", "200 ml 90 mm 58 mm 120 a minute 14 m/min Too wide for 1 route"),
-    ("Name of the size", "Small", "Small 38 mm 58 mm 120 a minute 14 m/min Fits every route"),
-  )
-  tab.click("Change 200 ml")
-  other.click("Change 200 ml")
-  other.type(field, text)
-  other.click("Save")
-  tab.type("Bottles a minute", "110")
-  tab.click("Save")
-  expect rows(other).size == 3 and rows(other)[0] == row
-  expect tab.texts(css("dialog [role=alert]")) == [
-    "This size has been changed or removed since you opened this form, so nothing was saved. Cancel to see the plan as it is now.",
-  ]
-  tab.click("Cancel")
-  tab.click(css("tbody tr:first-child [aria-label^=Change]"))
-  expect tab.value(field) == text and tab.value("Bottles a minute") == "120"
-}

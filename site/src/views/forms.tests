@@ -5,7 +5,7 @@ import ../rules/bottle { Bottle }
 import ../rules/piece { Machine, Name, Stop }
 import ../rules/plan { Plan }
 import ../rules/samples { belt, line, machine, oval }
-import ./steps { enter, open_plan, rows, select }
+import ./steps { bottles_made, enter, open_plan, rows, select }
 
 with test_tabs
 
@@ -130,4 +130,108 @@ test "if a stop's machine has gone, another can be chosen, and the stop is never
   tab.click("Save")
   expect rows(tab).size == 1
   expect rows(tab)[0].starts_with(if sequel == "Undo" { "z M 50 s" } else { "z N 50 s" })
+}
+
+test "whatever another tab has removed, Save either keeps an entry or leaves it in its form" {
+  set_time_limit(120s)
+  (tab, other) = (open_tab("/"), open_tab("/"))
+  (report, opener, field) = each(
+    ("Typical stops", "Add a stop", "What happens"),
+    ("Typical stops", "Change New label roll", "What happens"),
+    ("Bottle sizes", "Change 400 ml", "Name of the size"),
+  )
+  tab.click(report)
+  tab.click(opener)
+  tab.type(field, "Typed")
+  if field == "What happens" { tab.type("How long (seconds)", "100") }
+
+  // A new piece takes the labeler's number.
+  (is_removed, added) =
+    each<(Bool, Text?)>((false, none), (true, none), (true, some("belt")), (true, some("machine")))
+  other.click("Remove New label roll")
+  other.click("Bottle sizes")
+  other.click("Remove 400 ml")
+  if is_removed {
+    select(other, "Labeler")
+    other.click("Remove")
+  }
+
+  if added is some(kind) { other.click("Add {kind}") }
+
+  tab.click("Save")
+  is_refused = opener != "Add a stop" or (is_removed and added != "machine")
+  expect rows(tab).count(row => row.starts_with("Typed")) == (if is_refused { 0 } else { 1 })
+  expect tab.count(css("dialog [role=alert]")) == (if is_refused { 1 } else { 0 })
+  if is_refused { expect tab.value(field) == "Typed" }
+}
+
+test "a stop that's been typed isn't lost when another tab has removed its machine" {
+  (tab, other) = (open_tab("/"), open_tab("/"))
+  tab.click("Add a stop")
+  tab.type("What happens", "Glue")
+  tab.type("How long (seconds)", "100")
+  select(other, "Labeler")
+  other.click("Remove")
+  tab.click("Save")
+  expect tab.is_visible("That machine is no longer on the floor. Choose another.")
+  tab.type("Which machine", "Filler")
+  tab.click("Save")
+  expect rows(tab)[2].starts_with("Glue Filler 100 s")
+}
+
+fn change_roll(tab: BrowserTab, field: Str, text: Str) {
+  tab.click("Change New label roll")
+  tab.type(field, text)
+}
+
+const how_long = "How long (seconds)"
+const how_often = "How often (times a shift)"
+
+test "a stop that another tab has changed isn't saved, until its form is opened again" {
+  (tab, other) = (open_tab("/"), open_tab("/"))
+  change_roll(tab, how_often, "12")
+  change_roll(other, how_long, "100")
+  other.click("Save")
+  tab.click("Save")
+  expect bottles_made(other) == "56116"
+  expect tab.texts(css("dialog [role=alert]")) == [
+    "This stop has been changed or removed since you opened this form, so nothing was saved. Cancel to see the plan as it is now.",
+  ]
+  tab.click("Cancel")
+  expect rows(tab).size == 5 and rows(tab)[2].starts_with("New label roll Labeler 100 s 10×")
+  change_roll(tab, how_often, "12")
+  expect tab.value(how_long) == "100"
+  tab.click("Save")
+  expect bottles_made(tab) == "55908"
+}
+
+test "a stop is saved though another tab has removed some other one" {
+  (tab, other) = (open_tab("/"), open_tab("/"))
+  change_roll(tab, how_often, "12")
+  other.click("Remove Cap jam")
+  tab.click("Save")
+  expect bottles_made(tab) == "56388"
+}
+
+test "a size that another tab has changed isn't put back, or added again" {
+  (tab, other) = (open_tab("/"), open_tab("/"))
+  tab.click("Bottle sizes")
+  other.click("Bottle sizes")
+  (field, text, row) = each(
+    ("Across the lane (mm)", "90", "200 ml 90 mm 58 mm 120 a minute 14 m/min Too wide for 1 route"),
+    ("Name of the size", "Small", "Small 38 mm 58 mm 120 a minute 14 m/min Fits every route"),
+  )
+  tab.click("Change 200 ml")
+  other.click("Change 200 ml")
+  other.type(field, text)
+  other.click("Save")
+  tab.type("Bottles a minute", "110")
+  tab.click("Save")
+  expect rows(other).size == 3 and rows(other)[0] == row
+  expect tab.texts(css("dialog [role=alert]")) == [
+    "This size has been changed or removed since you opened this form, so nothing was saved. Cancel to see the plan as it is now.",
+  ]
+  tab.click("Cancel")
+  tab.click(css("tbody tr:first-child [aria-label^=Change]"))
+  expect tab.value(field) == text and tab.value("Bottles a minute") == "120"
 }

@@ -1,5 +1,5 @@
 import random
-import test_tabs { css, open_tab, wait }
+import test_tabs { css, wait }
 import ../rules/bottle { Bottle }
 import ../rules/piece { Machine, Stop }
 import ../rules/plan { Plan }
@@ -7,39 +7,6 @@ import ../rules/samples { belt, drawn_line, line, oval }
 import ./steps { figures_in, open_plan, rows, select }
 
 with test_tabs
-
-test "whatever another tab has removed, Save either keeps an entry or leaves it in its form" {
-  set_time_limit(120s)
-  (tab, other) = (open_tab("/"), open_tab("/"))
-  (report, opener, field) = each(
-    ("Typical stops", "Add a stop", "What happens"),
-    ("Typical stops", "Change New label roll", "What happens"),
-    ("Bottle sizes", "Change 400 ml", "Name of the size"),
-  )
-  tab.click(report)
-  tab.click(opener)
-  tab.type(field, "Typed")
-  if field == "What happens" { tab.type("How long (seconds)", "100") }
-
-  // A new piece takes the labeler's number.
-  (is_removed, added) =
-    each<(Bool, Text?)>((false, none), (true, none), (true, some("belt")), (true, some("machine")))
-  other.click("Remove New label roll")
-  other.click("Bottle sizes")
-  other.click("Remove 400 ml")
-  if is_removed {
-    select(other, "Labeler")
-    other.click("Remove")
-  }
-
-  if added is some(kind) { other.click("Add {kind}") }
-
-  tab.click("Save")
-  is_refused = opener != "Add a stop" or (is_removed and added != "machine")
-  expect rows(tab).count(row => row.starts_with("Typed")) == (if is_refused { 0 } else { 1 })
-  expect tab.count(css("dialog [role=alert]")) == (if is_refused { 1 } else { 0 })
-  if is_refused { expect tab.value(field) == "Typed" }
-}
 
 // The rows are alike, so that each moves to just where the one above it was. Some stops are twins.
 fn plan_with_like_rows() -> Plan {

@@ -4,7 +4,7 @@ import ../rules/example { shampoo_line }
 import ../rules/piece { Machine, Stop }
 import ../rules/plan { Plan }
 import ../rules/samples { example_without, line, older_plan, oval, rated, two_fast_machines }
-import ./steps { bottles_made, open_plan, rows, select }
+import ./steps { bottles_made, open_plan, rows }
 
 with test_tabs
 
@@ -162,52 +162,4 @@ test "the trial follows its stop to a new name, though another still has the old
   tab.type("What happens", "Long jam")
   tab.click("Save")
   expect tried(tab) == ["Long jam, 11 s"]
-}
-
-test "a stop that's been typed isn't lost when another tab has removed its machine" {
-  (tab, other) = (open_tab("/"), open_tab("/"))
-  tab.click("Add a stop")
-  tab.type("What happens", "Glue")
-  tab.type("How long (seconds)", "100")
-  select(other, "Labeler")
-  other.click("Remove")
-  tab.click("Save")
-  expect tab.is_visible("That machine is no longer on the floor. Choose another.")
-  tab.type("Which machine", "Filler")
-  tab.click("Save")
-  expect rows(tab)[2].starts_with("Glue Filler 100 s")
-}
-
-fn change_roll(tab: BrowserTab, field: Str, text: Str) {
-  tab.click("Change New label roll")
-  tab.type(field, text)
-}
-
-const how_long = "How long (seconds)"
-const how_often = "How often (times a shift)"
-
-test "a stop that another tab has changed isn't saved, until its form is opened again" {
-  (tab, other) = (open_tab("/"), open_tab("/"))
-  change_roll(tab, how_often, "12")
-  change_roll(other, how_long, "100")
-  other.click("Save")
-  tab.click("Save")
-  expect bottles_made(other) == "56116"
-  expect tab.texts(css("dialog [role=alert]")) == [
-    "This stop has been changed or removed since you opened this form, so nothing was saved. Cancel to see the plan as it is now.",
-  ]
-  tab.click("Cancel")
-  expect rows(tab).size == 5 and rows(tab)[2].starts_with("New label roll Labeler 100 s 10×")
-  change_roll(tab, how_often, "12")
-  expect tab.value(how_long) == "100"
-  tab.click("Save")
-  expect bottles_made(tab) == "55908"
-}
-
-test "a stop is saved though another tab has removed some other one" {
-  (tab, other) = (open_tab("/"), open_tab("/"))
-  change_roll(tab, how_often, "12")
-  other.click("Remove Cap jam")
-  tab.click("Save")
-  expect bottles_made(tab) == "56388"
 }
