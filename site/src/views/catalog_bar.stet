@@ -6,6 +6,7 @@ import ../state/camera
 import ../state/document
 import ../state/dragging { on_grid }
 import ../state/selection
+import ./clicks { is_from_key }
 
 pub view CatalogBar() {
   <div class="catalog" role="group" aria-label="Add a piece">
@@ -66,9 +67,8 @@ view KindButton(kind: Kind) {
     if camera.point_under(event) is none { dragging.cancel() } else { dragging.drop() }
   }
 
-  // A click that comes from a key has no count.
   fn click(event: PointerEvent) {
-    if event.click_count == 0 or @stage == :idle { selection.add(kind) }
+    if is_from_key(event) or @stage == :idle { selection.add(kind) }
   }
 
   <button

@@ -1,23 +1,22 @@
 // The offer of a holding table that would keep a neighbor running.
 import browser
 import icons { Icon }
-import widgets/toasts
 import ../rules/offer { Offer, Setback, offer_for, setbacks_from }
 import ../rules/remedy { Remedy }
 import ../rules/spread { Direction }
 import ../rules/stoppage { Stoppage }
 import ../rules/wording { duration, meters }
 import ../state/document
-import ../state/dragging
 import ../state/line
-import ../state/selection
-import ../state/trial
+import ../state/offers
+import ./clicks { is_from_key, is_repeat }
 
-pub view RemedyButton(stoppage: Stoppage, direction: Direction) {
+// `verdict_id` is the element round it, which is brought into view if the offer changes at a press.
+pub view RemedyButton(stoppage: Stoppage, direction: Direction, verdict_id: Str) {
   nearest = stoppage.spread(direction).arrivals.first() else return
 
   if offer_for(stoppage, direction, line.floor, document.plan.shift_minutes) is some(offer) {
-    <OfferButton offer={offer} direction={direction}/>
+    <OfferButton offer={offer} direction={direction} verdict_id={verdict_id}/>
     if offer.gain is some(gain) { <p class="gain">{promise(gain, stoppage.bottle.name)}</p> }
     for index, setback in setbacks_from(offer.remedy, nearest.route, document.plan.bottles)
         key index {
@@ -33,16 +32,17 @@ pub view RemedyButton(stoppage: Stoppage, direction: Direction) {
 
 // A field keeps the focus until the click. Otherwise what's being typed would take effect as the
 // mouse went down, and could change the button or move it from under the pointer.
-view OfferButton(offer: Offer, direction: Direction) {
+view OfferButton(offer: Offer, direction: Direction, verdict_id: Str) {
   var pressed: Offer? = none
 
-  // A key's click has no count. The second half of a double click would take an offer unseen.
+  // The second half of a double click would take an offer unseen.
   fn click(event: PointerEvent) {
-    if event.click_count > 1 { return }
-    accept(if event.click_count == 0 { offer } else { @pressed else offer }, direction)
+    if is_repeat(event) { return }
+    press(if is_from_key(event) { offer } else { @pressed else offer }, direction, verdict_id)
   }
 
   <button
+    id={button_id(direction)}
     class="small remedy"
     on.pointerdown={@pressed = offer}
     on.mousedown={event.prevent_default()}
@@ -52,22 +52,17 @@ view OfferButton(offer: Offer, direction: Direction) {
   </button>
 }
 
-action accept(shown: Offer, direction: Direction) {
+fn button_id(direction: Direction) -> HtmlName { "offer-{direction.name}" }
+
+// Moving the focus makes an entry take effect. That may take the button away, so this action isn't
+// the button's own.
+action press(shown: Offer, direction: Direction, verdict_id: Text) {
   skip if running
 
-  // Moving the focus makes an entry take effect. A drag's preview isn't part of the plan.
-  browser.document.element(".{direction.name} .remedy").focus(prevent_scroll: true)
-  dragging.cancel()
-  await next_draw()
-
-  if trial.stoppage is some(stoppage)
-      and shown.renewed(stoppage, direction, line.floor, document.plan.shift_minutes)
-        is some(remedy) {
-    document.rearrange(floor => remedy.put_on(floor))
-    selection.select(remedy.original.id)
-  } else {
-    toasts.show("The offer has changed, so no table was put in.", kind: :warning)
-    browser.document.query_selector(".verdict.{direction.name}")?.scroll_into_view(block: :nearest)
+  browser.document.get_element_by_id(button_id(direction))?.focus(prevent_scroll: true)
+  is_taken = await offers.accept(shown, direction)
+  if not is_taken {
+    browser.document.get_element_by_id(verdict_id)?.scroll_into_view(block: :nearest)
   }
 }
 

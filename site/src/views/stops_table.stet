@@ -11,6 +11,7 @@ import ../rules/wording { duration, reason }
 import ../state/document
 import ../state/line
 import ../state/trial
+import ./clicks { is_repeat }
 import ./results { Results }
 import ./stop_dialog { StopDialog }
 import ./trial_panel { tone }
@@ -123,7 +124,7 @@ view Actions(row: StopRow, on.edit: ShownStop) {
   // Stet drops the rest of a double click that lands on another control. But a row is known by its
   // place, so the machine's next stop takes over this very button.
   fn remove(event: PointerEvent) {
-    if event.click_count > 1 { return }
+    if is_repeat(event) { return }
     document.commit(document.plan.without_stop(row.place) else return)
   }
 

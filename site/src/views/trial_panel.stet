@@ -62,14 +62,15 @@ view StopPicker(machine_id: Int) {
 view Verdict(stoppage: Stoppage, direction: Direction) {
   outcome = stoppage.outcome(direction)
   (headline, detail) = describe(outcome, direction)
+  id: HtmlName = "verdict-{direction.name}"
 
-  <div class="verdict {direction.name} {tone(outcome, direction)}">
+  <div id={id} class="verdict {direction.name} {tone(outcome, direction)}">
     <Icon name={if direction == :upstream { icons.chevrons_left } else { icons.chevrons_right }}/>
     <div>
       <h2>{headline}</h2>
       <p>{detail}</p>
       if outcome is :stops(_, _) {
-        <RemedyButton stoppage={stoppage} direction={direction}/>
+        <RemedyButton stoppage={stoppage} direction={direction} verdict_id={id}/>
       }
     </div>
   </div>
