@@ -1,4 +1,5 @@
 // How figures are written, and the words that several parts of the page share.
+import ./bottle { Bottle }
 import ./shift { NoFigures }
 
 pub fn duration(seconds: Int) -> Text {
@@ -49,3 +50,7 @@ pub fn reason(why: NoFigures) -> Text {
     :too_slow(machine) => "{machine} is rated below this size's rate"
   }
 }
+
+// The two flags that a size can get. `what` names the pieces, or counts the routes.
+pub fn too_wide_for(what: Str) -> Text { "Too wide for {what}" }
+pub fn belts_need(bottle: Bottle) -> Text { "Belts need {bottle.slowest_belt_speed()} m/min" }

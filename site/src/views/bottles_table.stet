@@ -4,6 +4,7 @@ import extra/data_table { column }
 import ../rules/bottle { Bottle }
 import ../rules/plan { max_bottles }
 import ../rules/room { capacity }
+import ../rules/wording { belts_need, too_wide_for }
 import ../state/document
 import ../state/line
 import ./bottle_dialog { BottleDialog }
@@ -55,9 +56,9 @@ view Fit(bottle: Bottle) {
   narrow = line.routes.count(route => capacity(route, bottle) is :too_wide(_))
 
   if narrow > 0 {
-    <span class="badge danger">"Too wide for {narrow.with_noun("route", "routes")}"</span>
+    <span class="badge danger">{too_wide_for(narrow.with_noun("route", "routes"))}</span>
   } else if bottle.belt_speed < bottle.slowest_belt_speed() {
-    <span class="badge danger">"Belts need {bottle.slowest_belt_speed()} m/min"</span>
+    <span class="badge danger">{belts_need(bottle)}</span>
   } else if not line.routes.is_empty() {
     <span class="badge success">"Fits every route"</span>
   }

@@ -4,7 +4,7 @@ import extra/data_table { column }
 import ../rules/bottle { Bottle }
 import ../rules/room { capacity }
 import ../rules/route { Route }
-import ../rules/wording { duration, meters }
+import ../rules/wording { belts_need, duration, meters, too_wide_for }
 import ../state/document
 import ../state/line
 import ./results { Results }
@@ -90,8 +90,8 @@ fn row_for(route: Route, bottle: Bottle) -> RoomRow {
     }
     :too_wide(pieces) => RoomRow {
       ..row,
-      flag: "Too wide for {pieces.map(it => it.name()).join(", ")}",
+      flag: too_wide_for(pieces.map(it => it.name()).join(", ")),
     }
-    :belts_too_slow => RoomRow { ..row, flag: "Belts need {bottle.slowest_belt_speed()} m/min" }
+    :belts_too_slow => RoomRow { ..row, flag: belts_need(bottle) }
   }
 }

@@ -14,7 +14,7 @@ import ../state/trial
 import ./clicks { is_repeat }
 import ./results { Results }
 import ./stop_dialog { StopDialog }
-import ./trial_panel { tone }
+import ./tones { tone }
 
 // Rows are made afresh at each change, so a place is enough. A ShownStop in each would repeat its
 // machine's whole list, which is slow if that's long.

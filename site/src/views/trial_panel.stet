@@ -10,6 +10,7 @@ import ../state/trial
 import ./field { Field }
 import ./remedy_button { RemedyButton }
 import ./timeline { Timeline }
+import ./tones { tone }
 
 pub view TrialPanel() {
   <section class="trial" id="trial" aria-label="Try a stop">
@@ -100,16 +101,6 @@ fn describe_cost(cost: Cost) -> (Text, Text) {
 
   holder = cost.held_back_by else return ("This stop costs nothing", recovery)
   ("This stop costs {duration(cost.seconds)}", "{holder} holds the line back. {recovery}")
-}
-
-pub fn tone(outcome: Outcome, direction: Direction) -> Literal {
-  match outcome {
-    :no_neighbor => "alone"
-    :flagged(_) => "stopped"
-    :keeps_running(_, _) => "running"
-    :stops(_, _) => if direction == :upstream { "blocked" } else { "starved" }
-    :stops_the_other_way(_, _) => if direction == :upstream { "starved" } else { "blocked" }
-  }
 }
 
 fn describe(outcome: Outcome, direction: Direction) -> (Text, Text) {
