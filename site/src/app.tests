@@ -1,7 +1,7 @@
 import test_tabs { css, open_blank_tab, open_tab }
 import ./rules/plan { Plan }
 import ./rules/samples { belt, line, machine, oval }
-import ./views/steps { drop_at, grab_at, open_plan, route_labels, select }
+import ./views/steps { drop_at, grab_at, open_plan, route_labels, rows, select }
 
 with test_tabs
 
@@ -15,6 +15,28 @@ test "each route is labeled with its spare room for the chosen bottle" {
   expect tab.texts(css(".route-label"))
     == ["131 spare · 78 s", "80 spare · 48 s", "103 spare · 61 s"]
   expect tab.count(css(".too-narrow")) == 0
+}
+
+test "the walk through the example in README.md runs as it's written" {
+  tab = open_tab("/")
+  expect tab.attribute("New label roll, 90 s", "aria-pressed") == "true"
+  expect tab.is_visible("Filler backs up after 48 s") and route_labels(tab)[1] == "96 spare · 48 s"
+  tab.click("Play")
+  tab.click("Shift")
+  expect rows(tab)[0].ends_with(" 56316 97.7%")
+  tab.click("Pieces to order")
+  tab.click("Mark all as on site")
+  expect tab.is_visible("There's nothing to order.")
+
+  expect tab.is_visible("With it, a shift makes 616 more bottles of 200 ml.")
+  tab.click("Swap Belt 8 for a table 0.4 m wide")
+  expect tab.texts(css(".verdict"))[0] == "Filler keeps running It has 18 s to spare."
+  tab.click("Shift")
+  expect rows(tab)[0].ends_with(" 56932 98.8%")
+  tab.click("Pieces to order")
+  expect rows(tab) == ["Holding table 1.2 m × 0.4 m 100 mm 1"]
+  tab.click("Download CSV")
+  expect tab.downloads()[0].text().lines()[1..] == ["Holding table;1.2 m × 0.4 m;100;1;"]
 }
 
 test "a bottle that's too wide is flagged on its route alone, and the narrow piece is marked" {
